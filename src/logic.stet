@@ -1,0 +1,179 @@
+// Conditions as Boolean formulas, and what a list of known facts says about them.
+//
+// In the claims, a *world* is one choice of a value for every term: the set of ids that are true.
+
+// An operand whose value is unknown. Terms with the same id have the same value.
+pub data Term { id: Int, has_effect: Bool }
+
+pub type Formula =
+  | constant(Bool)
+  | term(Term)
+  | negation(Formula)
+  | both(Formula, Formula)
+  | either(Formula, Formula)
+
+pub spec fn holds(formula: Formula, world: Set<Int>) -> Bool {
+  match formula {
+    :constant(value) => value
+    :term(term) => world.has(term.id)
+    :negation(inner) => not holds(inner, world)
+    :both(left, right) => holds(left, world) and holds(right, world)
+    :either(left, right) => holds(left, world) or holds(right, world)
+  }
+}
+
+pub spec fn all_hold(facts: [Formula], world: Set<Int>) -> Bool {
+  every fact in facts { holds(fact, world) }
+}
+
+// Deciding a formula can take exponential time, so a search gives up after it has visited this many
+// nodes. Giving up can only hide a finding.
+const search_budget = 50_000
+
+pub fn negate(take formula: Formula) -> Formula {
+  claim every world: Set<Int> { holds(result, world) == not holds(old formula, world) }
+
+  match take formula {
+    :constant(value) => :constant(not value)
+    :negation(inner) => inner
+    other => :negation(other)
+  }
+}
+
+// Gives one term a value, and folds the constants away.
+fn assign(formula: Formula, id: Int, value: Bool) -> Formula {
+  claim every world: Set<Int> {
+    if world.has(id) == value { holds(result, world) == holds(formula, world) }
+  }
+
+  match formula {
+    :constant(_) => formula
+    :term(term) => if term.id == id { :constant(value) } else { formula }
+    :negation(inner) => negate(assign(inner, id, value))
+    :both(left, right) => {
+      (first, second) = (assign(left, id, value), assign(right, id, value))
+      if first is :constant(true) or second is :constant(false) { return second }
+      if first is :constant(false) or second is :constant(true) { return first }
+      :both(first, second)
+    }
+    :either(left, right) => {
+      (first, second) = (assign(left, id, value), assign(right, id, value))
+      if first is :constant(false) or second is :constant(true) { return second }
+      if first is :constant(true) or second is :constant(false) { return first }
+      :either(first, second)
+    }
+  }
+}
+
+pub fn Formula.node_count(self) -> Int {
+  match self {
+    :constant(_) | :term(_) => 1
+    :negation(inner) => 1 + inner.node_count()
+    :both(left, right) | :either(left, right) => 1 + left.node_count() + right.node_count()
+  }
+}
+
+pub fn Formula.has_term(self, wanted: fn(Term) -> Bool) -> Bool {
+  match self {
+    :constant(_) => false
+    :term(term) => wanted(term)
+    :negation(inner) => inner.has_term(wanted)
+    :both(left, right) | :either(left, right) => left.has_term(wanted) or right.has_term(wanted)
+  }
+}
+
+fn Formula.add_ids(self, edit ids: Set<Int>) {
+  match self {
+    :constant(_) => {}
+    :term(term) => ids.add(term.id)
+    :negation(inner) => inner.add_ids(edit ids)
+    :both(left, right) | :either(left, right) => {
+      left.add_ids(edit ids)
+      right.add_ids(edit ids)
+    }
+  }
+}
+
+// Finds a term that has only one possible value if the formula is to equal `goal`.
+fn Formula.forced_id(self, goal: Bool) -> Int? {
+  match self {
+    :constant(_) => none
+    :term(term) => term.id
+    :negation(inner) => inner.forced_id(not goal)
+    :both(left, right) if goal => left.forced_id(goal) else right.forced_id(goal)
+    :either(left, right) if not goal => left.forced_id(goal) else right.forced_id(goal)
+    :both(_, _) | :either(_, _) => none
+  }
+}
+
+fn Formula.first_id(self) -> Int? {
+  match self {
+    :constant(_) => none
+    :term(term) => term.id
+    :negation(inner) => inner.first_id()
+    :both(left, right) | :either(left, right) => left.first_id() else right.first_id()
+  }
+}
+
+// Tries both values of each term in turn. Forced terms go first, since one of their values fails at
+// once.
+fn is_impossible(formula: Formula, edit budget: Int) -> Bool {
+  claim if result {
+    every world: Set<Int> { not holds(formula, world) }
+  }
+
+  if formula is :constant(value) { return not value }
+  if budget <= 0 { return false }
+  budget -= formula.node_count()
+
+  // If there are only constants, assigning to any id folds them.
+  id = formula.forced_id(true) else formula.first_id() else 0
+  is_impossible(assign(formula, id, true), edit budget)
+    and is_impossible(assign(formula, id, false), edit budget)
+}
+
+// Joins the facts that share a term with the formula, directly or through one another.
+fn relevant_facts(formula: Formula, facts: [Formula]) -> Formula {
+  claim every world: Set<Int> {
+    if all_hold(facts, world) { holds(result, world) }
+  }
+
+  var ids = Set<Int>(), joined = Formula.constant(true), is_joined = List.filled(facts.size, false)
+  var has_grown = true, size = 0
+  formula.add_ids(edit ids)
+  while has_grown {
+    has_grown = false
+    for index, fact in reverse facts {
+      if is_joined[index] or not fact.has_term(term => ids.has(term.id)) { continue }
+      is_joined[index] = true
+      has_grown = true
+      fact.add_ids(edit ids)
+      joined = :both(joined, fact)
+
+      // A search may take a step for each node, and each step visits them all.
+      size += fact.node_count()
+      if size * size > search_budget { return joined }
+    }
+  }
+
+  joined
+}
+
+// Returns the value that the formula has wherever the facts hold, or none if none was found.
+pub fn decide(formula: Formula, facts: [Formula]) -> Bool? {
+  claim if result is some(value) {
+    every world: Set<Int> {
+      if all_hold(facts, world) { holds(formula, world) == value }
+    }
+  }
+
+  claim if formula is :constant(value) { result == value }
+
+  if formula is :constant(value) { return value }
+  known = relevant_facts(formula, facts)
+  var budget = search_budget
+  if is_impossible(:both(formula, known), edit budget) { return false }
+  budget = search_budget
+  if is_impossible(:both(:negation(formula), known), edit budget) { return true }
+  none
+}
