@@ -32,6 +32,7 @@ const search_budget = 50_000
 
 pub fn negate(take formula: Formula) -> Formula {
   claim every world: Set<Int> { holds(result, world) == not holds(old formula, world) }
+  claim every world: Set<Int> { effects(result, world) == effects(old formula, world) }
 
   match take formula {
     :constant(value) => :constant(not value)
@@ -176,4 +177,87 @@ pub fn decide(formula: Formula, facts: [Formula]) -> Bool? {
   budget = search_budget
   if is_impossible(:both(:negation(formula), known), edit budget) { return true }
   none
+}
+
+pub fn Formula.has_effect(self) -> Bool {
+  claim if not result {
+    every world: Set<Int> { effects(self, world).size == 0 }
+  }
+
+  match self {
+    :constant(_) => false
+    :term(term) => term.has_effect
+    :negation(inner) => inner.has_effect()
+    :both(left, right) | :either(left, right) => left.has_effect() or right.has_effect()
+  }
+}
+
+// Lists the terms with effects that a short-circuit evaluation runs, in order.
+pub spec fn effects(formula: Formula, world: Set<Int>) -> [Int] {
+  match formula {
+    :constant(_) => []
+    :term(term) => if term.has_effect { [term.id] } else { [] }
+    :negation(inner) => effects(inner, world)
+    :both(left, right) => effects(left, world)
+      + if holds(left, world) { effects(right, world) } else { [] }
+    :either(left, right) => effects(left, world)
+      + if holds(left, world) { [] } else { effects(right, world) }
+  }
+}
+
+// Says that `simpler` can stand in for `original` wherever the facts hold.
+spec fn can_replace(simpler: Formula, original: Formula, facts: [Formula]) -> Bool {
+  every world: Set<Int> {
+    if all_hold(facts, world) {
+      holds(simpler, world) == holds(original, world)
+        and effects(simpler, world) == effects(original, world)
+    }
+  }
+}
+
+// Drops the parts of a formula that can't affect it. An operand is only ever judged by those to its
+// left, so a guard such as the `p` of `p && p.x` is never dropped in favor of what it protects.
+pub fn simplify(formula: Formula, edit facts: List<Formula>) -> Formula {
+  claim facts == old facts
+  claim can_replace(result, formula, facts)
+
+  simpler: Formula = match formula {
+    :constant(_) | :term(_) => formula
+    :negation(inner) => negate(simplify(inner, edit facts))
+    :both(left, right) => simplify_both(left, right, edit facts)
+    :either(left, right) => simplify_either(left, right, edit facts)
+  }
+
+  if not simpler.has_effect() and decide(simpler, facts) is some(value) { return :constant(value) }
+  simpler
+}
+
+fn simplify_both(left: Formula, right: Formula, edit facts: List<Formula>) -> Formula {
+  claim facts == old facts
+  claim can_replace(result, :both(left, right), facts)
+
+  first = simplify(left, edit facts)
+  if decide(first, facts) == false { return first }
+  facts.push(first)
+  second = simplify(right, edit facts)
+  _ = facts.pop()
+  if first is :constant(true) { return second }
+  if second is :constant(true) { return first }
+  if second is :constant(false) and not first.has_effect() { return second }
+  :both(first, second)
+}
+
+fn simplify_either(left: Formula, right: Formula, edit facts: List<Formula>) -> Formula {
+  claim facts == old facts
+  claim can_replace(result, :either(left, right), facts)
+
+  first = simplify(left, edit facts)
+  if decide(first, facts) == true { return first }
+  facts.push(negate(first))
+  second = simplify(right, edit facts)
+  _ = facts.pop()
+  if first is :constant(false) { return second }
+  if second is :constant(false) { return first }
+  if second is :constant(true) and not first.has_effect() { return second }
+  :either(first, second)
 }

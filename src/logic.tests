@@ -72,3 +72,40 @@ test "a search that's too hard gives up" {
 
   expect decide(formula, []) is none
 }
+
+fn simplified(formula: Formula, facts: [Formula] = []) -> Formula {
+  var known = copy facts
+  simplify(formula, edit known)
+}
+
+fn Formula.has_constant(self) -> Bool {
+  match self {
+    :constant(_) => true
+    :term(_) => false
+    :negation(inner) => inner.has_constant()
+    :both(left, right) | :either(left, right) => left.has_constant() or right.has_constant()
+  }
+}
+
+test "simplifying leaves no constant inside a formula, and never grows it" (sample: Sample) {
+  simpler = simplified(sample.formula())
+  expect simpler is :constant(_) or not simpler.has_constant()
+  expect simpler.node_count() <= sample.formula().node_count()
+}
+
+test "an operand is dropped if the facts or the operands before it decide it" {
+  expect simplified(:both(term(0), term(1)), [term(0)]) == term(1)
+  expect simplified(:either(term(0), :both(term(0), term(1)))) == term(0)
+  expect simplified(:both(term(0), :negation(term(0)))) == :constant(false)
+}
+
+test "a guard stays in front of what it protects" {
+  guarded = Formula.both(term(0), term(1))
+  expect simplified(:both(guarded, term(0))) == guarded
+}
+
+test "a call is kept if it would have run" {
+  call = Formula.term(Term { id: 0, has_effect: true })
+  expect simplified(:both(call, :constant(false))) == :both(call, :constant(false))
+  expect simplified(:both(:constant(false), call)) == :constant(false)
+}
