@@ -1,0 +1,410 @@
+// Splits source code into tokens. Its main job is to tell code from comments and literals.
+import ./language { Language }
+import ./tokens { Kind, Source, Token }
+
+pub data InvalidSource { line: Int, reason: Text }
+
+pub const word_bytes = ascii_set_where(c => c is 'a'..='z' | 'A'..='Z' | '0'..='9' | '_' | '$')
+
+// Longer symbols come first, since the first match wins.
+const long_symbols: List<Text> = [
+  ">>>=", "===", "!==", "<<=", ">>=", "&&=", "||=", "??=", "**=", "&^=", "...", "..=", "&&", "||",
+  "==", "!=", "<=", ">=", "++", "--", "+=", "-=", "*=", "/=", "%=", "&=", "|=", "^=", ":=", "=>",
+  "->", "<-", "::", "?.", "??", "<<", ">>", "..",
+]
+
+const csharp_string_prefixes = ascii_set("$@")
+const second_symbol_bytes = ascii_set("=<>&|?*^.+-:")
+
+// In JavaScript, a slash or a quote after one of these begins a literal.
+const words_before_values: List<Text> = [
+  "return", "typeof", "case", "in", "of", "void", "delete", "throw", "else", "do", "yield", "await",
+  "from", "import", "default", "instanceof",
+]
+
+type Lexer {
+  language: Language,
+  bytes: [u8],
+  at: Int = 0,
+  follows_value: Bool = false,
+  counted: Int = 0,  // how many bytes `line` accounts for
+  line: Int = 1,
+}
+
+fn is_word_byte(byte: u8) -> Bool { word_bytes.has(byte) or byte >= 128 }
+
+fn Lexer.sees(self, text: [u8]) -> Bool { @bytes[@at..].starts_with(text) }
+
+fn Lexer.is_done(self) -> Bool { @at >= @bytes.size }
+
+fn Lexer.is_at_line_end(self) -> Bool { @is_done() or @bytes[@at] is '\n' | '\r' }
+
+// Positions have to be asked for in order.
+fn Lexer.line_at(edit self, position: Int) -> Int {
+  for at in @counted..position {
+    if @bytes[at] == '\n' or (@bytes[at] == '\r' and @bytes.get(at + 1) != '\n') { @line += 1 }
+  }
+
+  @counted = position
+  @line
+}
+
+fn Lexer.unclosed(self, start: Int, what: Str) -> InvalidSource {
+  var counter = Lexer { language: @language, bytes: @bytes }
+  InvalidSource { line: counter.line_at(start), reason: "this {what} isn't closed" }
+}
+
+// Moves past one byte, or past a backslash and what it escapes.
+fn Lexer.skip_escaped(edit self) {
+  if @sees("\\\r\n") { @at += 2 } else if @sees("\\") and @at + 1 < @bytes.size { @at += 1 }
+  @at += 1
+}
+
+fn Lexer.skip_past(edit self, closer: [u8], start: Int, what: Str) {
+  offset = @bytes[@at..].find_bytes(closer) else fail @unclosed(start, what)
+  @at += offset + closer.size
+}
+
+fn Lexer.skip_run(edit self, byte: u8) -> Int {
+  start = @at
+  while @bytes.get(@at) == byte { @at += 1 }
+  @at - start
+}
+
+fn Lexer.skip_line(edit self) {
+  while not @is_at_line_end() {
+    if @language is :c { @skip_escaped() } else { @at += 1 }
+  }
+}
+
+fn Lexer.skip_block_comment(edit self) {
+  start = @at
+  @at += 2
+  var depth = 1
+  while depth > 0 {
+    if @is_done() { fail @unclosed(start, "comment") }
+    if @sees("*/") {
+      depth -= 1
+      @at += 2
+    } else if @language is :rust and @sees("/*") {
+      depth += 1
+      @at += 2
+    } else {
+      @at += 1
+    }
+  }
+}
+
+fn Lexer.skip_blanks(edit self) {
+  while not @is_done() {
+    if @bytes[@at] <= ' ' {
+      @at += 1
+    } else if @sees("//") {
+      @skip_line()
+    } else if @sees("/*") {
+      @skip_block_comment()
+    } else if @sees("\u{a0}") or @sees("\\\n") or @sees("\\\r") {
+      @at += 2
+    } else {
+      return
+    }
+  }
+}
+
+// Moves past a quoted text. If it isn't closed, this returns false and stays put.
+fn Lexer.try_quoted(edit self, quote: [u8], spans_lines: Bool = false) -> Bool {
+  start = @at
+  @at += quote.size
+  while not @sees(quote) {
+    if @is_done() or (not spans_lines and @is_at_line_end()) {
+      @at = start
+      return false
+    }
+
+    @skip_escaped()
+  }
+
+  @at += quote.size
+  true
+}
+
+// The same for a regular expression, in whose classes a slash needs no escape.
+fn Lexer.try_regex(edit self) -> Bool {
+  start = @at
+  @at += 1
+  var is_in_class = false
+  while not @is_at_line_end() {
+    byte = @bytes[@at]
+    @skip_escaped()
+    if byte == '/' and not is_in_class { return true }
+    if byte is '[' | ']' { is_in_class = byte == '[' }
+  }
+
+  @at = start
+  false
+}
+
+// Moves past the code in a string's `{…}`, from just after the opening brace.
+fn Lexer.skip_interpolation(edit self, string_start: Int) {
+  max_depth 1000
+
+  @follows_value = false
+  var depth = 1
+  while depth > 0 {
+    @skip_blanks()
+    if @is_done() { fail @unclosed(string_start, "string") }
+    if @sees("\{") { depth += 1 } else if @sees("}") { depth -= 1 }
+    _ = @read_token()
+  }
+}
+
+fn Lexer.skip_template(edit self) {
+  start = @at
+  @at += 1
+  while not @sees("`") {
+    if @is_done() { fail @unclosed(start, "string") }
+    if @sees("$\{") {
+      @at += 2
+      @skip_interpolation(start)
+    } else {
+      @skip_escaped()
+    }
+  }
+
+  @at += 1
+}
+
+// Moves past a C# string that's raw, verbatim or interpolated, if one starts here.
+fn Lexer.try_csharp_string(edit self) -> Bool {
+  start = @at
+  quote = @bytes.skip(start, csharp_string_prefixes)
+  prefix = @bytes[start..quote]
+  is_verbatim = prefix.has('@')
+  is_raw = not is_verbatim and @bytes[quote..].starts_with(`"""`)
+  if @bytes.get(quote) != '"' or (prefix.is_empty() and not is_raw) { return false }
+
+  @at = quote
+  if is_raw {
+    count = @skip_run('"')
+    @skip_past(`"`.repeat(count), start, "string")
+    return true
+  }
+
+  @at += 1
+  loop {
+    if @is_done() { fail @unclosed(start, "string") }
+    if @sees("\{\{") or (is_verbatim and @sees(`""`)) {
+      @at += 2
+      continue
+    }
+
+    byte = @bytes[@at]
+    if is_verbatim { @at += 1 } else { @skip_escaped() }
+    if byte == '"' { return true }
+    if byte == '{' and prefix.has('$') { @skip_interpolation(start) }
+  }
+}
+
+// Moves past the rest of a C++ or Rust raw string, if the word just read is the prefix of one.
+fn Lexer.try_raw_string(edit self, start: Int) -> Bool {
+  word = @bytes[start..@at]
+  if @language is :c and @sees(`"`) and ["R", "LR", "uR", "UR", "u8R"].any(p => word == p.bytes) {
+    delimiter_start = @at + 1
+    @skip_past("(", start, "string")
+    @skip_past(concat([")", @bytes[delimiter_start..@at - 1], `"`]), start, "string")
+    return true
+  }
+
+  if @language is :rust and ["r", "br", "cr"].any(prefix => word == prefix.bytes) {
+    quote = @bytes.skip(@at, "#")
+    if @bytes.get(quote) != '"' { return false }
+    closer = concat([`"`, @bytes[@at..quote]])
+    @at = quote + 1
+    @skip_past(closer, start, "string")
+    return true
+  }
+
+  false
+}
+
+// Tells a quote that opens a literal from a Rust lifetime, or an apostrophe in the text of JSX.
+fn Lexer.apostrophe_opens_literal(self) -> Bool {
+  match @language {
+    :rust => {
+      (character, size) = @bytes.decode_char(@at + 1) else return false
+      character == '\\' or @bytes.get(@at + 1 + size) == '\''
+    }
+    :javascript => not (@follows_value and is_word_byte(@bytes[@at - 1]))
+    :c | :csharp | :go | :java => true
+  }
+}
+
+fn Lexer.read_literal(edit self) -> Kind? {
+  start = @at
+  if @language is :csharp and @try_csharp_string() { return :literal }
+  first = @bytes[start]
+  match first {
+    '"' if @language is :java and @sees(`"""`) => {
+      if not @try_quoted(`"""`, spans_lines: true) { fail @unclosed(start, "string") }
+      :literal
+    }
+    '"' => {
+      if @try_quoted(`"`, spans_lines: @language is :rust) { return :string }
+      if @language is not :javascript { fail @unclosed(start, "string") }
+      none  // The text of JSX can have a lone quote.
+    }
+    '\'' if @apostrophe_opens_literal() and @try_quoted("'") => :string
+    '`' if @language is :javascript => {
+      @skip_template()
+      :literal
+    }
+    '`' if @language is :go => {
+      @at += 1
+      @skip_past("`", start, "string")
+      :literal
+    }
+    '/'
+      if @language is :javascript
+        and not @follows_value
+        and @bytes.get(start - 1) != '<' => if @try_regex() { :literal } else { none }
+    else => none
+  }
+}
+
+fn Lexer.skip_directive(edit self) {
+  while not @is_at_line_end() {
+    if @language is :csharp or @sees("//") { return @skip_line() }
+    if @sees("/*") {
+      @skip_block_comment()
+    } else if not (@bytes[@at] is '"' | '\'' and @try_quoted(@bytes[@at..@at + 1])) {
+      @skip_escaped()
+    }
+  }
+}
+
+fn Lexer.read_word(edit self) -> Kind {
+  start = @at
+  is_number = @bytes[start].is_digit()
+  while @bytes.get(@at) is some(byte) and not @sees("\u{a0}") {
+    is_in_number = is_number and match byte {
+      '.' => not @sees("..")
+      '\'' => @language is :c
+      else => false
+    }
+
+    if not (is_word_byte(byte) or is_in_number) { break }
+    @at += 1
+  }
+
+  if is_number { :number } else if @try_raw_string(start) { :literal } else { :word }
+}
+
+fn Lexer.read_punctuation(edit self) -> Kind {
+  byte = @bytes[@at]
+  if byte == '#' and @language is :c | :csharp {
+    @skip_directive()
+    return :directive
+  }
+
+  if @bytes.get(@at + 1) is some(second) and second_symbol_bytes.has(second) {
+    if long_symbols.first_where(symbol => @sees(symbol)) is some(symbol) {
+      @at += symbol.size
+      return :symbol
+    }
+  }
+
+  @at += 1
+  match byte {
+    '(' | '[' | '{' => :open
+    ')' | ']' | '}' => :close
+    else => :symbol
+  }
+}
+
+fn Lexer.read_token(edit self) -> Kind {
+  start = @at
+  kind = @read_literal()
+    else if is_word_byte(@bytes[start]) { @read_word() } else { @read_punctuation() }
+
+  if @language is :javascript {
+    text = @bytes[start..@at]
+    @follows_value = match kind {
+      :word => @bytes.get(start - 1) == '.' or not words_before_values.any(w => text == w.bytes)
+      :number | :string | :literal | :close => true
+      :symbol => @follows_value and ["++", "--", "!"].any(postfix => text == postfix.bytes)
+      :open | :directive => false
+    }
+  }
+
+  kind
+}
+
+fn pair_brackets(edit source: Source) {
+  var open = List<Int>()
+  for at in 0..source.tokens.size {
+    token = source.tokens[at]
+    if token.kind is :open { open.push(at) }
+    if token.kind is not :close { continue }
+
+    closer = Char(source.bytes[token.start])
+    partner = open.pop()
+      else fail InvalidSource { line: token.line, reason: "this {closer} closes nothing" }
+
+    opener = Char(source.bytes[source.tokens[partner].start])
+    if (opener, closer) is not ('(', ')') | ('[', ']') | ('{', '}') {
+      fail InvalidSource {
+        line: token.line,
+        reason: "this {closer} doesn't match the {opener} on line {source.tokens[partner].line}",
+      }
+    }
+
+    source.tokens[at].partner = partner
+    source.tokens[partner].partner = at
+  }
+
+  if open.last() is some(at) {
+    fail InvalidSource {
+      line: source.tokens[at].line,
+      reason: "this {source.text(at).utf8_lossy()} isn't closed",
+    }
+  }
+}
+
+// Names each branch of an `#if` by the index of the directive that begins it.
+fn mark_sections(edit source: Source) {
+  var sections = List<Int>()
+  for at in 0..source.tokens.size {
+    if source.kind(at) == :directive {
+      name = source.text(at)[1..].trim_start()
+      if name.starts_with("el") or name.starts_with("endif") { _ = sections.pop() }
+      if name.starts_with("el") or name.starts_with("if") { sections.push(at) }
+    }
+
+    if sections.last() is some(section) { source.tokens[at].section = section }
+  }
+}
+
+pub fn tokenize(bytes: [u8], language: Language) -> Source {
+  if bytes.starts_with([0xff, 0xfe]) or bytes.starts_with([0xfe, 0xff]) {
+    fail InvalidSource { line: 1, reason: "the file is UTF-16, so convert it to UTF-8" }
+  }
+
+  var lexer = Lexer { language, bytes }, tokens = List<Token>()
+  if lexer.sees("\u{feff}") { lexer.at += 3 }
+  if lexer.sees("#!/") { lexer.skip_line() }
+  loop {
+    lexer.skip_blanks()
+    if lexer.is_done() { break }
+    start = lexer.at
+    line = lexer.line_at(start)
+    kind = lexer.read_token()
+    end = lexer.at
+    last_line = lexer.line_at(end)
+    tokens.push(Token { kind, start, end, line, last_line, partner: tokens.size, section: -1 })
+  }
+
+  var source = Source { language, bytes, tokens }
+  pair_brackets(edit source)
+  mark_sections(edit source)
+  source
+}

@@ -1,0 +1,84 @@
+// A source file as a list of tokens, without its comments, and with its brackets paired.
+import ./language { Language }
+
+// A string is in plain quotes, and `literal` is any other kind, such as a template or a regular
+// expression. A directive is a whole preprocessor line.
+pub type Kind = word | number | string | literal | symbol | open | close | directive
+
+pub data Token {
+  kind: Kind,
+  start: Int,  // in bytes
+  end: Int,
+  line: Int,
+  last_line: Int,
+  partner: Int,  // the index of the matching bracket, or the token's own if it isn't a bracket
+  section: Int,  // the same for two tokens only if the preprocessor keeps or drops them together
+}
+
+// A run of tokens, which doesn't include `end`.
+pub data Span { start: Int, end: Int }
+
+pub fn Span.is_empty(self) -> Bool { @start >= @end }
+
+pub data Source { language: Language, bytes: [u8], tokens: List<Token> }
+
+pub fn Source.whole(self) -> Span { Span { start: 0, end: @tokens.size } }
+
+// This and `kind` accept an index outside the file, so that callers can look at neighbors freely.
+pub fn Source.text(self, at: Int) -> [u8] {
+  token = @tokens.get(at) else return @bytes[..0]
+  @bytes[token.start..token.end]
+}
+
+pub fn Source.kind(self, at: Int) -> Kind? { @tokens.get(at)?.kind }
+
+pub fn Source.reads(self, at: Int, text: Str) -> Bool { @text(at) == text.bytes }
+
+pub fn Source.reads_any(self, at: Int, texts: [Str]) -> Bool { texts.any(text => @reads(at, text)) }
+
+// Tells a keyword from a member of the same name, as in `promise.catch`.
+pub fn Source.is_keyword(self, at: Int, keywords: [Str]) -> Bool {
+  @kind(at) == :word and @reads_any(at, keywords) and not @is_member_access(at - 1)
+}
+
+pub fn Source.is_member_access(self, at: Int) -> Bool {
+  @reads_any(at, [".", "?.", "::"]) or (@language is :c and @reads(at, "->"))
+}
+
+pub fn Source.starts_line(self, at: Int) -> Bool {
+  at == 0 or @tokens[at - 1].last_line < @tokens[at].line
+}
+
+// Steps over one token, or over a whole pair of brackets.
+pub fn Source.after(self, at: Int) -> Int { max(at, @tokens[at].partner) + 1 }
+
+pub fn Source.inside(self, open: Int) -> Span {
+  Span { start: open + 1, end: @tokens[open].partner }
+}
+
+// Finds the first token of the span that passes the test, without looking inside brackets.
+pub fn Source.find_outer(self, span: Span, wanted: fn(Int) -> Bool) -> Int? {
+  var at = span.start
+  while at < span.end {
+    if wanted(at) { return at }
+    at = @after(at)
+  }
+
+  none
+}
+
+pub fn Source.has_outer(self, span: Span, texts: [Str]) -> Bool {
+  @find_outer(span, at => @reads_any(at, texts)) is not none
+}
+
+// Splits the span at each separator that isn't inside brackets.
+pub fn Source.split(self, span: Span, separator: Str) -> List<Span> {
+  var parts = List<Span>(), start = span.start
+  while @find_outer(Span { start, end: span.end }, at => @reads(at, separator)) is some(end) {
+    parts.push(Span { start, end })
+    start = end + 1
+  }
+
+  parts.push(Span { start, end: span.end })
+  parts
+}
