@@ -45,6 +45,12 @@ pub fn Source.is_member_access(self, at: Int) -> Bool {
   @reads_any(at, [".", "?.", "::"]) or (@language is :c and @reads(at, "->"))
 }
 
+pub fn Source.is_assignment(self, at: Int) -> Bool {
+  @kind(at) == :symbol
+    and @text(at).ends_with("=")
+    and not @reads_any(at, ["==", "!=", "===", "!==", "<=", ">="])
+}
+
 pub fn Source.starts_line(self, at: Int) -> Bool {
   at == 0 or @tokens[at - 1].last_line < @tokens[at].line
 }

@@ -1,0 +1,85 @@
+// These tests run the real main on a simulated machine.
+import server/scenarios { CommandResult, run_command, write_file }
+
+const files = [
+  ("flags.csv", "flag,staging,production\nbeta,on,25%\n"),
+  ("clean.js", "if (isEnabled('beta')) go()\n"),
+  ("typo.js", "\nx = isEnabled('btea')\n"),
+]
+
+fn with_tool(scene: fn()) {
+  scenarios.run(main, autostart: false, files: files.map(x => (x.0, x.1.bytes)), scene)
+}
+
+fn unknown(place: Str, name: Str) -> Text {
+  "{place}: unknown flag: \"{name}\" isn't in the register\n"
+}
+
+fn refusal(message: Str) -> CommandResult {
+  CommandResult { exit_code: 2, stderr: "staleflags: {message}\n" }
+}
+
+test "the exit code says whether anything was found" with scenarios {
+  with_tool(() => {
+    expect run_command("flags.csv clean.js") == CommandResult {}
+    expect run_command("flags.csv clean.js typo.js")
+      == CommandResult { exit_code: 1, stdout: unknown("typo.js:2", "btea") }
+  })
+}
+
+test "a folder is searched for source files, and each is checked once" with scenarios {
+  with_tool(() => {
+    for name in ["a.go", "lib/b.rs", "notes.txt", ".git/c.js", "lib/node_modules/d.js"] {
+      write_file("src/{name}", `isEnabled("x")`)
+    }
+
+    expect run_command("flags.csv src/ ./src/a.go").stdout
+      == unknown("src/a.go:1", "x") + unknown("src/lib/b.rs:1", "x")
+  })
+}
+
+test "options say how flags are tested, and in what language" with scenarios {
+  with_tool(() => {
+    write_file("a.txt", `isEnabled("x"); on("y"); flags.z`)
+    expect run_command("flags.csv a.txt --language java --call on --prefix flags.").stdout
+      == unknown("a.txt:1", "y") + unknown("a.txt:1", "z")
+  })
+}
+
+test "what can't be checked is reported" with scenarios {
+  with_tool(() => {
+    write_file("bad.csv", "flag,production\nx,maybe")
+    write_file("docs/a.txt", "")
+    write_file("deep.js", "`$\{".repeat(2000))
+    expect run_command("bad.csv clean.js") == refusal(
+      `bad.csv:2: the state for production is "maybe", but has to be on, off, partial or a percentage`
+    )
+
+    expect run_command("no.csv clean.js") == refusal("no.csv: no such file or folder")
+    expect run_command("flags.csv no.js") == refusal("no.js: no such file or folder")
+    expect run_command("flags.csv docs") == refusal("docs: there are no source files in it")
+    expect run_command("flags.csv deep.js")
+      == refusal("deep.js: not checked: it's nested too deeply")
+    expect run_command("flags.csv docs/a.txt")
+      == refusal("docs/a.txt: its extension isn't known, so pass --language")
+
+    expect run_command("flags.csv").exit_code == 2
+  })
+}
+
+test "the files after a damaged one are still checked" with scenarios {
+  with_tool(() => {
+    write_file("bad.js", "\nif (a) \{")
+    expect run_command("flags.csv bad.js typo.js") == CommandResult {
+      ..refusal("bad.js:2: not checked: this \{ isn't closed"),
+      stdout: unknown("typo.js:2", "btea"),
+    }
+  })
+}
+
+test "control characters in the source don't reach the terminal" with scenarios {
+  with_tool(() => {
+    write_file("a.js", "isEnabled('\u{1b}[2J')")
+    expect run_command("flags.csv a.js").stdout == unknown("a.js:1", "\u{fffd}[2J")
+  })
+}
