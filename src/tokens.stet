@@ -88,3 +88,7 @@ pub fn Source.split(self, span: Span, separator: Str) -> List<Span> {
   parts.push(Span { start, end: span.end })
   parts
 }
+
+pub fn Source.are_compiled_together(self, first: Int, second: Int) -> Bool {
+  @tokens[first].section == @tokens[second].section
+}

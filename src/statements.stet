@@ -1,0 +1,271 @@
+// Groups tokens into statements, as far as branches need.
+//
+// This knows no language's full grammar, so it errs in one direction. Where it can't tell where a
+// statement ends, it ends it early and marks it as cut, and what it doesn't understand is plain
+// code.
+import ./tokens { Source, Span }
+
+// `is_standalone` is false if the statement may be part of the one before it, as the `if` is in
+// `for (…) if (…) return`.
+pub data Statement { span: Span, form: Form, is_standalone: Bool, is_cut: Bool }
+
+pub type Form =
+  | plain(List<Block>)
+  | exit(List<Block>)  // return, throw, break, continue or goto
+  | branch(arms: List<Arm>, otherwise: Block?)
+  | repeat(Arm)
+  | label
+  | directive
+
+// The contents of a pair of brackets, or a body without braces.
+pub data Block { span: Span, statements: List<Statement> }
+
+// An `if`, an `else if` or a `while`. `header` is the condition with any statement before it, as in
+// Go's `if x := f(); x > 0`.
+pub data Arm { keyword: Int, header: Block, condition: Span, body: Block }
+
+// A part of a statement, and where it ends.
+type Parsed<T> { value: T, end: Int, is_cut: Bool }
+
+const headed_keywords: List<Text> = [
+  "if", "while", "for", "foreach", "await", "switch", "catch", "using", "lock", "synchronized",
+  "with",
+]
+
+// A line break beside one of these doesn't end a statement.
+const joining_words: List<Text> = [
+  "new", "await", "yield", "typeof", "void", "delete", "throw", "instanceof", "in", "of", "as",
+  "satisfies", "extends", "keyof", "async", "function", "class", "else", "do",
+]
+
+fn begins_exit(source: Source, at: Int) -> Bool {
+  source.is_keyword(at, ["return", "break", "continue"])
+    or (source.language is :c | :csharp | :go and source.is_keyword(at, ["goto"]))
+    or (source.language is not :go | :rust and source.is_keyword(at, ["throw"]))
+}
+
+fn begins_case(source: Source, at: Int) -> Bool {
+  source.language is not :rust
+    and (source.is_keyword(at, ["case"])
+      or (source.is_keyword(at, ["default"]) and source.reads_any(at + 1, [":", "->"])))
+}
+
+// Says whether the line break before `at` may end a statement.
+fn may_end_line(source: Source, at: Int) -> Bool {
+  last = at - 1
+  is_after_header =
+    source.reads(last, ")") and source.is_keyword(source.tokens[last].partner - 1, headed_keywords)
+
+  is_after_operator =
+    source.kind(last) == :symbol and not source.reads_any(last, ["++", "--", ">", ">>", "!"])
+
+  if is_after_header or is_after_operator or source.is_keyword(last, joining_words) { return false }
+  if source.language is :go or source.is_keyword(last, ["return", "break", "continue"]) {
+    return true
+  }
+
+  match source.tokens[at].kind {
+    :symbol => source.reads_any(at, ["++", "--", "!", "~", "@", "#"])
+    :open => source.reads(at, "\{") and source.language is :javascript
+    else => true
+  }
+}
+
+// Says whether a statement that stops before `at`, without a semicolon, certainly ends there.
+fn is_certain_end(source: Source, at: Int) -> Bool {
+  source.reads(at, "else")
+    or (not source.language.needs_semicolons
+      and source.starts_line(at)
+      and may_end_line(source, at)
+      and source.kind(at) == :word
+      and not source.reads_any(at - 1, [">", ">>", "!"])
+      and not source.reads_any(at, ["instanceof", "in", "of", "as", "satisfies", "extends"]))
+}
+
+fn parse_plain(source: Source, span: Span) -> Parsed<Form> {
+  is_exit = begins_exit(source, span.start)
+  stops_at_lines = not (is_exit and source.language.needs_semicolons)
+  var blocks = List<Block>(), at = span.start, is_cut = false
+  loop {
+    current = at
+    at = source.after(current)
+    if source.kind(current) == :open { blocks.push(parse_block(source, source.inside(current))) }
+    if at >= span.end or source.reads(current, ";") { break }
+
+    if not is_exit
+        and source.reads(current, "\{")
+        and not source.reads_any(at, [";", ".", ",", "catch", "finally"]) {
+      is_cut = source.kind(at) != :word and current != span.start
+      break
+    }
+
+    if source.is_keyword(at, ["if", "else"])
+        or begins_case(source, at)
+        or source.kind(at) == :directive
+        or (stops_at_lines and source.starts_line(at) and may_end_line(source, at)) {
+      is_cut = not is_certain_end(source, at)
+      break
+    }
+  }
+
+  Parsed { value: if is_exit { :exit(blocks) } else { :plain(blocks) }, end: at, is_cut }
+}
+
+// `owner` is the keyword of the whole statement.
+fn parse_body(source: Source, owner: Int, span: Span) -> Parsed<Block>? {
+  if span.is_empty() or not source.are_compiled_together(owner, span.start) { return none }
+  if source.reads(span.start, "\{") {
+    inside = source.inside(span.start)
+    if not source.are_compiled_together(owner, inside.end) { return none }
+    return Parsed { value: parse_block(source, inside), end: inside.end + 1, is_cut: false }
+  }
+
+  if source.kind(span.start) == :directive or label_end(source, span) is not none { return none }
+  statement = parse_statement(source, span, is_standalone: true)
+
+  // An `else` after an `if` that wasn't understood mustn't be given to the `if` around it.
+  is_cut = statement.is_cut or (statement.form is :plain(_) and source.reads(span.start, "if"))
+  Parsed {
+    end: statement.span.end,
+    is_cut,
+    value: Block { span: statement.span, statements: [statement] },
+  }
+}
+
+// Finds the brace that ends a condition in Go or Rust. A condition can have braces of its own, and
+// then this gives up.
+fn find_body_brace(source: Source, span: Span) -> Int? {
+  brace = try source.find_outer(span, at => {
+    source.reads_any(at, ["\{", "=>"]) or source.is_keyword(at, [
+      "if", "match", "unsafe", "async", "loop", "func", "struct", "interface",
+    ])
+  })
+
+  if not source.reads(brace, "\{") { return none }
+  next = source.after(brace)
+  if next >= span.end or source.kind(next) == :word or source.reads_any(next, [";", ","]) {
+    return brace
+  }
+
+  may_continue =
+    source.language is :rust and source.reads_any(next, ["\{", "&&", "||", ".", "==", "!="])
+  if source.starts_line(next) and not may_continue { brace } else { none }
+}
+
+// Returns the header after the keyword that begins the span, and where the body starts.
+fn find_header(source: Source, span: Span) -> (Span, Int)? {
+  start = span.start + 1
+  if not source.language.has_parenthesized_conditions {
+    brace = try find_body_brace(source, Span { start, end: span.end })
+    return (Span { start, end: brace }, brace)
+  }
+
+  open = if source.reads(start, "constexpr") { start + 1 } else { start }
+  if source.reads(open, "(") { (source.inside(open), source.after(open)) } else { none }
+}
+
+fn arm_of(source: Source, keyword: Int, header: Span, take body: Block) -> Arm {
+  parts = source.split(header, ";")
+  Arm { keyword, header: parse_block(source, header), condition: parts[parts.size - 1], body }
+}
+
+fn parse_arm(source: Source, owner: Int, span: Span) -> Parsed<Arm>? {
+  if not source.are_compiled_together(owner, span.start) { return none }
+  (header, body_start) = try find_header(source, span)
+  if header.is_empty() { return none }
+  Parsed { value, end, is_cut } =
+    try parse_body(source, owner, Span { start: body_start, end: span.end })
+  Parsed { value: arm_of(source, span.start, header, value), end, is_cut }
+}
+
+fn parse_branch(source: Source, span: Span) -> Parsed<Form>? {
+  first = try parse_arm(source, span.start, span)
+  var end = first.end, is_cut = first.is_cut, otherwise: Block? = none
+  var arms: List<Arm> = [take first.value]
+  while not is_cut and otherwise is none and end < span.end and source.reads(end, "else") {
+    rest = Span { start: end + 1, end: span.end }
+    is_cut = true
+    if source.reads(rest.start, "if") {
+      arm = parse_arm(source, span.start, rest) else break
+      (end, is_cut) = (arm.end, arm.is_cut)
+      arms.push(take arm.value)
+    } else {
+      body = parse_body(source, span.start, rest) else break
+      (end, is_cut) = (body.end, body.is_cut)
+      otherwise = take body.value
+    }
+  }
+
+  Parsed { value: :branch(arms, otherwise), end, is_cut }
+}
+
+fn parse_loop(source: Source, span: Span) -> Parsed<Form>? {
+  (header, body_start) = try find_header(source, span)
+  if header.is_empty() or source.has_outer(header, [";"]) { return none }
+  if source.language is :go and source.has_outer(header, ["range"]) { return none }
+
+  // The `while` of a do-while has no body, and JavaScript needs no semicolon to show that.
+  follows_do = source.reads(span.start - 1, "}")
+    and source.reads(source.tokens[span.start - 1].partner - 1, "do")
+
+  if follows_do or (source.language is :javascript and not source.reads(body_start, "\{")) {
+    nothing = Block { span: Span { start: body_start, end: body_start }, statements: [] }
+    arm = arm_of(source, span.start, header, nothing)
+    return Parsed { value: :repeat(arm), end: body_start, is_cut: not follows_do }
+  }
+
+  Parsed { value, end, is_cut } = try parse_arm(source, span.start, span)
+  Parsed { value: :repeat(value), end, is_cut }
+}
+
+fn label_end(source: Source, span: Span) -> Int? {
+  if begins_case(source, span.start) {
+    return (try source.find_outer(span, at => source.reads_any(at, [":", "->", ";"]))) + 1
+  }
+
+  if source.kind(span.start) == :word and source.reads(span.start + 1, ":") {
+    span.start + 2
+  } else {
+    none
+  }
+}
+
+fn parse_special(source: Source, span: Span) -> Parsed<Form>? {
+  at = span.start
+  if source.kind(at) == :directive {
+    return Parsed { value: :directive, end: at + 1, is_cut: true }
+  }
+
+  // A named label is part of the next statement, since `break name` leaves that statement.
+  if label_end(source, span) is some(end) {
+    return Parsed { value: :label, end, is_cut: not begins_case(source, at) }
+  }
+
+  if source.is_keyword(at, ["if"]) { return parse_branch(source, span) }
+  if source.is_keyword(at, [if source.language is :go { "for" } else { "while" }]) {
+    return parse_loop(source, span)
+  }
+
+  none
+}
+
+// Reads the statement at the start of the span.
+fn parse_statement(source: Source, span: Span, is_standalone: Bool) -> Statement {
+  max_depth 1000
+
+  parsed = parse_special(source, span) else parse_plain(source, span)
+  Parsed { value, end, is_cut } = take parsed
+  Statement { span: Span { start: span.start, end }, form: value, is_standalone, is_cut }
+}
+
+pub fn parse_block(source: Source, span: Span) -> Block {
+  var statements = List<Statement>(), at = span.start, is_standalone = true
+  while at < span.end {
+    statement = parse_statement(source, Span { start: at, end: span.end }, is_standalone)
+    at = statement.span.end
+    is_standalone = not statement.is_cut
+    statements.push(statement)
+  }
+
+  Block { span, statements }
+}
