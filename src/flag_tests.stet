@@ -60,9 +60,8 @@ fn read_call(source: Source, at: Int, calls: [Pattern]) -> FlagTest? {
     return none
   }
 
-  quoted = source.text(at + 2)
   FlagTest {
-    name: quoted[1..quoted.size - 1].utf8_lossy(),
+    name: source.unquoted(at + 2).utf8_lossy(),
     span: Span { start: receiver_start(source, at), end: source.after(at + 1) },
   }
 }

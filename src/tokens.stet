@@ -92,3 +92,35 @@ pub fn Source.split(self, span: Span, separator: Str) -> List<Span> {
 pub fn Source.are_compiled_together(self, first: Int, second: Int) -> Bool {
   @tokens[first].section == @tokens[second].section
 }
+
+pub fn Source.unquoted(self, at: Int) -> [u8] {
+  text = @text(at)
+  if @kind(at) == :string { text[1..text.size - 1] } else { text }
+}
+
+pub fn Source.read_the_same(self, first: Span, second: Span) -> Bool {
+  size = first.end - first.start
+  if second.end - second.start != size { return false }
+  for offset in 0..size {
+    if @text(first.start + offset) != @text(second.start + offset) { return false }
+  }
+
+  true
+}
+
+// Writes the span without its comments, and on one line. Line breaks are kept only beside
+// directives and inside braces, where they may end statements.
+pub fn Source.excerpt(self, span: Span) -> Text {
+  var text = "", depth = 0
+  for at in span.start..span.end {
+    if at > span.start and @tokens[at - 1].end < @tokens[at].start {
+      keeps_break = depth > 0 or @kind(at) == :directive or @kind(at - 1) == :directive
+      text += if keeps_break and @starts_line(at) { "\n" } else { " " }
+    }
+
+    if @reads(at, "\{") { depth += 1 } else if @reads(at, "}") { depth -= 1 }
+    text += @text(at).utf8_lossy()
+  }
+
+  text
+}

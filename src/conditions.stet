@@ -1,0 +1,209 @@
+// Turns a condition's tokens into a formula, and a formula back into source code.
+import ./flag_tests { FlagTest }
+import ./logic { Formula, Term, negate }
+import ./operands { Memory, Remembered, TestIndex, is_pure, is_pure_test }
+import ./register { Register }
+import ./tokens { Source, Span }
+
+// Reads the conditions of one file. A term's id is its index in `terms`.
+pub type ConditionReader {
+  source: read Source,
+  register: read Register,
+  pub readonly tests: TestIndex,
+  terms: List<Span> = [],
+  pub readonly settled_count: Int = 0,  // how many tests have been replaced by their values
+}
+
+pub fn ConditionReader.new(
+  source: Source,
+  register: Register,
+  tests: [FlagTest],
+) -> ConditionReader {
+  ConditionReader { source, register, tests: Map.of(tests, test => (test.span.start, test)) }
+}
+
+// Says whether `<` opens template arguments with a logical operator in them, as in `f<a || b>(x)`.
+fn opens_logical_template(source: Source, at: Int, end: Int) -> Bool {
+  if not (source.language is :c and source.reads(at, "<")) { return false }
+  if source.tokens[at - 1].end < source.tokens[at].start { return false }
+  close = source.find_outer(Span { start: at + 1, end }, next => source.reads_any(next, ["<", ">"]))
+    else return false
+
+  source.reads(close, ">")
+    and source.has_outer(Span { start: at, end: close }, ["&&", "||"])
+    and (close + 1 == end or source.reads_any(close + 1, ["(", "\{", "::", "&&", "||"]))
+}
+
+// Says whether the span has an operator that binds less tightly than `||`, or that may.
+fn is_loose(source: Source, span: Span) -> Bool {
+  operator = source.find_outer(span, at => {
+    source.reads_any(at, [":", ",", ";", "=>", "??", "..", "..="])
+      or source.is_assignment(at)
+      or source.is_keyword(at, ["let", "and", "or", "yield", "throw", "return"])
+      or opens_logical_template(source, at, span.end)
+  })
+
+  operator is not none
+}
+
+// Says whether a `!` before the span would apply to all of it, unlike in `!a == b`.
+fn is_tight(source: Source, span: Span) -> Bool {
+  operator = source.find_outer(span, at => match source.tokens[at].kind {
+    :symbol => not source.is_member_access(at)
+    :open => false
+    else => at > span.start and not source.is_member_access(at - 1)
+  })
+
+  not span.is_empty() and operator is none
+}
+
+// A part that's empty or ends with an operator shows that `&&` or `||` meant something else, such
+// as a reference or a closure.
+fn is_whole_operand(source: Source, span: Span) -> Bool {
+  last = span.end - 1
+  not span.is_empty()
+    and (source.kind(last) != :symbol or source.reads_any(last, ["!", "?", "++", "--", ">", ">>"]))
+}
+
+fn ConditionReader.opaque_term(edit self, span: Span, edit memory: Memory) -> Formula {
+  memory.forget_after(@source, @tests, span)
+  @terms.push(span)
+  :term(Term { id: @terms.size - 1, has_effect: true })
+}
+
+fn ConditionReader.pure_term(
+  edit self,
+  span: Span,
+  is_flag_test: Bool,
+  edit memory: Memory,
+) -> Formula {
+  if memory.recall(@source, span) is some(id) { return :term(Term { id, has_effect: false }) }
+  id = @terms.size
+  @terms.push(span)
+  memory.remember(Remembered { id, span, is_flag_test })
+  :term(Term { id, has_effect: false })
+}
+
+fn ConditionReader.flag_term(edit self, test: FlagTest, edit memory: Memory) -> Formula {
+  only_asks = is_pure_test(@source, test)
+  if @register.settled_value(test.name) is some(value) {
+    if not only_asks { memory.forget_after(@source, @tests, test.span) }
+    @settled_count += 1
+    return :constant(value)
+  }
+
+  if only_asks {
+    @pure_term(test.span, true, edit memory)
+  } else {
+    @opaque_term(test.span, edit memory)
+  }
+}
+
+fn truth_value(source: Source, span: Span) -> Bool? {
+  if span.end != span.start + 1 or not source.reads_any(span.start, ["true", "false"]) {
+    return none
+  }
+
+  source.reads(span.start, "true")
+}
+
+fn ConditionReader.read_operand(edit self, span: Span, edit memory: Memory) -> Formula {
+  if truth_value(@source, span) is some(value) { return :constant(value) }
+  if @tests.get(span.start) is some(test) {
+    operator = test.span.end
+    if operator == span.end { return @flag_term(test, edit memory) }
+    if @source.reads_any(operator, ["==", "===", "!=", "!=="])
+        and truth_value(@source, Span { start: operator + 1, end: span.end }) is some(value) {
+      asks_if_on = value == @source.text(operator).starts_with("=")
+      flag = @flag_term(test, edit memory)
+      return if asks_if_on { flag } else { negate(flag) }
+    }
+  }
+
+  if is_pure(@source, span) {
+    @pure_term(span, false, edit memory)
+  } else {
+    @opaque_term(span, edit memory)
+  }
+}
+
+// Builds a balanced tree, so that a long chain doesn't make a deep recursion.
+fn ConditionReader.read_chain(
+  edit self,
+  parts: [Span],
+  operator: Str,
+  edit memory: Memory,
+) -> Formula {
+  if parts.size == 1 { return @read_expression(parts[0], edit memory) }
+  middle = parts.size.ceil_div(2)
+  left = @read_chain(parts[..middle], operator, edit memory)
+  right = @read_chain(parts[middle..], operator, edit memory)
+  if operator == "&&" { :both(left, right) } else { :either(left, right) }
+}
+
+fn ConditionReader.read_expression(edit self, span: Span, edit memory: Memory) -> Formula {
+  max_depth 1000
+
+  if span.is_empty() or is_loose(@source, span) { return @opaque_term(span, edit memory) }
+  for operator in ["||", "&&"] {
+    parts = @source.split(span, operator)
+    if parts.size == 1 { continue }
+    if not parts.all(part => is_whole_operand(@source, part)) {
+      return @opaque_term(span, edit memory)
+    }
+
+    return @read_chain(parts, operator, edit memory)
+  }
+
+  var start = span.start
+  while start < span.end and @source.reads(start, "!") { start += 1 }
+  if start > span.start and is_tight(@source, Span { start, end: span.end }) {
+    inner = @read_expression(Span { start, end: span.end }, edit memory)
+    return if (start - span.start) % 2 == 1 { negate(inner) } else { inner }
+  }
+
+  is_group = @source.reads(span.start, "(") and @source.after(span.start) == span.end
+  if is_group {
+    return @read_expression(@source.inside(span.start), edit memory)
+  }
+
+  @read_operand(span, edit memory)
+}
+
+// Settled flags become constants. `memory` ends up as it is after the condition has run.
+pub fn ConditionReader.read(edit self, span: Span, edit memory: Memory) -> Formula {
+  for at in span.start..span.end {
+    if @source.kind(at) == :directive { return @opaque_term(span, edit memory) }
+  }
+
+  @read_expression(span, edit memory)
+}
+
+type Parent = nothing | negation | both | either
+
+fn term_needs_parentheses(source: Source, span: Span, parent: Parent) -> Bool {
+  is_loose(source, span)
+    or source.has_outer(span, ["&&", "||", "\{"])
+    or (parent is :negation and not is_tight(source, span))
+}
+
+fn ConditionReader.write_under(self, formula: Formula, parent: Parent) -> Text {
+  (text, needs_parentheses) = match formula {
+    :constant(value) => ("{value}", false)
+    :term(term) => {
+      span = @terms[term.id]
+      (@source.excerpt(span), term_needs_parentheses(@source, span, parent))
+    }
+    :negation(inner) => ("!{@write_under(inner, :negation)}", false)
+    :both(left, right) =>
+      ("{@write_under(left, :both)} && {@write_under(right, :both)}", parent is :negation | :either)
+    :either(left, right) => (
+      "{@write_under(left, :either)} || {@write_under(right, :either)}",
+      parent is :negation | :both,
+    )
+  }
+
+  if needs_parentheses { "({text})" } else { text }
+}
+
+pub fn ConditionReader.write(self, formula: Formula) -> Text { @write_under(formula, :nothing) }

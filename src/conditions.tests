@@ -1,0 +1,74 @@
+import ./flag_tests { Syntax, find_flag_tests }
+import ./language { Language }
+import ./lexer { tokenize }
+import ./register as registers
+
+// ON, OFF and BETA stand for tests of a flag that's on, one that's off and one that's in rollout.
+fn simplified(condition: Str, language: Language = :javascript) -> Text {
+  code = condition
+    .replace("ON", `isEnabled("on")`)
+    .replace("OFF", `isEnabled("off")`)
+    .replace("BETA", `isEnabled("beta")`)
+
+  flags = registers.parse("flag,production\non,on\noff,off\nbeta,10%")
+  source = tokenize(code, language)
+  var reader = ConditionReader(source, flags, find_flag_tests(source, Syntax {}))
+  var memory = Memory(), facts = List<Formula>()
+  formula = reader.read(source.whole(), edit memory)
+  reader.write(logic.simplify(formula, edit facts))
+    .replace(`isEnabled("on")`, "ON")
+    .replace(`isEnabled("off")`, "OFF")
+    .replace(`isEnabled("beta")`, "BETA")
+}
+
+// A condition that isn't taken apart is one term, which is written in parentheses.
+fn is_left_alone(condition: Str, language: Language = :javascript) -> Bool {
+  written = simplified(condition, language)
+  written == condition or written == "({condition})"
+}
+
+test "settled flags are replaced, and others are not" {
+  expect simplified("ON && BETA") == "BETA"
+  expect simplified("!ON || a.b > 1") == "a.b > 1"
+  expect simplified(each("ON === true", "OFF != true", "OFF == false", "!!(ON)")) == "true"
+  expect simplified(`app.flags.isEnabled("off", user())`) == "false"
+  expect is_left_alone(`isEnabled("unknown")`)
+}
+
+test "precedence is kept" {
+  expect simplified("a || b && OFF") == "a"
+  expect simplified("(a || b) && ON && c") == "(a || b) && c"
+  expect simplified("a && ON && b || c") == "(a && b) || c"
+  expect simplified("!(ON && a == b)") == "!(a == b)"
+  expect simplified("!(OFF || !a == b)") == "!(!a == b)"
+  expect simplified("!(ON && !a instanceof B)") == "!(!a instanceof B)"
+  expect simplified("(a ? b : c) && ON && (d = e)") == "(a ? b : c) && (d = e)"
+  expect simplified(`ON && (a == T{})`, :go) == `(a == T{})`
+}
+
+test "a flag under any other operator is left alone" {
+  expect is_left_alone(each("OFF && a ? b : c", "OFF && a, b", "a = b && OFF", "!ON == a", "f(ON)"))
+  expect is_left_alone(each("a?.ON", "ON.value", "OFF || a ?? b", "ON == true + 1"))
+  expect is_left_alone(each("OFF && a or b", "OFF && f<a || b>(x)", "OFF &&\n#if X\na\n#endif"), :c)
+  expect is_left_alone(each("let A(a) = b && ON", "ON && a == &&b"), :rust)
+}
+
+test "an operand that's repeated has the same value, unless something ran in between" {
+  expect simplified("a.b[0] && c && !a.b[0]") == "false"
+  expect simplified("BETA && f() && BETA") == "BETA && f()"
+  expect is_left_alone(each("a && f() && !a", "f() && !f()", "a++ && !a++", "await a || !await a"))
+  expect is_left_alone(`isEnabled("beta", u) && (u = v) && !isEnabled("beta", u)`)
+  expect is_left_alone(`isEnabled("beta", f()) && !isEnabled("beta", f())`)
+  expect is_left_alone(`isEnabled("beta", u) && !isEnabled("beta", v)`)
+  expect is_left_alone("in >> x && !(in >> x)", :c)
+}
+
+test "a call that would have run is kept" {
+  expect simplified("save() && OFF || a") == "(save() && false) || a"
+  expect simplified("OFF && save() || a") == "a"
+}
+
+test "comments and line breaks are dropped, except for line breaks between statements" {
+  expect simplified("ON && a // why\n  > 1") == "a > 1"
+  expect simplified("ON && f(() => \{ a\nb })") == "f(() => \{ a\nb })"
+}

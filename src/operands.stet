@@ -1,0 +1,86 @@
+// Decides when two operands that read the same must have the same value.
+//
+// The logic assumes that terms with the same id are equal. So an operand shares an id with an
+// earlier one only while nothing that ran between them could have changed it.
+import ./flag_tests { FlagTest }
+import ./tokens { Source, Span }
+
+const harmless_symbols: List<Text> = [
+  ".", "?.", "::", "->", "==", "!=", "===", "!==", "<", ">", "<=", ">=", "+", "-", "*", "/", "%",
+  "&", "|", "^", "!", "~", "&&", "||",
+]
+
+// Says whether the span only reads and compares. Anything that isn't understood may have an effect.
+pub fn is_pure(source: Source, span: Span) -> Bool {
+  for at in span.start..span.end {
+    follows_operator = at == span.start or source.tokens[at - 1].kind is :symbol | :open
+    is_harmless = match source.tokens[at].kind {
+      :word | :number | :string => follows_operator and not source.reads(at, "await")
+      :symbol => harmless_symbols.any(symbol => source.reads(at, symbol))
+
+      // `f<T>(…)`, `f!(…)` and `f?.(…)` are calls too.
+      :open if source.reads(at, "(") =>
+        at == span.start or (follows_operator and not source.reads_any(at - 1, [">", "!", "?."]))
+      :open => source.reads(at, "[")
+      :close => true
+      :literal | :directive => false
+    }
+
+    if not is_harmless { return false }
+  }
+
+  true
+}
+
+// Says whether a test does nothing but ask, unlike `isEnabled("beta", nextUser())`.
+pub fn is_pure_test(source: Source, test: FlagTest) -> Bool {
+  last = test.span.end - 1
+  if not source.reads(last, ")") { return is_pure(source, test.span) }
+  open = source.tokens[last].partner
+  is_pure(source, Span { start: test.span.start, end: open })
+    and source.split(source.inside(open), ",").all(argument => is_pure(source, argument))
+}
+
+// A file's flag tests, each under the index of its first token.
+pub type TestIndex = Map<Int, FlagTest>
+
+pub data Remembered { id: Int, span: Span, is_flag_test: Bool }
+
+// The operands whose values can't have changed since they were read.
+pub type Memory { operands: List<Remembered> = [] }
+
+pub fn Memory.new() -> Memory { Memory {} }
+
+pub fn Memory.remember(edit self, operand: Remembered) { @operands.push(operand) }
+
+pub fn Memory.recall(self, source: Source, span: Span) -> Int? {
+  @operands.first_where(operand => source.read_the_same(operand.span, span))?.id
+}
+
+// Says whether the code names the test's flag, receiver or arguments, other than to test a flag.
+fn may_disturb(source: Source, tests: TestIndex, code: Span, test: Span) -> Bool {
+  var names = List<[u8]>()
+  for at in test.start..test.end {
+    if source.tokens[at].kind is :word | :string { names.push(source.unquoted(at)) }
+  }
+
+  var at = code.start
+  while at < code.end {
+    if tests.get(at) is some(other) and is_pure_test(source, other) {
+      at = other.span.end
+    } else if names.has(source.unquoted(at)) {
+      return true
+    } else {
+      at += 1
+    }
+  }
+
+  false
+}
+
+// Any code may change a variable, through a call or an alias. A flag is taken to be steadier.
+pub fn Memory.forget_after(edit self, source: Source, tests: TestIndex, code: Span) {
+  @operands.retain(operand => {
+    operand.is_flag_test and not may_disturb(source, tests, code, operand.span)
+  })
+}
