@@ -1,8 +1,10 @@
 // Checks source files against a register, and words what it finds.
+import ./analysis { Finding, analyze }
 import ./flag_tests { Syntax, find_flag_tests }
 import ./language { Language }
 import ./lexer
 import ./register { Register }
+import ./wording { describe }
 
 pub type Checker { register: Register, syntax: Syntax, pub readonly finding_count: Int = 0 }
 
@@ -10,16 +12,17 @@ pub fn Checker.new(take register: Register, take syntax: Syntax) -> Checker {
   Checker { register, syntax }
 }
 
-// Returns the lines of the report for one file.
+// Returns the report's entries for one file, in the file's order.
 pub fn Checker.check(edit self, file_name: Str, bytes: [u8], language: Language) -> List<Text> {
   source = lexer.tokenize(bytes, language)
-  var lines = List<Text>()
-  for test in find_flag_tests(source, @syntax) {
+  tests = find_flag_tests(source, @syntax)
+  var findings = analyze(source, @register, tests)
+  for test in tests {
     if @register.flags.has(test.name) { continue }
-    line = source.tokens[test.span.start].line
-    lines.push("{file_name}:{line}: unknown flag: \"{test.name}\" isn't in the register")
+    findings.push(Finding { span: test.span, kind: :unknown_flag(test.name) })
   }
 
-  @finding_count += lines.size
-  lines
+  findings.sort_by_int(finding => finding.span.start)
+  @finding_count += findings.size
+  findings.map(finding => "{file_name}:{describe(source, finding)}")
 }

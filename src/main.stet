@@ -119,13 +119,16 @@ fn list_sources(options: Options, edit problems: Problems) -> List<SourceFile> {
   files
 }
 
-// Source code may hold characters that a terminal would act on.
-fn print_lines(lines: [Text]) {
-  for line in lines { Console.print(printf.replace_control_chars(line)) }
+// Source code may hold characters that a terminal would act on. An entry's later lines are
+// indented, so that they can't pass for entries.
+fn print_entries(entries: [Text]) {
+  for entry in entries {
+    Console.print(entry.lines().map(line => printf.replace_control_chars(line)).join("\n    "))
+  }
 }
 
 fn check_file(file: SourceFile, edit checker: Checker, edit problems: Problems) {
-  lines = checker.check(file.name, io.read(file.path), file.language) catch e {
+  entries = checker.check(file.name, io.read(file.path), file.language) catch e {
     return problems.report(match e {
       InvalidSource(invalid) => "{file.name}:{invalid.line}: not checked: {invalid.reason}"
       TooDeep(_) => "{file.name}: not checked: it's nested too deeply"
@@ -133,7 +136,7 @@ fn check_file(file: SourceFile, edit checker: Checker, edit problems: Problems) 
     })
   }
 
-  print_lines(lines)
+  print_entries(entries)
 }
 
 fn main() -> u8 {

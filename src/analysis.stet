@@ -1,0 +1,152 @@
+// Walks a file's statements, and simplifies each condition by what's known where it stands.
+import ./conditions { ConditionReader }
+import ./flag_tests { FlagTest }
+import ./jumps { can_be_jumped_into }
+import ./logic { Formula, decide, negate, simplify }
+import ./operands { Memory }
+import ./register { Register }
+import ./statements { Arm, Block, Statement, parse_block }
+import ./tokens { Source, Span }
+
+pub data Finding { span: Span, kind: FindingKind }
+
+// `remainder` is what's left of a decided condition that still has to run for its effects.
+pub type FindingKind =
+  | decided(value: Bool, remainder: Text?)
+  | simpler(Text)
+  | dead(Cause)
+  | unknown_flag(Text)
+
+// `keyword` is the token of the `if` or `while` that's responsible.
+pub type Cause = condition(keyword: Int, value: Bool)
+
+type Walker {
+  source: read Source,
+  reader: ConditionReader,
+  facts: List<Formula> = [],  // what the enclosing conditions imply
+  findings: List<Finding> = [],
+}
+
+// A condition that has been simplified, and its value if that's decided.
+type Verdict { formula: Formula, value: Bool? }
+
+// Says whether the statement runs its braces there and then. A function may be called much later,
+// and an open-ended loop may be waiting for a flag to change.
+fn runs_in_place(source: Source, statement: Statement) -> Bool {
+  start = statement.span.start
+  if source.reads(start, "for") {
+    header = if source.reads(start + 1, "(") { source.inside(start + 1) } else { statement.span }
+    clauses = source.split(header, ";")
+    return not source.reads(start + 1, "await")
+      and (source.has_outer(header, ["in", "of", ":", "range"])
+        or (clauses.size == 3 and not clauses[1].is_empty()))
+  }
+
+  source.reads_any(start, ["\{", "switch", "try", "foreach", "using", "lock", "synchronized"])
+    and not source.has_outer(statement.span, ["=>"])
+}
+
+fn Walker.report_dead(edit self, span: Span, cause: Cause) {
+  if not span.is_empty() { @findings.push(Finding { span, kind: :dead(cause) }) }
+}
+
+fn Walker.judge(edit self, arm: Arm, edit memory: Memory) -> Verdict {
+  // The header may hold callbacks that have branches of their own.
+  @walk_block(arm.header, Memory())
+  preamble = Span { start: arm.header.span.start, end: arm.condition.start }
+  if not preamble.is_empty() { memory.forget_after(@source, @reader.tests, preamble) }
+
+  settled_before = @reader.settled_count
+  original = @reader.read(arm.condition, edit memory)
+  formula = simplify(original, edit @facts)
+  value = decide(formula, @facts)
+  if @reader.settled_count > settled_before or formula != original {
+    text = @reader.write(formula)
+    kind: FindingKind = match value {
+      some(constant) => :decided(constant, if formula is :constant(_) { none } else { text })
+      none => :simpler(text)
+    }
+
+    @findings.push(Finding { span: arm.condition, kind })
+  }
+
+  Verdict { formula, value }
+}
+
+fn Walker.walk_arm(edit self, arm: Arm, verdict: Verdict, memory: Memory) {
+  if can_be_jumped_into(@source, arm.body.span) { return @walk_block(arm.body, Memory()) }
+  if verdict.value == false {
+    return @report_dead(arm.body.span, :condition(arm.keyword, false))
+  }
+
+  @facts.push(verdict.formula)
+  @walk_block(arm.body, memory)
+  _ = @facts.pop()
+}
+
+fn Walker.walk_branch(
+  edit self,
+  span: Span,
+  arms: [Arm],
+  otherwise: read Block?,
+  take memory: Memory,
+) {
+  for index, arm in arms {
+    verdict = @judge(arm, edit memory)
+    @walk_arm(arm, verdict, memory)
+    if verdict.value == true {
+      rest = if arms.get(index + 1) is some(next) {
+        Span { start: next.keyword, end: span.end }
+      } else {
+        otherwise?.span else return
+      }
+
+      if not can_be_jumped_into(@source, rest) { @report_dead(rest, :condition(arm.keyword, true)) }
+      return
+    }
+
+    @facts.push(negate(verdict.formula))
+  }
+
+  body = otherwise else return
+  @walk_block(body, if can_be_jumped_into(@source, body.span) { Memory() } else { memory })
+}
+
+fn Walker.walk_statement(edit self, statement: Statement, edit memory: Memory) {
+  before = copy memory
+  memory.forget_after(@source, @reader.tests, statement.span)
+  match statement.form {
+    :plain(blocks) | :exit(blocks) => {
+      is_in_place = not blocks.is_empty() and runs_in_place(@source, statement)
+      for block in blocks {
+        inherits = is_in_place and @source.reads(block.span.end, "}")
+        @walk_block(block, if inherits { memory } else { Memory() })
+      }
+    }
+    :branch(arms, otherwise) => {
+      fact_count = @facts.size
+      @walk_branch(statement.span, arms, otherwise, before)
+      @facts.truncate(fact_count)
+    }
+    :repeat(arm) => {
+      // Earlier iterations may have changed anything.
+      var fresh = Memory()
+      verdict = @judge(arm, edit fresh)
+      @walk_arm(arm, verdict, fresh)
+    }
+    :label | :directive => {}
+  }
+}
+
+fn Walker.walk_block(edit self, block: Block, take memory: Memory) {
+  for statement in block.statements {
+    if not statement.is_standalone { memory = Memory() }
+    @walk_statement(statement, edit memory)
+  }
+}
+
+pub fn analyze(source: Source, register: Register, tests: [FlagTest]) -> List<Finding> {
+  var walker = Walker { source, reader: ConditionReader(source, register, tests) }
+  walker.walk_block(parse_block(source, source.whole()), Memory())
+  take walker.findings
+}

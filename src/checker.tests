@@ -1,0 +1,116 @@
+import ./register as registers
+
+// ON, OFF and BETA stand for tests of a flag that's on, one that's off and one that's in rollout.
+const shorthands = [
+  ("ON", `isEnabled("on")`),
+  ("OFF", `isEnabled("off")`),
+  ("BETA", `isEnabled("beta")`),
+]
+
+fn new_checker() -> Checker {
+  Checker(registers.parse("flag,production\non,on\noff,off\nbeta,10%"), Syntax {})
+}
+
+fn report(language: Language, lines: [Str]) -> List<Text> {
+  var code = lines.join("\n"), checker = new_checker()
+  for (short, long) in shorthands { code = code.replace(short, long) }
+  var entries = checker.check("", code, language).map(entry => Text(entry[1..]))
+  for edit entry in entries {
+    for (short, long) in shorthands { entry = entry.replace(long, short) }
+  }
+
+  entries
+}
+
+fn dead_ranges(language: Language, lines: [Str]) -> Text {
+  report(language, lines)
+    .filter(entry => entry.contains(": dead code: "))
+    .map(entry => Text(entry.cut_text(": ").0))
+    .join(" ")
+}
+
+test "a settled flag kills one side of a branch" {
+  expect report(:java, ["if (ON) \{", "a();", "} else \{", "b();", "c();", "}"])
+    == ["1: always true: ON", "4-5: dead code: the condition on line 1 is always true"]
+
+  expect report(:go, ["if x := f(); OFF && x \{", "a()", "} else \{", "b()", "}"])
+    == ["1: always false: OFF && x", "2: dead code: the condition on line 1 is always false"]
+
+  expect dead_ranges(:rust, ["while OFF \{", "a();", "}"]) == "2"
+}
+
+test "an arm that's always taken kills all the later ones" {
+  code = ["if (a) \{", "} else if (ON) \{", "} else if (OFF) \{", "b();", "} else \{", "}", "c();"]
+  expect dead_ranges(:csharp, code) == "3-6"
+}
+
+test "a simpler condition is suggested" {
+  expect report(:c, ["if (ON && (a || OFF) && BETA) x();"])
+    == ["1: simplify: ON && (a || OFF) && BETA  ==>  a && BETA"]
+}
+
+test "a decided condition that makes a call says so" {
+  expect report(:c, ["if (save() && OFF) \{}"])
+    == ["1: always false: save() && OFF (keep its calls and effects: save() && false)"]
+}
+
+test "what isn't settled gets no finding" {
+  expect report(:c, ["if (BETA && !!(a)) x(); else y();", "while (true) z();"]).is_empty()
+  expect report(:c, [`if (isEnabled("new")) x(); else y();`])
+    == [`1: unknown flag: "new" isn't in the register`]
+}
+
+test "a range has columns if it shares a line with live code" {
+  expect dead_ranges(:c, ["if (false) a(); b();"]) == "1:12-1:15"
+  expect dead_ranges(:c, ["if (OFF) \{", "a();", "b(); } c();"]) == "2:1-3:4"
+}
+
+test "nothing more is reported inside dead code, except unknown flags" {
+  expect report(:c, ["if (OFF) \{", `if (ON && isEnabled("new")) a(); else b();`, "}"]).size == 3
+}
+
+test "branches are found inside functions, callbacks and conditions" {
+  expect dead_ranges(:javascript, ["class A \{ f() \{ g([() => \{ if (OFF)", "a()", "}]) } }"])
+    == "2"
+  expect dead_ranges(:javascript, ["if (xs.some(x => \{ if (OFF)", "a()", "})) b()"]) == "2"
+  expect dead_ranges(:rust, ["let x = if ON \{ 1 } else \{", "2", "};"]) == "2"
+}
+
+test "enclosing blocks and earlier arms decide a condition" {
+  expect dead_ranges(:c, ["if (BETA) \{ a(); if (!BETA)", "b();", "}"]) == "2"
+  expect dead_ranges(:c, ["if (BETA) a(); else if (BETA)", "b();"]) == "2"
+  expect dead_ranges(:c, ["if (a && b) x(); else if (a) \{ if (b)", "y();", "}"]) == "2"
+  expect report(:c, ["if (a || BETA) \{ if (!a) \{ if (BETA && c) x(); } }"])
+    == ["1: simplify: BETA && c  ==>  c"]
+}
+
+test "what's known of a flag reaches into blocks that run in place" {
+  opener =
+    each("\{", "for (x of xs) \{", "for (i = 0; i < n; i++) \{", "switch (x) \{ case 1:", "try \{")
+  expect dead_ranges(:javascript, ["if (BETA) \{ {opener} if (!BETA)", "a()", "} }"]) == "2"
+}
+
+test "what's known of a flag doesn't reach code that may run much later" {
+  opener = each("f = () => \{", "function f() \{", "while (x) \{", "for (;;) \{", "do \{")
+  expect report(:javascript, ["if (BETA) \{ {opener} if (!BETA) a() } }"]).is_empty()
+  expect report(:c, ["if (BETA) \{ for (;;) if (!BETA) break; }"]).is_empty()
+}
+
+test "a fact is dropped once something may have changed it" {
+  expect report(:c, ["if (a) \{ {each("a = 0;", "f();", "*p = 0;")} if (!a) x(); }"]).is_empty()
+  expect report(:c, ["if (a) \{} else if (f()) \{} else if (a) x();"]).is_empty()
+  expect report(:c, [`if (BETA) { disable("beta"); if (!BETA) x(); }`]).is_empty()
+  expect report(:go, [`if a { if a := f(); !a { x() } }`]).is_empty()
+  expect report(:c, [`if (a) { while (a) { f(); } }`, "if (a) \{} if (!a) x();"]).is_empty()
+  expect report(:java, [
+    `if (isEnabled("beta", u)) { for (X x : xs) { if (!isEnabled("beta", u)) a(); u = x; } }`,
+  ]).is_empty()
+}
+
+test "a block that can be jumped into isn't dead" {
+  expect dead_ranges(:c, ["if (OFF) \{", "failed: a();", "}"]) == ""
+  expect dead_ranges(:c, ["switch (x) \{ case 0: if (ON) a(); else \{", "case 1: b();", "} }"])
+    == ""
+  expect report(:c, [`if (BETA) { again: a(); if (!BETA) b(); }`]).is_empty()
+  expect dead_ranges(:c, ["if (OFF) \{", `switch (x) { case 1: a(); default: b(); }`, "}"]) == "2"
+}

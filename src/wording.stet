@@ -1,0 +1,55 @@
+// Words each finding as a line of the report, without the file's name.
+import ./analysis { Cause, Finding }
+import ./tokens { Source, Span }
+
+// Says whether there's nothing but braces and `else` from `at` to that end of the line.
+fn is_clear(source: Source, at: Int, step: Int, line: Int) -> Bool {
+  var next = at
+  while source.tokens.get(next) is some(token) and token.line <= line <= token.last_line {
+    if not source.reads_any(next, ["\{", "}", "else"]) { return false }
+    next += step
+  }
+
+  true
+}
+
+fn column(source: Source, position: Int) -> Int {
+  line_break = source.bytes[..position].find_last_where(byte => byte is '\n' | '\r')
+  position - (line_break else -1)
+}
+
+// Gives columns too if live code shares the first or last line, so that whole lines are never
+// called dead unless they are.
+fn dead_range(source: Source, span: Span) -> Text {
+  (first, last) = (source.tokens[span.start], source.tokens[span.end - 1])
+  if is_clear(source, span.start - 1, -1, first.line)
+      and is_clear(source, span.end, 1, last.last_line) {
+    return if first.line == last.last_line {
+      "{first.line}"
+    } else {
+      "{first.line}-{last.last_line}"
+    }
+  }
+
+  "{first.line}:{column(source, first.start)}-{last.last_line}:{column(source, last.end - 1)}"
+}
+
+fn explain(source: Source, cause: Cause) -> Text {
+  match cause {
+    :condition(keyword, value) =>
+      "the condition on line {source.tokens[keyword].line} is always {value}"
+  }
+}
+
+pub fn describe(source: Source, finding: Finding) -> Text {
+  line = source.tokens[finding.span.start].line
+  match finding.kind {
+    :decided(value, remainder) => {
+      warning = if remainder is some(text) { " (keep its calls and effects: {text})" } else { "" }
+      "{line}: always {value}: {source.excerpt(finding.span)}{warning}"
+    }
+    :simpler(text) => "{line}: simplify: {source.excerpt(finding.span)}  ==>  {text}"
+    :dead(cause) => "{dead_range(source, finding.span)}: dead code: {explain(source, cause)}"
+    :unknown_flag(name) => "{line}: unknown flag: \"{name}\" isn't in the register"
+  }
+}
