@@ -1,7 +1,7 @@
 // Walks a file's statements, and simplifies each condition by what's known where it stands.
 import ./conditions { ConditionReader }
 import ./flag_tests { FlagTest }
-import ./jumps { can_be_jumped_into }
+import ./jumps { can_be_jumped_into, is_reachable_after_exit }
 import ./logic { Formula, decide, negate, simplify }
 import ./operands { Memory }
 import ./register { Register }
@@ -18,7 +18,7 @@ pub type FindingKind =
   | unknown_flag(Text)
 
 // `keyword` is the token of the `if` or `while` that's responsible.
-pub type Cause = condition(keyword: Int, value: Bool)
+pub type Cause = condition(keyword: Int, value: Bool) | early_exit(keyword: Int)
 
 type Walker {
   source: read Source,
@@ -29,6 +29,19 @@ type Walker {
 
 // A condition that has been simplified, and its value if that's decided.
 type Verdict { formula: Formula, value: Bool? }
+
+// Whether control can get past some code. `decided_by` is the `if` whose decided condition is the
+// reason that it can't. Code after an ordinary `return` isn't this tool's business.
+type Flow = continues | exits(decided_by: Int?)
+
+// The flow of code that takes one of two paths.
+fn Flow.merge(self, other: Flow) -> Flow {
+  if (self, other) is (:exits(first), :exits(second)) {
+    :exits(first else second)
+  } else {
+    :continues
+  }
+}
 
 // Says whether the statement runs its braces there and then. A function may be called much later,
 // and an open-ended loop may be waiting for a flag to change.
@@ -52,7 +65,7 @@ fn Walker.report_dead(edit self, span: Span, cause: Cause) {
 
 fn Walker.judge(edit self, arm: Arm, edit memory: Memory) -> Verdict {
   // The header may hold callbacks that have branches of their own.
-  @walk_block(arm.header, Memory())
+  _ = @walk_block(arm.header, Memory())
   preamble = Span { start: arm.header.span.start, end: arm.condition.start }
   if not preamble.is_empty() { memory.forget_after(@source, @reader.tests, preamble) }
 
@@ -73,15 +86,17 @@ fn Walker.judge(edit self, arm: Arm, edit memory: Memory) -> Verdict {
   Verdict { formula, value }
 }
 
-fn Walker.walk_arm(edit self, arm: Arm, verdict: Verdict, memory: Memory) {
+fn Walker.walk_arm(edit self, arm: Arm, verdict: Verdict, memory: Memory) -> Flow {
   if can_be_jumped_into(@source, arm.body.span) { return @walk_block(arm.body, Memory()) }
   if verdict.value == false {
-    return @report_dead(arm.body.span, :condition(arm.keyword, false))
+    @report_dead(arm.body.span, :condition(arm.keyword, false))
+    return :exits(arm.keyword)
   }
 
   @facts.push(verdict.formula)
-  @walk_block(arm.body, memory)
+  flow = @walk_block(arm.body, memory)
   _ = @facts.pop()
+  flow
 }
 
 fn Walker.walk_branch(
@@ -90,29 +105,33 @@ fn Walker.walk_branch(
   arms: [Arm],
   otherwise: read Block?,
   take memory: Memory,
-) {
+) -> Flow {
+  var flow = Flow.exits(none)
   for index, arm in arms {
     verdict = @judge(arm, edit memory)
-    @walk_arm(arm, verdict, memory)
+    flow = flow.merge(@walk_arm(arm, verdict, memory))
     if verdict.value == true {
       rest = if arms.get(index + 1) is some(next) {
         Span { start: next.keyword, end: span.end }
       } else {
-        otherwise?.span else return
+        otherwise?.span else Span { start: span.end, end: span.end }
       }
 
-      if not can_be_jumped_into(@source, rest) { @report_dead(rest, :condition(arm.keyword, true)) }
-      return
+      if can_be_jumped_into(@source, rest) { return :continues }
+      @report_dead(rest, :condition(arm.keyword, true))
+      return flow.merge(:exits(arm.keyword))
     }
 
     @facts.push(negate(verdict.formula))
   }
 
-  body = otherwise else return
-  @walk_block(body, if can_be_jumped_into(@source, body.span) { Memory() } else { memory })
+  body = otherwise else return :continues
+  flow.merge(
+    @walk_block(body, if can_be_jumped_into(@source, body.span) { Memory() } else { memory })
+  )
 }
 
-fn Walker.walk_statement(edit self, statement: Statement, edit memory: Memory) {
+fn Walker.walk_statement(edit self, statement: Statement, edit memory: Memory) -> Flow {
   before = copy memory
   memory.forget_after(@source, @reader.tests, statement.span)
   match statement.form {
@@ -120,33 +139,61 @@ fn Walker.walk_statement(edit self, statement: Statement, edit memory: Memory) {
       is_in_place = not blocks.is_empty() and runs_in_place(@source, statement)
       for block in blocks {
         inherits = is_in_place and @source.reads(block.span.end, "}")
-        @walk_block(block, if inherits { memory } else { Memory() })
+        _ = @walk_block(block, if inherits { memory } else { Memory() })
       }
+
+      if statement.form is :exit(_) { :exits(none) } else { :continues }
     }
     :branch(arms, otherwise) => {
       fact_count = @facts.size
-      @walk_branch(statement.span, arms, otherwise, before)
+      flow = @walk_branch(statement.span, arms, otherwise, before)
       @facts.truncate(fact_count)
+      flow
     }
     :repeat(arm) => {
       // Earlier iterations may have changed anything.
       var fresh = Memory()
       verdict = @judge(arm, edit fresh)
-      @walk_arm(arm, verdict, fresh)
+      _ = @walk_arm(arm, verdict, fresh)
+      :continues
     }
-    :label | :directive => {}
+    :label | :directive => :continues
   }
 }
 
-fn Walker.walk_block(edit self, block: Block, take memory: Memory) {
-  for statement in block.statements {
-    if not statement.is_standalone { memory = Memory() }
-    @walk_statement(statement, edit memory)
+// Reports the statements at the start of `rest` that an exit cuts off, and returns their number.
+fn Walker.report_cut_off(edit self, rest: [Statement], keyword: Int) -> Int {
+  count = rest.find_where(statement => is_reachable_after_exit(@source, statement)) else rest.size
+  if rest[..count].first_where(statement => not @source.reads(statement.span.start, ";"))
+      is some(first) {
+    @report_dead(
+      Span { start: first.span.start, end: rest[count - 1].span.end },
+      :early_exit(keyword),
+    )
   }
+
+  count
+}
+
+fn Walker.walk_block(edit self, block: Block, take memory: Memory) -> Flow {
+  var flow = Flow.continues, index = 0
+  while block.statements.get(index) is some(statement) {
+    index += 1
+    if not statement.is_standalone { memory = Memory() }
+    if flow is :exits(_) and is_reachable_after_exit(@source, statement) { flow = :continues }
+
+    own_flow = @walk_statement(statement, edit memory)
+    if flow is :continues and statement.is_standalone and not statement.is_cut { flow = own_flow }
+    if flow is :exits(some(keyword)) {
+      index += @report_cut_off(block.statements[index..], keyword)
+    }
+  }
+
+  flow
 }
 
 pub fn analyze(source: Source, register: Register, tests: [FlagTest]) -> List<Finding> {
   var walker = Walker { source, reader: ConditionReader(source, register, tests) }
-  walker.walk_block(parse_block(source, source.whole()), Memory())
+  _ = walker.walk_block(parse_block(source, source.whole()), Memory())
   take walker.findings
 }

@@ -114,3 +114,44 @@ test "a block that can be jumped into isn't dead" {
   expect report(:c, [`if (BETA) { again: a(); if (!BETA) b(); }`]).is_empty()
   expect dead_ranges(:c, ["if (OFF) \{", `switch (x) { case 1: a(); default: b(); }`, "}"]) == "2"
 }
+
+test "a branch that always leaves kills the rest of its block" {
+  expect report(:go, ["func f() \{", "a()", "if ON \{ return }", "b()", "c()", "}", "d()"])
+    == ["3: always true: ON", "4-5: dead code: the branch on line 3 always jumps away before it"]
+
+  expect dead_ranges(:javascript, ["a()", "if (!OFF) throw e", "b()"]) == "3"
+  expect dead_ranges(:c, ["if (OFF) \{} else \{ a(); continue; }", "b();"]) == "2"
+  expect dead_ranges(:c, ["if (a) \{ if (ON) return; } else return;", "b();"]) == "2"
+}
+
+test "a branch that may not leave, or that no decided condition makes leave, kills nothing" {
+  branch = each(
+    "if (BETA) return;",
+    "if (a) \{ if (ON) return; }",
+    "if (a) \{} else if (ON) return;",
+    "if (ON) \{ if (a) return; }",
+    "if (ON) \{ while (a) break; }",
+    "if (ON) f(() => \{ return; });",
+    "for (x of xs) if (ON) return;",
+    "for (x of xs)\nif (ON) return;",
+    "while (a)\nif (ON) return;",
+    "try \{ if (ON) throw e; } catch (e) \{}",
+    "name: if (ON) break name;",
+    "if (a) return; else return;",
+  )
+
+  expect dead_ranges(:javascript, [branch, "b();"]) == ""
+  expect dead_ranges(:rust, ["match x \{ A => if ON \{ return },", "B => b() }"]) == ""
+}
+
+test "what can be reached some other way ends the dead range" {
+  expect dead_ranges(:java, ["switch (x) \{ case 1: if (ON) break;", "a();", "default:", "b(); }"])
+    == "2"
+  expect dead_ranges(:go, ["if ON \{ goto done }", "a()", "done:", "b()"]) == "2"
+  expect dead_ranges(:c, ["if (ON) goto done;", "a();", `while (x) { done: b(); }`]) == "2"
+  expect dead_ranges(:c, ["#if X", "if (ON) return;", "#endif", "b();"]) == ""
+  expect dead_ranges(:c, ["if (ON) \{", "#if X", "a(); return;", "#endif", "}", "b();"]) == ""
+  expect dead_ranges(:javascript, ["if (ON) return f()", "a()", "async function f() \{}"]) == "2"
+  expect dead_ranges(:csharp, ["if (ON) return F();", "a();", "int F() => 1;"]) == "2"
+  expect dead_ranges(:rust, ["if ON \{ return f(); };", "a();", "fn f() \{}"]) == "2"
+}

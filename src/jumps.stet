@@ -1,4 +1,5 @@
 // Finds ways to reach code other than from the statement before it.
+import ./statements { Statement }
 import ./tokens { Source, Span }
 
 fn is_named_label(source: Source, at: Int) -> Bool {
@@ -28,4 +29,34 @@ pub fn can_be_jumped_into(source: Source, span: Span) -> Bool {
   }
 
   false
+}
+
+fn is_csharp_local_function(source: Source, span: Span) -> Bool {
+  body = source.find_outer(span, at => {
+    source.reads(at - 1, ")") and source.reads_any(at, ["\{", "=>", "where"])
+  })
+
+  body is not none and not source.reads_any(span.start, [
+    "if", "while", "for", "foreach", "switch", "try", "using", "lock",
+  ])
+}
+
+// Says whether the statement declares something that earlier statements can use.
+fn is_hoisted(source: Source, span: Span) -> Bool {
+  match source.language {
+    :javascript => source.has_outer(span, ["function"])
+    :rust => source.has_outer(span, [
+      "#", "const", "enum", "fn", "impl", "mod", "static", "struct", "trait", "type", "union",
+      "use",
+    ])
+    :csharp => is_csharp_local_function(source, span)
+    :c | :go | :java => false
+  }
+}
+
+// After a directive, the exit may not have been compiled at all.
+pub fn is_reachable_after_exit(source: Source, statement: Statement) -> Bool {
+  statement.form is :label | :directive
+    or can_be_jumped_into(source, statement.span)
+    or is_hoisted(source, statement.span)
 }

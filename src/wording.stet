@@ -38,6 +38,8 @@ fn explain(source: Source, cause: Cause) -> Text {
   match cause {
     :condition(keyword, value) =>
       "the condition on line {source.tokens[keyword].line} is always {value}"
+    :early_exit(keyword) =>
+      "the branch on line {source.tokens[keyword].line} always jumps away before it"
   }
 }
 
