@@ -155,3 +155,26 @@ test "what can be reached some other way ends the dead range" {
   expect dead_ranges(:csharp, ["if (ON) return F();", "a();", "int F() => 1;"]) == "2"
   expect dead_ranges(:rust, ["if ON \{ return f(); };", "a();", "fn f() \{}"]) == "2"
 }
+
+test "both branches of an #if may open or close the same block" {
+  opening = [
+    "#if X",
+    "if (OFF) \{",
+    "#else",
+    "if (a) \{",
+    "#endif",
+    "b();",
+    "}",
+    "if (OFF)",
+    "c();",
+  ]
+  expect dead_ranges(:c, opening) == "9"
+  closing = ["if (a) \{", "#if X", "}", "#else", "b(); if (ON) return; }", "c();", "#endif"]
+  expect dead_ranges(:c, closing) == ""
+  expect dead_ranges(:c, ["if (OFF) \{", "#if X", "#else", "} else \{", "#endif", "b();", "}"])
+    == ""
+}
+
+test "a stray bracket in an #if 0 is ignored" {
+  expect dead_ranges(:c, ["#if 0 /* for the editor */", "}", "#endif", "if (OFF)", "a();"]) == "5"
+}

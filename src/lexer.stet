@@ -1,5 +1,6 @@
 // Splits source code into tokens. Its main job is to tell code from comments and literals.
 import ./language { Language }
+import ./preprocessor
 import ./tokens { Kind, Source, Token }
 
 pub data InvalidSource { line: Int, reason: Text }
@@ -370,20 +371,6 @@ fn pair_brackets(edit source: Source) {
   }
 }
 
-// Names each branch of an `#if` by the index of the directive that begins it.
-fn mark_sections(edit source: Source) {
-  var sections = List<Int>()
-  for at in 0..source.tokens.size {
-    if source.kind(at) == :directive {
-      name = source.text(at)[1..].trim_start()
-      if name.starts_with("el") or name.starts_with("endif") { _ = sections.pop() }
-      if name.starts_with("el") or name.starts_with("if") { sections.push(at) }
-    }
-
-    if sections.last() is some(section) { source.tokens[at].section = section }
-  }
-}
-
 pub fn tokenize(bytes: [u8], language: Language) -> Source {
   if bytes.starts_with([0xff, 0xfe]) or bytes.starts_with([0xfe, 0xff]) {
     fail InvalidSource { line: 1, reason: "the file is UTF-16, so convert it to UTF-8" }
@@ -404,7 +391,8 @@ pub fn tokenize(bytes: [u8], language: Language) -> Source {
   }
 
   var source = Source { language, bytes, tokens }
+  preprocessor.mark_sections(edit source)
+  preprocessor.hide_repeated_brackets(edit source)
   pair_brackets(edit source)
-  mark_sections(edit source)
   source
 }
