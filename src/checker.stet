@@ -4,18 +4,26 @@ import ./flag_tests { Syntax, find_flag_tests }
 import ./language { Language }
 import ./lexer
 import ./register { Register }
+import ./retirement { Retirements }
 import ./wording { describe }
 
-pub type Checker { register: Register, syntax: Syntax, pub readonly finding_count: Int = 0 }
+pub type Checker {
+  register: Register,
+  syntax: Syntax,
+  retirements: Retirements,
+  pub readonly finding_count: Int = 0,
+}
 
 pub fn Checker.new(take register: Register, take syntax: Syntax) -> Checker {
-  Checker { register, syntax }
+  Checker { retirements: Retirements(register), register, syntax }
 }
 
 // Returns the report's entries for one file, in the file's order.
 pub fn Checker.check(edit self, file_name: Str, bytes: [u8], language: Language) -> List<Text> {
+  @retirements.note_names(file_name, bytes)
   source = lexer.tokenize(bytes, language)
   tests = find_flag_tests(source, @syntax)
+  @retirements.note_tests(file_name, source, tests)
   var findings = analyze(source, @register, tests)
   for test in tests {
     if @register.flags.has(test.name) { continue }
@@ -25,4 +33,11 @@ pub fn Checker.check(edit self, file_name: Str, bytes: [u8], language: Language)
   findings.sort_by_int(finding => finding.span.start)
   @finding_count += findings.size
   findings.map(finding => "{file_name}:{describe(source, finding)}")
+}
+
+// Returns the entries for the flags that can be retired, once all the files have been checked.
+pub fn Checker.finish(edit self, register_name: Str, is_complete: Bool) -> List<Text> {
+  entries = @retirements.report(@register, register_name, is_complete)
+  @finding_count += entries.size
+  entries
 }

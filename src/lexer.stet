@@ -1,7 +1,7 @@
 // Splits source code into tokens. Its main job is to tell code from comments and literals.
 import ./language { Language }
 import ./preprocessor
-import ./tokens { Kind, Source, Token }
+import ./tokens { Kind, Source, Token, ends_line }
 
 pub data InvalidSource { line: Int, reason: Text }
 
@@ -43,7 +43,7 @@ fn Lexer.is_at_line_end(self) -> Bool { @is_done() or @bytes[@at] is '\n' | '\r'
 // Positions have to be asked for in order.
 fn Lexer.line_at(edit self, position: Int) -> Int {
   for at in @counted..position {
-    if @bytes[at] == '\n' or (@bytes[at] == '\r' and @bytes.get(at + 1) != '\n') { @line += 1 }
+    if ends_line(@bytes, at) { @line += 1 }
   }
 
   @counted = position

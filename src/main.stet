@@ -154,6 +154,7 @@ fn main() -> u8 {
 
   var checker = Checker(flags, syntax)
   for file in list_sources(options, edit problems) { check_file(file, edit checker, edit problems) }
+  print_entries(checker.finish(options.register.text(), is_complete: problems.count == 0))
 
   if problems.count > 0 { 2 } else if checker.finding_count > 0 { 1 } else { 0 }
 }

@@ -83,3 +83,40 @@ test "control characters in the source don't reach the terminal" with scenarios 
     expect run_command("flags.csv a.js").stdout == unknown("a.js:1", "\u{fffd}[2J")
   })
 }
+
+test "settled flags are offered for retirement, with their uses" with scenarios {
+  with_tool(() => {
+    write_file(
+      "all.csv",
+      "flag,staging,production\nnew-cart,on,100%\nbeta,on,off\ncart,off,off\nold,off,off",
+    )
+    write_file(
+      "a.js",
+      "const NAME = 'new-cart'\r\nx = isEnabled('new-cart') ? FLAG_old : 'new-cart-2'",
+    )
+    expect run_command("all.csv a.js --prefix FLAG_") == CommandResult {
+      exit_code: 1,
+      stdout: """
+        all.csv:2: retire: "new-cart" is on everywhere
+            tested at a.js:2
+            named at a.js:1
+        all.csv:4: retire: "cart" is off everywhere
+            not used in the files that were checked
+        all.csv:5: retire: "old" is off everywhere
+            tested at a.js:2
+
+        """,
+    }
+  })
+}
+
+test "a flag isn't called unused if a file couldn't be checked" with scenarios {
+  with_tool(() => {
+    write_file("all.csv", "flag,production\nold,off")
+    write_file("bad.js", "isEnabled('old'")
+    retire = "all.csv:2: retire: \"old\" is off everywhere\n"
+    warning = "    it may also be used in what couldn't be checked\n"
+    expect run_command("all.csv clean.js no.js").stdout.ends_with(retire + warning)
+    expect run_command("all.csv bad.js").stdout == "{retire}    named at bad.js:1\n{warning}"
+  })
+}

@@ -104,3 +104,10 @@ pub fn parse(text: Str) -> Register {
     fail InvalidRegister { line: e.line, reason: "{e.kind.message()}" }
   }
 }
+
+// Lists the flags that are ready for retirement, in the register's order.
+pub fn Register.settled_names(self) -> List<Text> {
+  claim every name: Text { result.has(name) == (@settled_value(name) is not none) }
+
+  @flags.keys().filter(name => @settled_value(name) is not none)
+}

@@ -124,3 +124,8 @@ pub fn Source.excerpt(self, span: Span) -> Text {
 
   text
 }
+
+// A line ends with LF, CR LF or a lone CR.
+pub fn ends_line(bytes: [u8], at: Int) -> Bool {
+  bytes[at] == '\n' or (bytes[at] == '\r' and bytes.get(at + 1) != '\n')
+}
