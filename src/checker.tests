@@ -178,3 +178,8 @@ test "both branches of an #if may open or close the same block" {
 test "a stray bracket in an #if 0 is ignored" {
   expect dead_ranges(:c, ["#if 0 /* for the editor */", "}", "#endif", "if (OFF)", "a();"]) == "5"
 }
+
+test "the semicolons in a Go loop's header don't end it" {
+  expect dead_ranges(:go, ["if BETA \{ for i := 0; i < 2; i++ \{ if !BETA \{", "a()", "} } }"])
+    == "2"
+}

@@ -85,12 +85,13 @@ fn is_certain_end(source: Source, at: Int) -> Bool {
 fn parse_plain(source: Source, span: Span) -> Parsed<Form> {
   is_exit = begins_exit(source, span.start)
   stops_at_lines = not (is_exit and source.language.needs_semicolons)
+  has_clauses = source.language is :go and source.reads_any(span.start, ["for", "switch"])
   var blocks = List<Block>(), at = span.start, is_cut = false
   loop {
     current = at
     at = source.after(current)
     if source.kind(current) == :open { blocks.push(parse_block(source, source.inside(current))) }
-    if at >= span.end or source.reads(current, ";") { break }
+    if at >= span.end or (source.reads(current, ";") and not has_clauses) { break }
 
     if not is_exit
         and source.reads(current, "\{")
