@@ -28,8 +28,8 @@ type Lexer {
   bytes: [u8],
   at: Int = 0,
   follows_value: Bool = false,
-  counted: Int = 0,  // how many bytes `line` accounts for
-  line: Int = 1,
+  counted: Int = 0,  // how many bytes `line_starts` accounts for
+  line_starts: List<Int> = [0],
 }
 
 fn is_word_byte(byte: u8) -> Bool { word_bytes.has(byte) or byte >= 128 }
@@ -43,11 +43,11 @@ fn Lexer.is_at_line_end(self) -> Bool { @is_done() or @bytes[@at] is '\n' | '\r'
 // Positions have to be asked for in order.
 fn Lexer.line_at(edit self, position: Int) -> Int {
   for at in @counted..position {
-    if ends_line(@bytes, at) { @line += 1 }
+    if ends_line(@bytes, at) { @line_starts.push(at + 1) }
   }
 
   @counted = position
-  @line
+  @line_starts.size
 }
 
 fn Lexer.unclosed(self, start: Int, what: Str) -> InvalidSource {
@@ -390,7 +390,7 @@ pub fn tokenize(bytes: [u8], language: Language) -> Source {
     tokens.push(Token { kind, start, end, line, last_line, partner: tokens.size, section: -1 })
   }
 
-  var source = Source { language, bytes, tokens }
+  var source = Source { language, bytes, tokens, line_starts: take lexer.line_starts }
   preprocessor.mark_sections(edit source)
   preprocessor.hide_repeated_brackets(edit source)
   pair_brackets(edit source)

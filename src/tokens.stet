@@ -20,7 +20,7 @@ pub data Span { start: Int, end: Int }
 
 pub fn Span.is_empty(self) -> Bool { @start >= @end }
 
-pub data Source { language: Language, bytes: [u8], tokens: List<Token> }
+pub data Source { language: Language, bytes: [u8], tokens: List<Token>, line_starts: List<Int> }
 
 pub fn Source.whole(self) -> Span { Span { start: 0, end: @tokens.size } }
 
@@ -49,6 +49,11 @@ pub fn Source.is_assignment(self, at: Int) -> Bool {
   @kind(at) == :symbol
     and @text(at).ends_with("=")
     and not @reads_any(at, ["==", "!=", "===", "!==", "<=", ">="])
+}
+
+// Counts bytes from 1. `line` is the line that the position is on.
+pub fn Source.column(self, line: Int, position: Int) -> Int {
+  position - @line_starts[line - 1] + 1
 }
 
 pub fn Source.starts_line(self, at: Int) -> Bool {

@@ -13,11 +13,6 @@ fn is_clear(source: Source, at: Int, step: Int, line: Int) -> Bool {
   true
 }
 
-fn column(source: Source, position: Int) -> Int {
-  line_break = source.bytes[..position].find_last_where(byte => byte is '\n' | '\r')
-  position - (line_break else -1)
-}
-
 // Gives columns too if live code shares the first or last line, so that whole lines are never
 // called dead unless they are.
 fn dead_range(source: Source, span: Span) -> Text {
@@ -31,7 +26,8 @@ fn dead_range(source: Source, span: Span) -> Text {
     }
   }
 
-  "{first.line}:{column(source, first.start)}-{last.last_line}:{column(source, last.end - 1)}"
+  start = "{first.line}:{source.column(first.line, first.start)}"
+  "{start}-{last.last_line}:{source.column(last.last_line, last.end - 1)}"
 }
 
 fn explain(source: Source, cause: Cause) -> Text {

@@ -1,0 +1,38 @@
+#!/bin/sh
+# Runs the built program, $PROGRAM, on large and awkward inputs. It starts in an empty folder.
+set -eu
+
+repeat() { awk -v count="$1" -v text="$2" 'BEGIN { for (i = 0; i < count; i++) printf text, i }'; }
+
+# Checks a file, and compares the exit code and the number of dead ranges.
+expect() {
+  code=0
+  timeout 60 "$PROGRAM" flags.csv "$1" > out 2> err || code=$?
+  dead=$(grep -c ': dead code: ' out || true)
+  if [ "$code $dead" != "$2 $3" ]; then
+    echo "$1: expected exit code $2 and $3 dead ranges, but got $code and $dead: $(cat err)"
+    exit 1
+  fi
+}
+
+{ printf 'flag,production\non,on\noff,off\nbeta,5%%\n'; repeat 10000 'flag-%d,on\n'; } > flags.csv
+
+repeat 50000 'function f%d() {\n  if (isEnabled("on")) {\n    a()\n  } else {\n    b()\n  }\n}\n' > long.js
+expect long.js 1 50000
+
+repeat 50000 'if(isEnabled("off")){a(%d)}b();' > one-line.js
+expect one-line.js 1 50000
+
+{ repeat 2000 'if (isEnabled("beta") && x == %d) { a() } else '; echo 'if (isEnabled("off")) b()'; } > chain.js
+expect chain.js 1 1
+
+{ printf 'if (('; repeat 3000 'x == %d || '; echo 'y) && isEnabled("off")) a()'; } > wide.js
+expect wide.js 1 1
+
+{ repeat 990 'if (isEnabled("beta")) { a(%d)\n'; echo 'if (!isEnabled("beta")) b()'; repeat 990 '} // %d\n'; } > deep.js
+expect deep.js 1 1
+
+repeat 100000 'if (x == %d) ' > too-deep.js
+echo 'a()' >> too-deep.js
+expect too-deep.js 2 0
+grep -q 'nested too deeply' err
