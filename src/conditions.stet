@@ -109,6 +109,14 @@ fn truth_value(source: Source, span: Span) -> Bool? {
 
 fn ConditionReader.read_operand(edit self, span: Span, edit memory: Memory) -> Formula {
   if truth_value(@source, span) is some(value) { return :constant(value) }
+  if @source.reads(span.start, "await")
+      and @tests.get(span.start + 1) is some(awaited)
+      and awaited.span.end == span.end
+      and @register.settled_value(awaited.name) is not none {
+    memory.forget_after(@source, @tests, span)  // Other code may run during the wait.
+    return @flag_term(awaited, edit memory)
+  }
+
   if @tests.get(span.start) is some(test) {
     operator = test.span.end
     if operator == span.end { return @flag_term(test, edit memory) }

@@ -72,3 +72,9 @@ test "comments and line breaks are dropped, except for line breaks between state
   expect simplified("ON && a // why\n  > 1") == "a > 1"
   expect simplified("ON && f(() => \{ a\nb })") == "f(() => \{ a\nb })"
 }
+
+test "an awaited test of a settled flag is replaced" {
+  expect simplified("a && !(await OFF)") == "a"
+  expect simplified("a && await ON && !a") == "a && !a"
+  expect is_left_alone("await BETA && !(await BETA)")
+}
