@@ -20,7 +20,7 @@ pub fn Checker.new(take register: Register, take syntax: Syntax) -> Checker {
 
 // Returns the report's entries for one file, in the file's order.
 pub fn Checker.check(edit self, file_name: Str, bytes: [u8], language: Language) -> List<Text> {
-  @retirements.note_names(file_name, bytes)
+  @retirements.note_names(file_name, bytes, @syntax.prefixes)
   source = lexer.tokenize(bytes, language)
   tests = find_flag_tests(source, @syntax)
   @retirements.note_tests(file_name, source, tests)

@@ -120,3 +120,12 @@ test "a flag isn't called unused if a file couldn't be checked" with scenarios {
     expect run_command("all.csv bad.js").stdout == "{retire}    named at bad.js:1\n{warning}"
   })
 }
+
+test "a prefixed name counts as a use even where it isn't a test" with scenarios {
+  with_tool(() => {
+    write_file("all.csv", "flag,production\nOLD,off")
+    write_file("a.c", "#ifdef FLAG_OLD\nint THRESHOLD;\n#endif")
+    expect run_command("all.csv a.c --prefix FLAG_").stdout
+      == "all.csv:2: retire: \"OLD\" is off everywhere\n    named at a.c:1\n"
+  })
+}

@@ -24,12 +24,13 @@ pub fn Retirements.new(register: Register) -> Retirements {
 fn continues_name(byte: u8?) -> Bool { byte is some('a'..='z' | 'A'..='Z' | '0'..='9' | '_' | '-') }
 
 // This needs no tokens, so it also covers a file that can't be parsed.
-pub fn Retirements.note_names(edit self, file_name: Str, bytes: [u8]) {
+pub fn Retirements.note_names(edit self, file_name: Str, bytes: [u8], prefixes: [Text]) {
   var found = List<multi_search.Match>()
   @searcher.each_match(bytes, hit => {
-    if not (continues_name(bytes.get(hit.start - 1)) or continues_name(bytes.get(hit.end))) {
-      found.push(hit)
-    }
+    begins_name = not continues_name(bytes.get(hit.start - 1))
+      or prefixes.any(prefix => bytes[..hit.start].ends_with(prefix))
+
+    if begins_name and not continues_name(bytes.get(hit.end)) { found.push(hit) }
   })
 
   found.sort_by_int(hit => hit.start)
