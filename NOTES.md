@@ -15,5 +15,19 @@ SPEC.md is a brief, so these are decisions that the owner may want to change.
 3. A suggested condition makes the same calls as the original, in the same order, apart from tests of flags.
 4. Code that can still run is never reported as dead.
 5. A flag that isn't in the register is reported, and is never taken to be on or off.
-6. A file that couldn't be checked is never passed over in silence.
+6. A source file that can't be read or parsed is reported, and fails the run.
 7. The checker changes no file.
+
+## Other rules
+- Conditions are reported even if they test no flag, as `if (false)` or a repeat of an enclosing condition is.
+- A suggestion never reorders operands, and judges each only by those before it, so it isn't always the shortest.
+- A test of a settled flag is dropped along with its receiver, its arguments and any `await`. Other calls that would have run are kept, as in `save() && false`.
+- What a block implies about an ordinary operand lasts only until the next statement or call has run. Operands are compared by their text, so `x == 1` says nothing about `x != 1`.
+- The code after a branch is dead if a decided condition makes that branch always return, throw, break, continue or `goto`. The range stops at a label, a directive or a hoisted declaration.
+- A C or C++ block with a label in it is never dead. Both sides of an `#if` are checked, and a branch that an `#if` cuts across is left alone.
+- Inside dead code, only unknown flags are reported. Code inside a string's interpolation isn't analyzed.
+- A search for a very large condition's value gives up after a fixed amount of work, which can only hide a finding.
+- A settled flag's name is also searched for as a whole word, even in comments, and listed as "named at".
+- In a folder, files with other extensions, hidden folders, `node_modules` and links are skipped. A folder with no source file is an error.
+- A file is refused if its brackets, strings or comments aren't closed, if it's UTF-16, or if it nests about 1,000 deep. The other files are still checked, and no flag is then called unused.
+- A register is refused if it lacks its header, repeats a flag, or has a missing or unreadable state. Names are case-sensitive, and percentages are never rounded.
