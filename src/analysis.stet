@@ -60,7 +60,10 @@ fn runs_in_place(source: Source, statement: Statement) -> Bool {
 }
 
 fn Walker.report_dead(edit self, span: Span, cause: Cause) {
-  if not span.is_empty() { @findings.push(Finding { span, kind: :dead(cause) }) }
+  is_lone_semicolon = span.end == span.start + 1 and @source.reads(span.start, ";")
+  if not (span.is_empty() or is_lone_semicolon) {
+    @findings.push(Finding { span, kind: :dead(cause) })
+  }
 }
 
 fn Walker.judge(edit self, arm: Arm, edit memory: Memory) -> Verdict {

@@ -183,3 +183,7 @@ test "the semicolons in a Go loop's header don't end it" {
   expect dead_ranges(:go, ["if BETA \{ for i := 0; i < 2; i++ \{ if !BETA \{", "a()", "} } }"])
     == "2"
 }
+
+test "an empty body isn't dead code" {
+  expect dead_ranges(:c, [each("if (OFF) \{}", "if (OFF);", "do a(); while (OFF);")]) == ""
+}
