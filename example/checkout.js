@@ -3,10 +3,10 @@ function checkout(cart, user) {
     addLegacyTax(cart);
   }
   if (flags.isEnabled("express-pay", user)) {
-    showExpressButton();
     if (cart.isSaved && flags.isEnabled("express-pay", user)) {
       offerOneClick();
     }
+    showExpressButton();
   }
   if (flags.isEnabled("gift-warp")) {
     offerGiftWrap();

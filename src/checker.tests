@@ -1,14 +1,17 @@
 import ./register as registers
 
 // ON, OFF and BETA stand for tests of a flag that's on, one that's off and one that's in rollout.
+// STAGED is a steady flag, which is on in one environment and off in the other.
 const shorthands = [
   ("ON", `isEnabled("on")`),
   ("OFF", `isEnabled("off")`),
   ("BETA", `isEnabled("beta")`),
+  ("STAGED", `isEnabled("staged")`),
 ]
 
 fn new_checker() -> Checker {
-  Checker(registers.parse("flag,production\non,on\noff,off\nbeta,10%"), Syntax {})
+  flags = "flag,staging,production\non,on,on\noff,off,off\nbeta,on,10%\nstaged,on,off"
+  Checker(registers.parse(flags), Syntax {})
 }
 
 fn report(language: Language, lines: [Str]) -> List<Text> {
@@ -77,41 +80,54 @@ test "branches are found inside functions, callbacks and conditions" {
 }
 
 test "enclosing blocks and earlier arms decide a condition" {
-  expect dead_ranges(:c, ["if (BETA) \{ a(); if (!BETA)", "b();", "}"]) == "2"
+  expect dead_ranges(:c, ["if (BETA) \{ if (!BETA)", "b();", "}"]) == "2"
+  expect dead_ranges(:c, ["if (STAGED) \{ a(); if (!STAGED)", "b();", "}"]) == "2"
   expect dead_ranges(:c, ["if (BETA) a(); else if (BETA)", "b();"]) == "2"
   expect dead_ranges(:c, ["if (a && b) x(); else if (a) \{ if (b)", "y();", "}"]) == "2"
   expect report(:c, ["if (a || BETA) \{ if (!a) \{ if (BETA && c) x(); } }"])
     == ["1: simplify: BETA && c  ==>  c"]
 }
 
-test "what's known of a flag reaches into blocks that run in place" {
+test "what's known of a steady flag reaches into blocks that run in place" {
   opener =
     each("\{", "for (x of xs) \{", "for (i = 0; i < n; i++) \{", "switch (x) \{ case 1:", "try \{")
-  expect dead_ranges(:javascript, ["if (BETA) \{ {opener} if (!BETA)", "a()", "} }"]) == "2"
+  expect dead_ranges(:javascript, ["if (STAGED) \{ {opener} if (!STAGED)", "a()", "} }"]) == "2"
 }
 
-test "what's known of a flag doesn't reach code that may run much later" {
+test "what's known of a steady flag doesn't reach code that may run much later" {
   opener = each("f = () => \{", "function f() \{", "while (x) \{", "for (;;) \{", "do \{")
-  expect report(:javascript, ["if (BETA) \{ {opener} if (!BETA) a() } }"]).is_empty()
-  expect report(:c, ["if (BETA) \{ for (;;) if (!BETA) break; }"]).is_empty()
+  expect report(:javascript, ["if (STAGED) \{ {opener} if (!STAGED) a() } }"]).is_empty()
+  expect report(:c, ["if (STAGED) \{ for (;;) if (!STAGED) break; }"]).is_empty()
 }
 
 test "a fact is dropped once something may have changed it" {
   expect report(:c, ["if (a) \{ {each("a = 0;", "f();", "*p = 0;")} if (!a) x(); }"]).is_empty()
   expect report(:c, ["if (a) \{} else if (f()) \{} else if (a) x();"]).is_empty()
-  expect report(:c, [`if (BETA) { disable("beta"); if (!BETA) x(); }`]).is_empty()
+  expect report(:c, [`if (STAGED) { disable("staged"); if (!STAGED) x(); }`]).is_empty()
   expect report(:go, [`if a { if a := f(); !a { x() } }`]).is_empty()
   expect report(:c, [`if (a) { while (a) { f(); } }`, "if (a) \{} if (!a) x();"]).is_empty()
   expect report(:java, [
-    `if (isEnabled("beta", u)) { for (X x : xs) { if (!isEnabled("beta", u)) a(); u = x; } }`,
+    `if (isEnabled("staged", u)) { for (X x : xs) { if (!isEnabled("staged", u)) a(); u = x; } }`,
   ]).is_empty()
+}
+
+test "a flag in rollout may change its answer whenever code runs, since the user may change" {
+  flag = each(`flags.isEnabled("beta", currentUser)`, "BETA")
+  expect report(:javascript, ["if (!{flag}) \{ logIn(); if ({flag}) \{ showBeta(); } }"]).is_empty()
+  expect report(:javascript, ["if (!{flag} && logIn() && {flag}) showBeta();"]).is_empty()
+  expect report(:javascript, ["if ({flag}) \{} else if (logIn()) \{} else if ({flag}) showBeta();"])
+    .is_empty()
+}
+
+test "so may a flag that isn't in the register" {
+  expect dead_ranges(:c, [`if (isEnabled("new")) { a(); if (!isEnabled("new")) b(); }`]) == ""
 }
 
 test "a block that can be jumped into isn't dead" {
   expect dead_ranges(:c, ["if (OFF) \{", "failed: a();", "}"]) == ""
   expect dead_ranges(:c, ["switch (x) \{ case 0: if (ON) a(); else \{", "case 1: b();", "} }"])
     == ""
-  expect report(:c, [`if (BETA) { again: a(); if (!BETA) b(); }`]).is_empty()
+  expect report(:c, [`if (STAGED) { again: a(); if (!STAGED) b(); }`]).is_empty()
   expect dead_ranges(:c, ["if (OFF) \{", `switch (x) { case 1: a(); default: b(); }`, "}"]) == "2"
 }
 
@@ -180,7 +196,7 @@ test "a stray bracket in an #if 0 is ignored" {
 }
 
 test "the semicolons in a Go loop's header don't end it" {
-  expect dead_ranges(:go, ["if BETA \{ for i := 0; i < 2; i++ \{ if !BETA \{", "a()", "} } }"])
+  expect dead_ranges(:go, ["if STAGED \{ for i := 0; i < 2; i++ \{ if !STAGED \{", "a()", "} } }"])
     == "2"
 }
 

@@ -74,13 +74,13 @@ fn ConditionReader.opaque_term(edit self, span: Span, edit memory: Memory) -> Fo
 fn ConditionReader.pure_term(
   edit self,
   span: Span,
-  is_flag_test: Bool,
+  is_steady: Bool,
   edit memory: Memory,
 ) -> Formula {
   if memory.recall(@source, span) is some(id) { return :term(Term { id, has_effect: false }) }
   id = @terms.size
   @terms.push(span)
-  memory.remember(Remembered { id, span, is_flag_test })
+  memory.remember(Remembered { id, span, is_steady })
   :term(Term { id, has_effect: false })
 }
 
@@ -93,7 +93,7 @@ fn ConditionReader.flag_term(edit self, test: FlagTest, edit memory: Memory) -> 
   }
 
   if only_asks {
-    @pure_term(test.span, true, edit memory)
+    @pure_term(test.span, @register.is_steady(test.name), edit memory)
   } else {
     @opaque_term(test.span, edit memory)
   }

@@ -10,7 +10,7 @@ fn simplified(condition: Str, language: Language = :javascript) -> Text {
     .replace("OFF", `isEnabled("off")`)
     .replace("BETA", `isEnabled("beta")`)
 
-  flags = registers.parse("flag,production\non,on\noff,off\nbeta,10%")
+  flags = registers.parse("flag,test,live\non,on,on\noff,off,off\nbeta,on,10%\nstaged,on,off")
   source = tokenize(code, language)
   var reader = ConditionReader(source, flags, find_flag_tests(source, Syntax {}))
   var memory = Memory(), facts = List<Formula>()
@@ -55,9 +55,13 @@ test "a flag under any other operator is left alone" {
 
 test "an operand that's repeated has the same value, unless something ran in between" {
   expect simplified("a.b[0] && c && !a.b[0]") == "false"
-  expect simplified("BETA && f() && BETA") == "BETA && f()"
+  expect simplified("BETA && a && BETA") == "BETA && a"
+  expect simplified(`isEnabled("staged") && f() && isEnabled("staged")`)
+    == `isEnabled("staged") && f()`
+
+  expect is_left_alone("BETA && f() && BETA")
   expect is_left_alone(each("a && f() && !a", "f() && !f()", "a++ && !a++", "await a || !await a"))
-  expect is_left_alone(`isEnabled("beta", u) && (u = v) && !isEnabled("beta", u)`)
+  expect is_left_alone(`isEnabled("staged", u) && (u = v) && !isEnabled("staged", u)`)
   expect is_left_alone(`isEnabled("beta", f()) && !isEnabled("beta", f())`)
   expect is_left_alone(`isEnabled("beta", u) && !isEnabled("beta", v)`)
   expect is_left_alone("in >> x && !(in >> x)", :c)

@@ -11,8 +11,10 @@ import ./register
 table Atom | text: Str {
   on       | `isEnabled("on")`
   off      | `isEnabled("off")`
-  beta     | `isEnabled("beta")`
   gamma    | `isEnabled("gamma")`
+  delta    | `isEnabled("delta")`
+  beta     | `isEnabled("beta")`
+  personal | `flags.isEnabled("beta", user)`
   a        | "a"
   b        | "s.b"
   call     | "next()"
@@ -20,7 +22,8 @@ table Atom | text: Str {
   no       | "false"
 }
 
-const flags = "flag,staging,production\non,on,100%\noff,off,0%\nbeta,on,50%\ngamma,on,off"
+const flags =
+  "flag,staging,production\non,on,100%\noff,off,0%\nbeta,on,50%\ngamma,on,off\ndelta,off,on"
 
 type Condition =
   | atom(Atom)
@@ -64,7 +67,8 @@ fn read_condition(edit input: scan.Scanner, level: Int = 0) -> Condition {
   inner
 }
 
-// With `has_only_flags`, a program has no variables, calls in conditions or returns.
+// With `has_only_flags`, a program has no flags in rollout, variables, calls in conditions or
+// returns.
 type Author { rng: random.Rng, language: Language, has_only_flags: Bool, lines: List<Text> = [] }
 
 fn Author.write(edit self, line: Str) -> Int {
@@ -80,7 +84,7 @@ fn Author.write_simple(edit self, code: Str) -> Int {
 fn Author.condition(edit self, depth: Int) -> Condition {
   choice = if depth == 0 { 0 } else { @rng.below(5) }
   if choice < 2 {
-    return :atom(Atom.all[@rng.below(if @has_only_flags { 4 } else { 7 })])
+    return :atom(Atom.all[@rng.below(if @has_only_flags { 4 } else { 9 })])
   }
 
   left = @condition(depth - 1)
@@ -158,8 +162,9 @@ fn Author.steps(edit self, depth: Int) -> List<Step> {
   steps
 }
 
-// The low bits of `input` are the two flags in rollout, and the rest are what `next()` returns.
-type State { input: Int, a: Bool, b: Bool, calls: Int = 0 }
+// The low bits of `input` are the two steady flags, and the rest are what `next()` returns. Every
+// call switches between a user who has the flag in rollout and one who doesn't.
+type State { input: Int, a: Bool, b: Bool, has_beta: Bool = false, calls: Int = 0 }
 
 fn State.evaluate(edit self, condition: Condition) -> Bool {
   match condition {
@@ -168,12 +173,14 @@ fn State.evaluate(edit self, condition: Condition) -> Bool {
     :either(left, right) => @evaluate(left) or @evaluate(right)
     :atom(:on | :yes) => true
     :atom(:off | :no) => false
-    :atom(:beta) => (@input & 1) != 0
+    :atom(:beta | :personal) => @has_beta
+    :atom(:delta) => (@input & 1) != 0
     :atom(:gamma) => (@input & 2) != 0
     :atom(:a) => @a
     :atom(:b) => @b
     :atom(:call) => {
       @b = not @b
+      @has_beta = not @has_beta
       @calls += 1
       ((@input >> (2 + @calls % 3)) & 1) != 0
     }
@@ -229,6 +236,7 @@ fn Run.perform(edit self, steps: [Step], report: Report) -> Bool {
     match step {
       :work(line) | :flip(line) | :leave(line) => {
         @reached.add(line)
+        if step is :work(_) { @state.has_beta = not @state.has_beta }
         if step is :flip(_) { @state.a = not @state.a }
         if step is :leave(_) { return false }
       }
@@ -253,8 +261,14 @@ fn trial(seed: u32, language: Language, has_only_flags: Bool) -> Trial {
   report = read_report(checker.check("", author.lines.join("\n"), language))
 
   var run = Run { state: State { input: 0, a: false, b: false } }
-  for input in 0..128 {
-    run.state = State { input: input >> 2, a: (input & 1) != 0, b: (input & 2) != 0 }
+  for input in 0..256 {
+    run.state = State {
+      input: input >> 3,
+      a: (input & 1) != 0,
+      b: (input & 2) != 0,
+      has_beta: (input & 4) != 0,
+    }
+
     _ = run.perform(program, report)
   }
 
@@ -270,7 +284,7 @@ test "no line that runs is called dead, and each suggestion acts as the original
   expect run.wrong.is_empty()
 }
 
-test "if conditions test only flags, a line is called dead exactly if it never runs" (
+test "if conditions test only steady flags, a line is called dead exactly if it never runs" (
   seed: u32,
   language: Language,
 ) {

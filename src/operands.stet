@@ -44,7 +44,8 @@ pub fn is_pure_test(source: Source, test: FlagTest) -> Bool {
 // A file's flag tests, each under the index of its first token.
 pub type TestIndex = Map<Int, FlagTest>
 
-pub data Remembered { id: Int, span: Span, is_flag_test: Bool }
+// `is_steady` marks a test of a flag whose answer depends only on the environment.
+pub data Remembered { id: Int, span: Span, is_steady: Bool }
 
 // The operands whose values can't have changed since they were read.
 pub type Memory { operands: List<Remembered> = [] }
@@ -78,9 +79,12 @@ fn may_disturb(source: Source, tests: TestIndex, code: Span, test: Span) -> Bool
   false
 }
 
-// Any code may change a variable, through a call or an alias. A flag is taken to be steadier.
+// Any code may change a variable, through a call or an alias. It may also change the user, even one
+// that a test doesn't name, and with that the answer of a flag in rollout.
 pub fn Memory.forget_after(edit self, source: Source, tests: TestIndex, code: Span) {
+  claim every operand in @operands { operand.is_steady and (old @operands).has(operand) }
+
   @operands.retain(operand => {
-    operand.is_flag_test and not may_disturb(source, tests, code, operand.span)
+    operand.is_steady and not may_disturb(source, tests, code, operand.span)
   })
 }

@@ -31,6 +31,14 @@ pub fn Register.settled_value(self, name: Str) -> Bool? {
   (try @flags.get(name)).settled_value()
 }
 
+// Says whether everyone in an environment gets the same answer, so that a change of user can't
+// change it.
+pub fn Register.is_steady(self, name: Str) -> Bool {
+  claim result == (@flags.has(name) and every state in @flags[name].states { state != :partial })
+
+  @flags.get(name) is some(flag) and not flag.states.has(:partial)
+}
+
 // A percentage is never rounded, so 99.99999999999999999% isn't fully on.
 fn parse_percentage(number: Str) -> State? {
   (whole_digits, fraction) = number.cut('.')

@@ -15,7 +15,7 @@ expect() {
   fi
 }
 
-{ printf 'flag,production\non,on\noff,off\nbeta,5%%\n'; repeat 10000 'flag-%d,on\n'; } > flags.csv
+{ printf 'flag,test,live\non,on,on\noff,off,off\nbeta,on,5%%\nstaged,on,off\n'; repeat 10000 'flag-%d,on,on\n'; } > flags.csv
 
 repeat 50000 'function f%d() {\n  if (isEnabled("on")) {\n    a()\n  } else {\n    b()\n  }\n}\n' > long.js
 expect long.js 1 50000
@@ -29,7 +29,7 @@ expect chain.js 1 1
 { printf 'if (('; repeat 3000 'x == %d || '; echo 'y) && isEnabled("off")) a()'; } > wide.js
 expect wide.js 1 1
 
-{ repeat 990 'if (isEnabled("beta")) { a(%d)\n'; echo 'if (!isEnabled("beta")) b()'; repeat 990 '} // %d\n'; } > deep.js
+{ repeat 990 'if (isEnabled("staged")) { a(%d)\n'; echo 'if (!isEnabled("staged")) b()'; repeat 990 '} // %d\n'; } > deep.js
 expect deep.js 1 1
 
 repeat 100000 'if (x == %d) ' > too-deep.js
