@@ -1,71 +1,19 @@
 // Writes random programs, runs them on every input, and compares what happens with the report. The
 // model shares no code with the checker, and reads the report as text.
 import random
-import scan
 import ./checker { Checker }
 import ./flag_tests { Syntax }
 import ./language { Language }
 import ./lexer { InvalidSource }
-import ./register
-
-table Atom | text: Str {
-  on       | `isEnabled("on")`
-  off      | `isEnabled("off")`
-  gamma    | `isEnabled("gamma")`
-  delta    | `isEnabled("delta")`
-  beta     | `isEnabled("beta")`
-  personal | `flags.isEnabled("beta", user)`
-  a        | "a"
-  b        | "s.b"
-  call     | "next()"
-  yes      | "true"
-  no       | "false"
+import ./model_conditions {
+  Condition, State, Vocabulary, flags, input_count, random_condition, read_condition,
 }
-
-const flags =
-  "flag,staging,production\non,on,100%\noff,off,0%\nbeta,on,50%\ngamma,on,off\ndelta,off,on"
-
-type Condition =
-  | atom(Atom)
-  | negation(Condition)
-  | both(Condition, Condition)
-  | either(Condition, Condition)
+import ./register
 
 // Each case holds its line. `flip` changes the variable a, and `twice` is a loop.
 type Step = work(Int) | flip(Int) | leave(Int) | twice(List<Step>) | branch(List<Arm>, List<Step>)
 
 type Arm { line: Int, condition: Condition, body: List<Step> }
-
-// Uses as few parentheses as it can. `level` is 0 for ||, 1 for && and 2 for !.
-fn Condition.text(self, level: Int = 0) -> Text {
-  (text, own_level) = match self {
-    :atom(atom) => (Text(atom.text), 2)
-    :negation(inner) => ("!{inner.text(2)}", 2)
-    :both(left, right) => ("{left.text(1)} && {right.text(1)}", 1)
-    :either(left, right) => ("{left.text(0)} || {right.text(0)}", 0)
-  }
-
-  if own_level < level { "({text})" } else { text }
-}
-
-fn read_condition(edit input: scan.Scanner, level: Int = 0) -> Condition {
-  if level < 2 {
-    left = read_condition(edit input, level + 1)
-    if not input.eat_token(if level == 0 { "||" } else { "&&" }) { return left }
-    right = read_condition(edit input, level)
-    return if level == 0 { :either(left, right) } else { :both(left, right) }
-  }
-
-  if input.eat_token("!") { return :negation(read_condition(edit input, 2)) }
-  for atom in Atom.all {
-    if input.eat_token(atom.text) { return :atom(atom) }
-  }
-
-  if not input.eat_token("(") { panic("expected an operand") }
-  inner = read_condition(edit input)
-  if not input.eat_token(")") { panic("expected a closing parenthesis") }
-  inner
-}
 
 // With `has_only_flags`, a program has no flags in rollout, variables, calls in conditions or
 // returns.
@@ -81,16 +29,16 @@ fn Author.write_simple(edit self, code: Str) -> Int {
   @write(if has_semicolon { "{code};" } else { Text(code) })
 }
 
-fn Author.condition(edit self, depth: Int) -> Condition {
-  choice = if depth == 0 { 0 } else { @rng.below(5) }
-  if choice < 2 {
-    return :atom(Atom.all[@rng.below(if @has_only_flags { 4 } else { 9 })])
+fn Author.condition(edit self) -> Condition {
+  vocabulary: Vocabulary = if @has_only_flags {
+    :only_flags
+  } else if @language is :go | :rust {
+    :no_ternaries
+  } else {
+    :everything
   }
 
-  left = @condition(depth - 1)
-  if choice == 2 { return :negation(left) }
-  right = @condition(depth - 1)
-  if choice == 3 { :both(left, right) } else { :either(left, right) }
+  random_condition(edit @rng, vocabulary, 2)
 }
 
 fn Author.simple_step(edit self) -> Step {
@@ -115,7 +63,7 @@ fn Author.body(edit self, edit header: Text, depth: Int) -> List<Step> {
 fn Author.branch(edit self, depth: Int) -> Step {
   var arms = List<Arm>(), otherwise = List<Step>(), header = ""
   loop {
-    condition = @condition(2)
+    condition = @condition()
     header += if @language is :go | :rust {
       "if {condition.text()}"
     } else {
@@ -162,31 +110,6 @@ fn Author.steps(edit self, depth: Int) -> List<Step> {
   steps
 }
 
-// The low bits of `input` are the two steady flags, and the rest are what `next()` returns. Every
-// call switches between a user who has the flag in rollout and one who doesn't.
-type State { input: Int, a: Bool, b: Bool, has_beta: Bool = false, calls: Int = 0 }
-
-fn State.evaluate(edit self, condition: Condition) -> Bool {
-  match condition {
-    :negation(inner) => not @evaluate(inner)
-    :both(left, right) => @evaluate(left) and @evaluate(right)
-    :either(left, right) => @evaluate(left) or @evaluate(right)
-    :atom(:on | :yes) => true
-    :atom(:off | :no) => false
-    :atom(:beta | :personal) => @has_beta
-    :atom(:delta) => (@input & 1) != 0
-    :atom(:gamma) => (@input & 2) != 0
-    :atom(:a) => @a
-    :atom(:b) => @b
-    :atom(:call) => {
-      @b = not @b
-      @has_beta = not @has_beta
-      @calls += 1
-      ((@input >> (2 + @calls % 3)) & 1) != 0
-    }
-  }
-}
-
 type Report {
   dead: Set<Int> = Set(),
   replacements: Map<Int, Condition> = Map(),
@@ -196,8 +119,8 @@ type Report {
 fn read_report(entries: [Text]) -> Report {
   var report = Report {}
   for entry in entries {
-    [place, kind, detail, ..] =
-      entry[1..].split_text(": ").list() else panic("expected three parts")
+    (place, some(rest)) = entry[1..].cut_text(": ") else panic("expected a place")
+    (kind, some(detail)) = rest.cut_text(": ") else panic("expected a kind")
     (first, last) = place.cut('-')
     line = first.to_int() else panic("expected whole lines")
     if kind == "dead code" {
@@ -206,10 +129,11 @@ fn read_report(entries: [Text]) -> Report {
     }
 
     if kind != "simplify" { report.values[line] = kind == "always true" }
-    replacement =
-      detail.cut_text("==>").1 else entry.cut_text("effects: ").1 else kind.trim_prefix("always ")
-    var input = scan.new(replacement)
-    report.replacements[line] = read_condition(edit input)
+    replacement = detail.cut_text("==>").1
+      else detail.cut_text("effects: ").1?.strip_suffix(")")
+      else kind.trim_prefix("always ")
+
+    report.replacements[line] = read_condition(replacement)
   }
 
   report
@@ -236,7 +160,7 @@ fn Run.perform(edit self, steps: [Step], report: Report) -> Bool {
     match step {
       :work(line) | :flip(line) | :leave(line) => {
         @reached.add(line)
-        if step is :work(_) { @state.has_beta = not @state.has_beta }
+        if step is :work(_) { _ = @state.call() }
         if step is :flip(_) { @state.a = not @state.a }
         if step is :leave(_) { return false }
       }
@@ -260,15 +184,9 @@ fn trial(seed: u32, language: Language, has_only_flags: Bool) -> Trial {
   var checker = Checker(register.parse(flags), Syntax {})
   report = read_report(checker.check("", author.lines.join("\n"), language))
 
-  var run = Run { state: State { input: 0, a: false, b: false } }
-  for input in 0..256 {
-    run.state = State {
-      input: input >> 3,
-      a: (input & 1) != 0,
-      b: (input & 2) != 0,
-      has_beta: (input & 4) != 0,
-    }
-
+  var run = Run { state: State(0) }
+  for input in 0..input_count {
+    run.state = State(input)
     _ = run.perform(program, report)
   }
 
@@ -293,6 +211,20 @@ test "if conditions test only steady flags, a line is called dead exactly if it 
   for index, line in lines {
     if line.starts_with("work") {
       expect report.dead.has(index + 1) != run.reached.has(index + 1)
+    }
+  }
+}
+
+// A program's conditions are small, so that they overlap. These are deeper, to mix the operators.
+test "a suggestion for a deep condition acts as the original does" (seed: u32) {
+  var rng = random.new(seed), checker = Checker(register.parse(flags), Syntax {})
+  for _ in 0..10 {
+    condition = random_condition(edit rng, :everything, 5)
+    report = read_report(checker.check("", "if ({condition.text()}) \{}", :c))
+    for input in 0..input_count {
+      var run = Run { state: State(input) }
+      _ = run.takes(Arm { line: 1, condition, body: [] }, report)
+      expect run.wrong.is_empty()
     }
   }
 }
@@ -344,9 +276,11 @@ test "code that makes no sense doesn't crash the checker" (seed: u32, language: 
   }
 
   var checker = Checker(register.parse(flags), Syntax {})
-  _ = checker.check("", code, language) catch InvalidSource(_) {
+  entries = checker.check("", code, language) catch InvalidSource(_) {
     // An `#else` can unbalance the brackets, since only one branch is compiled.
     expect language is :c | :csharp and code.contains("#else")
     return
   }
+
+  expect checker.finding_count == entries.size
 }
