@@ -6,109 +6,10 @@ import ./flag_tests { Syntax }
 import ./language { Language }
 import ./lexer { InvalidSource }
 import ./model_conditions {
-  Condition, State, Vocabulary, flags, input_count, random_condition, read_condition,
+  State, flags, input_count, random_condition, random_vocabulary, read_condition, Condition,
 }
+import ./model_programs { Arm, Case, Step, random_program }
 import ./register
-
-// Each case holds its line. `flip` changes the variable a, and `twice` is a loop.
-type Step = work(Int) | flip(Int) | leave(Int) | twice(List<Step>) | branch(List<Arm>, List<Step>)
-
-type Arm { line: Int, condition: Condition, body: List<Step> }
-
-// With `has_only_flags`, a program has no flags in rollout, variables, calls in conditions or
-// returns.
-type Author { rng: random.Rng, language: Language, has_only_flags: Bool, lines: List<Text> = [] }
-
-fn Author.write(edit self, line: Str) -> Int {
-  @lines.push(line)
-  @lines.size
-}
-
-fn Author.write_simple(edit self, code: Str) -> Int {
-  has_semicolon = @language is not :go | :javascript or @rng.below(2) == 0
-  @write(if has_semicolon { "{code};" } else { Text(code) })
-}
-
-fn Author.condition(edit self) -> Condition {
-  vocabulary: Vocabulary = if @has_only_flags {
-    :only_flags
-  } else if @language is :go | :rust {
-    :no_ternaries
-  } else {
-    :everything
-  }
-
-  random_condition(edit @rng, vocabulary, 2)
-}
-
-fn Author.simple_step(edit self) -> Step {
-  match if @has_only_flags { 0 } else { @rng.below(3) } {
-    0 => :work(@write_simple("work()"))
-    1 => :flip(@write_simple("a = !a"))
-    else => :leave(@write_simple("return"))
-  }
-}
-
-// Ends `header`'s line, and writes a body. A closing brace is left in `header` for the next line.
-fn Author.body(edit self, edit header: Text, depth: Int) -> List<Step> {
-  if @language is not :go | :rust and @rng.below(4) == 0 {
-    _ = @write(replace(edit header, ""))
-    return [@simple_step()]
-  }
-
-  _ = @write("{replace(edit header, "} ")} \{")
-  @steps(depth - 1)
-}
-
-fn Author.branch(edit self, depth: Int) -> Step {
-  var arms = List<Arm>(), otherwise = List<Step>(), header = ""
-  loop {
-    condition = @condition()
-    header += if @language is :go | :rust {
-      "if {condition.text()}"
-    } else {
-      "if ({condition.text()})"
-    }
-
-    line = @lines.size + 1
-    arms.push(Arm { line, condition, body: @body(edit header, depth) })
-    if @rng.below(3) > 0 { break }
-    header += "else "
-  }
-
-  if @rng.below(2) == 0 {
-    header += "else"
-    otherwise = @body(edit header, depth)
-  }
-
-  _ = @write(header)
-  :branch(arms, otherwise)
-}
-
-fn Author.twice(edit self, depth: Int) -> Step {
-  _ = @write(match @language {
-    :go => "for i := 0; i < 2; i++ \{"
-    :rust => "for i in 0..2 \{"
-    :c | :csharp | :java | :javascript => "for (i = 0; i < 2; i++) \{"
-  })
-
-  body = @steps(depth - 1)
-  _ = @write("}")
-  :twice(body)
-}
-
-fn Author.steps(edit self, depth: Int) -> List<Step> {
-  var steps = List<Step>()
-  count = 1 + @rng.below(3)
-  for _ in 0..count {
-    choice = if depth == 0 { 9 } else { @rng.below(10) }
-    steps.push(
-      if choice < 6 { @branch(depth) } else if choice == 6 { @twice(depth) } else { @simple_step() }
-    )
-  }
-
-  steps
-}
 
 type Report {
   dead: Set<Int> = Set(),
@@ -116,15 +17,18 @@ type Report {
   values: Map<Int, Bool> = Map(),
 }
 
+// A line that's only partly called dead counts as dead, since each has just one statement.
+fn line_of(position: Str) -> Int { position.cut(':').0.to_int() else panic("expected a line") }
+
 fn read_report(entries: [Text]) -> Report {
   var report = Report {}
   for entry in entries {
     (place, some(rest)) = entry[1..].cut_text(": ") else panic("expected a place")
     (kind, some(detail)) = rest.cut_text(": ") else panic("expected a kind")
     (first, last) = place.cut('-')
-    line = first.to_int() else panic("expected whole lines")
+    line = line_of(first)
     if kind == "dead code" {
-      for dead in line..=(last?.to_int() else line) { report.dead.add(dead) }
+      for dead in line..=line_of(last else first) { report.dead.add(dead) }
       continue
     }
 
@@ -139,7 +43,15 @@ fn read_report(entries: [Text]) -> Report {
   report
 }
 
-type Run { state: State, reached: Set<Int> = Set(), wrong: Set<Int> = Set() }
+type Run {
+  state: State,
+  callbacks: List<List<Step>> = [],
+  reached: Set<Int> = Set(),
+  wrong: Set<Int> = Set(),
+}
+
+// How a step ends. A run is abandoned if a loop seems endless.
+type Outcome = finished | returned | thrown | stopped | skipped | escaped | abandoned
 
 fn Run.takes(edit self, arm: Arm, report: Report) -> Bool {
   @reached.add(arm.line)
@@ -154,52 +66,131 @@ fn Run.takes(edit self, arm: Arm, report: Report) -> Bool {
   value
 }
 
-// Returns false if the program returned.
-fn Run.perform(edit self, steps: [Step], report: Report) -> Bool {
-  for step in steps {
-    match step {
-      :work(line) | :flip(line) | :leave(line) => {
-        @reached.add(line)
-        if step is :work(_) { _ = @state.call() }
-        if step is :flip(_) { @state.a = not @state.a }
-        if step is :leave(_) { return false }
-      }
-      :twice(body) => if not (@perform(body, report) and @perform(body, report)) { return false }
-      :branch(arms, otherwise) => {
-        taken = arms.find_where(arm => @takes(arm, report))
-        body = if taken is some(index) { arms[index].body } else { otherwise }
-        if not @perform(body, report) { return false }
-      }
-    }
+// Runs a loop's body once, and returns the loop's outcome if that ends it.
+fn Run.iterate(edit self, body: [Step], report: Report) -> Outcome? {
+  match @perform_all(body, report) {
+    :finished | :skipped => none
+    :stopped => :finished
+    other => other
+  }
+}
+
+fn Run.repeat(edit self, arm: Arm, tests_first: Bool, report: Report) -> Outcome {
+  for round in 0..4 {
+    if (tests_first or round > 0) and not @takes(arm, report) { return :finished }
+    if @iterate(arm.body, report) is some(outcome) { return outcome }
   }
 
-  true
+  :abandoned
+}
+
+fn Run.choose(edit self, cases: [Case], can_stop: Bool, report: Report) -> Outcome {
+  for case in cases[@state.n..] {
+    @reached.add(case.line)
+    outcome = @perform_all(case.body, report)
+    if outcome is :stopped and can_stop { break }
+    if outcome is not :finished or not case.falls_through { return outcome }
+  }
+
+  :finished
+}
+
+fn Run.perform(edit self, step: Step, report: Report) -> Outcome {
+  match step {
+    :simple(line, action) => {
+      @reached.add(line)
+      match action {
+        :work => _ = @state.call()
+        :flip => @state.a = not @state.a
+        :leave => return :returned
+        :throw => return :thrown
+        :stop => return :stopped
+        :skip => return :skipped
+        :escape => return :escaped
+      }
+
+      :finished
+    }
+    :branch(arms, otherwise) => {
+      taken = arms.find_where(arm => @takes(arm, report))
+      @perform_all(if taken is some(index) { arms[index].body } else { otherwise }, report)
+    }
+    :twice(body) => @iterate(body, report) else @iterate(body, report) else :finished
+    :repeat(arm) => @repeat(arm, true, report)
+    :repeat_after(arm) => @repeat(arm, false, report)
+    :choose(cases, can_stop) => @choose(cases, can_stop, report)
+    :attempt(body, handler, finish) => {
+      var outcome = @perform_all(body, report)
+      if outcome is :thrown { outcome = @perform_all(handler, report) }
+      if outcome is :abandoned { return outcome }
+      last = @perform_all(finish, report)
+      if last is :finished { outcome } else { last }
+    }
+    :callback(body) => {
+      @callbacks.push(body)
+      :finished
+    }
+    :escapable(body) => {
+      outcome = @perform_all(body, report)
+      if outcome is :escaped { :finished } else { outcome }
+    }
+  }
+}
+
+fn Run.perform_all(edit self, steps: [Step], report: Report) -> Outcome {
+  for step in steps {
+    outcome = @perform(step, report)
+    if outcome is not :finished { return outcome }
+  }
+
+  :finished
+}
+
+// Callbacks run after the program, and so much later that even a steady flag has been switched.
+fn Run.perform_program(edit self, steps: [Step], report: Report) {
+  _ = @perform_all(steps, report)
+  while @callbacks.pop() is some(body) {
+    @state.gamma = not @state.gamma
+    _ = @perform_all(body, report)
+  }
 }
 
 type Trial { lines: List<Text>, report: Report, run: Run }
 
 fn trial(seed: u32, language: Language, has_only_flags: Bool) -> Trial {
-  var author = Author { rng: random.new(seed), language, has_only_flags }
-  program = author.steps(3)
+  program = random_program(seed, language, has_only_flags)
   var checker = Checker(register.parse(flags), Syntax {})
-  report = read_report(checker.check("", author.lines.join("\n"), language))
+  report = read_report(checker.check("", program.lines.join("\n"), language))
 
   var run = Run { state: State(0) }
   for input in 0..input_count {
     run.state = State(input)
-    _ = run.perform(program, report)
+    run.perform_program(program.steps, report)
   }
 
-  Trial { lines: author.lines, report, run }
+  Trial { lines: program.lines, report, run }
 }
 
 test "no line that runs is called dead, and each suggestion acts as the original does" (
   seed: u32,
   language: Language,
 ) {
-  Trial { report, run, .. } = trial(seed, language, has_only_flags: false)
-  expect run.reached.intersection(report.dead).is_empty()
-  expect run.wrong.is_empty()
+  // Most slips show in only a few programs, so each run tries many.
+  var rng = random.new(Int(seed) * Language.all.size + Int(language))
+  for _ in 0..50 {
+    Trial { lines, report, run } = trial(u32(rng.below(1 << 32)), language, has_only_flags: false)
+    mistakes = run.reached.intersection(report.dead).union(run.wrong).keys()
+    expect mistakes.map(line => "line {line} of\n{lines.join("\n")}").first() is none
+  }
+}
+
+// Without this, the test above could pass on programs in which nothing is ever found.
+test "the random programs have dead lines and suggestions, and lines that run" {
+  language = each(Language.all)
+  trials = List.filled_by(100, seed => trial(u32(seed), language, has_only_flags: false))
+  expect trials.count(trial => not trial.report.dead.is_empty()) >= 30
+  expect trials.count(trial => not trial.report.replacements.is_empty()) >= 30
+  expect trials.sum(trial => trial.run.reached.size) >= 500
 }
 
 test "if conditions test only steady flags, a line is called dead exactly if it never runs" (
@@ -219,7 +210,8 @@ test "if conditions test only steady flags, a line is called dead exactly if it 
 test "a suggestion for a deep condition acts as the original does" (seed: u32) {
   var rng = random.new(seed), checker = Checker(register.parse(flags), Syntax {})
   for _ in 0..10 {
-    condition = random_condition(edit rng, :everything, 5)
+    vocabulary = random_vocabulary(edit rng, has_ternaries: true)
+    condition = random_condition(edit rng, vocabulary, 5)
     report = read_report(checker.check("", "if ({condition.text()}) \{}", :c))
     for input in 0..input_count {
       var run = Run { state: State(input) }
@@ -261,12 +253,11 @@ test "code that makes no sense doesn't crash the checker" (seed: u32, language: 
     "",
   ]
 
-  var author = Author { rng: random.new(seed), language, has_only_flags: false }, code = ""
-  _ = author.steps(3)
-  for line in author.lines {
+  var rng = random.new(seed), code = ""
+  for line in random_program(seed, language).lines {
     for word in line.words() {
-      is_replaced = author.rng.below(4) == 0
-      if is_replaced { code += "{words[author.rng.below(words.size)]} " }
+      is_replaced = rng.below(4) == 0
+      if is_replaced { code += "{words[rng.below(words.size)]} " }
       if not is_replaced or word.bytes.any(byte => byte is '(' | ')' | '{' | '}') {
         code += "{word} "
       }

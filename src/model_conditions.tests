@@ -32,18 +32,29 @@ pub type Condition =
   | unequal(Condition, Condition)
   | ternary(Condition, Condition, Condition)
 
-// What a condition may be made of. Each allows more than the one before it.
-pub type Vocabulary = only_flags | no_ternaries | everything
+pub data Vocabulary { atoms: List<Atom>, has_comparisons: Bool, has_ternaries: Bool }
+
+// Has only a few atoms, so that they're often repeated.
+pub fn random_vocabulary(edit rng: random.Rng, has_ternaries: Bool) -> Vocabulary {
+  count = 1 + rng.below(4)
+  atoms = List.filled_by(count, _ => Atom.all[rng.below(Atom.all.size)])
+  Vocabulary { atoms, has_comparisons: true, has_ternaries }
+}
 
 pub fn random_condition(edit rng: random.Rng, vocabulary: Vocabulary, depth: Int) -> Condition {
-  (atom_count, form_count) = match vocabulary {
-    :only_flags => (4, 10)
-    :no_ternaries => (Atom.all.size, 12)
-    :everything => (Atom.all.size, 13)
+  form_count = if vocabulary.has_ternaries {
+    13
+  } else if vocabulary.has_comparisons {
+    12
+  } else {
+    10
   }
 
   choice = if depth == 0 { 0 } else { rng.below(form_count) }
-  if choice < 4 { return :atom(Atom.all[rng.below(atom_count)]) }
+  if choice < 4 {
+    return :atom(vocabulary.atoms[rng.below(vocabulary.atoms.size)])
+  }
+
   left = random_condition(edit rng, vocabulary, depth - 1)
   right = random_condition(edit rng, vocabulary, depth - 1)
   match choice {
