@@ -203,3 +203,28 @@ test "the semicolons in a Go loop's header don't end it" {
 test "an empty body isn't dead code" {
   expect dead_ranges(:c, [each("if (OFF) \{}", "if (OFF);", "do a(); while (OFF);")]) == ""
 }
+
+test "a dead body without braces doesn't take in the next line" {
+  body = each(
+    "await (a || b)",
+    "lock(a)",
+    "yield",
+    "x = y as void",
+    "i++",
+    "continue outer",
+    "debugger",
+    "return () => \{}",
+  )
+  expect dead_ranges(:javascript, ["if (OFF)", body, "live()"]) == "2"
+  expect dead_ranges(:javascript, [
+    "if (OFF)",
+    each("i++", "continue outer", "return () => \{}"),
+    "[a, b] = [b, a]",
+  ]) == "2"
+  expect dead_ranges(:javascript, ["do a(); while (OFF)", "\{ live() }"]) == ""
+}
+
+test "a statement in Go doesn't take in the label after it" {
+  statement = each("lock(m)", "x = in", "return new")
+  expect dead_ranges(:go, ["if ON \{ goto done }", statement, "done:", "live()"]) == "2"
+}

@@ -180,7 +180,7 @@ test "no line that runs is called dead, and each suggestion acts as the original
   for _ in 0..50 {
     Trial { lines, report, run } = trial(u32(rng.below(1 << 32)), language, has_only_flags: false)
     mistakes = run.reached.intersection(report.dead).union(run.wrong).keys()
-    expect mistakes.map(line => "line {line} of\n{lines.join("\n")}").first() is none
+    expect mistakes.map(line => "line {line} of\n{lines.join("\n")}").first() == none
   }
 }
 

@@ -64,10 +64,23 @@ fn Author.condition(edit self) -> (Condition, Text) {
   (condition, if @is_terse() { condition.text() } else { "({condition.text()})" })
 }
 
+// Some calls end with what's a keyword elsewhere, which mustn't join them to the next line.
+fn Author.call(edit self) -> Text {
+  calls: List<Text> = match @language {
+    :go => ["work()", "lock(m)", "with(x)", "x = work() + in"]
+    :javascript => [
+      "work()", "lock(m)", "await (p)", "yield", "x = work() as void", "x = work() + of",
+    ]
+    :c | :csharp | :java | :rust => ["work()"]
+  }
+
+  calls[@rng.below(calls.size)]
+}
+
 // Returns none if the action can't be taken there.
 fn Author.code_for(edit self, action: Action, place: Place) -> Text? {
   match action {
-    :work => "work()"
+    :work => if @has_only_flags { "work()" } else { @call() }
     :flip => "a = !a"
     :leave => "return"
     :throw => if @is_terse() { none } else { "throw e" }

@@ -27,15 +27,16 @@ pub data Arm { keyword: Int, header: Block, condition: Span, body: Block }
 // A part of a statement, and where it ends.
 type Parsed<T> { value: T, end: Int, is_cut: Bool }
 
-const headed_keywords: List<Text> = [
-  "if", "while", "for", "foreach", "await", "switch", "catch", "using", "lock", "synchronized",
-  "with",
+// A line break after one of these doesn't end a statement.
+const joining_words: List<Text> = [
+  "new", "typeof", "delete", "throw", "instanceof", "in", "extends", "function", "class", "else",
+  "do",
 ]
 
-// A line break beside one of these doesn't end a statement.
-const joining_words: List<Text> = [
-  "new", "await", "yield", "typeof", "void", "delete", "throw", "instanceof", "in", "of", "as",
-  "satisfies", "extends", "keyof", "async", "function", "class", "else", "do",
+// A line break after one of these may or may not, since it can also be a name, a type or a whole
+// expression.
+const unclear_endings: List<Text> = [
+  ">", ">>", "!", "await", "yield", "void", "of", "as", "satisfies", "keyof", "async",
 ]
 
 fn begins_exit(source: Source, at: Int) -> Bool {
@@ -50,23 +51,38 @@ fn begins_case(source: Source, at: Int) -> Bool {
       or (source.is_keyword(at, ["default"]) and source.reads_any(at + 1, [":", "->"])))
 }
 
+// Says whether the token is the `)` of a header such as `for (…)`, which a body has to follow.
+fn closes_header(source: Source, at: Int) -> Bool {
+  if not source.reads(at, ")") { return false }
+  keyword = source.tokens[at].partner - 1
+  source.is_keyword(keyword, ["if", "while", "for", "switch", "catch"]) or match source.language {
+    :csharp => source.is_keyword(keyword, ["foreach", "using", "lock"])
+    :java => source.is_keyword(keyword, ["synchronized"])
+    :javascript => source.is_keyword(keyword, ["with"])
+      or (source.reads(keyword, "await") and source.reads(keyword - 1, "for"))
+    :c | :go | :rust => false
+  }
+}
+
 // Says whether the line break before `at` may end a statement.
 fn may_end_line(source: Source, at: Int) -> Bool {
   last = at - 1
-  is_after_header =
-    source.reads(last, ")") and source.is_keyword(source.tokens[last].partner - 1, headed_keywords)
+  if source.kind(last) == :symbol and not source.reads_any(last, ["++", "--", ">", ">>", "!"]) {
+    return false
+  }
 
-  is_after_operator =
-    source.kind(last) == :symbol and not source.reads_any(last, ["++", "--", ">", ">>", "!"])
-
-  if is_after_header or is_after_operator or source.is_keyword(last, joining_words) { return false }
-  if source.language is :go or source.is_keyword(last, ["return", "break", "continue"]) {
+  if source.language is :go { return true }
+  if closes_header(source, last) or source.is_keyword(last, joining_words) { return false }
+  if source.is_keyword(last, ["return", "break", "continue", "debugger"])
+      or source.is_keyword(last - 1, ["break", "continue"])
+      or source.reads_any(last, unclear_endings) {
     return true
   }
 
   match source.tokens[at].kind {
     :symbol => source.reads_any(at, ["++", "--", "!", "~", "@", "#"])
-    :open => source.reads(at, "\{") and source.language is :javascript
+    :open => source.language is :javascript
+      and (source.reads(at, "\{") or source.reads_any(last, ["++", "--", "}"]))
     else => true
   }
 }
@@ -78,7 +94,7 @@ fn is_certain_end(source: Source, at: Int) -> Bool {
       and source.starts_line(at)
       and may_end_line(source, at)
       and source.kind(at) == :word
-      and not source.reads_any(at - 1, [">", ">>", "!"])
+      and not source.reads_any(at - 1, unclear_endings)
       and not source.reads_any(at, ["instanceof", "in", "of", "as", "satisfies", "extends"]))
 }
 
@@ -205,11 +221,13 @@ fn parse_loop(source: Source, span: Span) -> Parsed<Form>? {
   if header.is_empty() or source.has_outer(header, [";"]) { return none }
   if source.language is :go and source.has_outer(header, ["range"]) { return none }
 
-  // The `while` of a do-while has no body, and JavaScript needs no semicolon to show that.
+  // The `while` of a do-while has no body, and JavaScript needs no semicolon to show that. So there
+  // it's only taken to have one if a brace follows on the same line.
   follows_do = source.reads(span.start - 1, "}")
     and source.reads(source.tokens[span.start - 1].partner - 1, "do")
 
-  if follows_do or (source.language is :javascript and not source.reads(body_start, "\{")) {
+  has_brace = source.reads(body_start, "\{") and not source.starts_line(body_start)
+  if follows_do or (source.language is :javascript and not has_brace) {
     nothing = Block { span: Span { start: body_start, end: body_start }, statements: [] }
     arm = arm_of(source, span.start, header, nothing)
     return Parsed { value: :repeat(arm), end: body_start, is_cut: not follows_do }

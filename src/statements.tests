@@ -61,6 +61,12 @@ test "a body without braces ends at its line if it has no semicolon" {
   expect outline(:c, "return\nx;") == "EXIT"
 }
 
+test "a header is joined to its body on the next line" {
+  header = each("for (;;)", "for await (x of xs)", "with (x)")
+  expect outline(:javascript, "{header}\nreturn") == "{header.replace(" ", "")}return"
+  expect outline(:csharp, "lock (x)\nreturn;") == "lock(x)return;"
+}
+
 test "the while of a do-while has no body" {
   expect outline(:javascript, "do \{} while (a)\n\{ z() }") == `do{} | WHILE a [] | {z()}`
   expect outline(:javascript, "do x(); while (a)\nz()") == "dox(); | WHILE a []… | z()"
