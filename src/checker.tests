@@ -228,3 +228,13 @@ test "a statement in Go doesn't take in the label after it" {
   statement = each("lock(m)", "x = in", "return new")
   expect dead_ranges(:go, ["if ON \{ goto done }", statement, "done:", "live()"]) == "2"
 }
+
+test "the rest of a returned JSX element isn't dead" {
+  element = each("<A\nb=\"1\" />", "<p>one\ntwo</p>", "<p>a&nbsp;b</p>", "a ? <><br/>x;y</> : null")
+  expect dead_ranges(:javascript, ["if (ON) return {element}"]) == ""
+}
+
+test "the code after a whole JSX element is" {
+  value = each("<A b=\"1\" />", "<><p>a <b>c</b></p></>", "a<b", "f<T>(a)")
+  expect dead_ranges(:javascript, ["if (ON) return {value};", "a()"]) == "2"
+}
