@@ -25,7 +25,8 @@ SPEC.md is a brief, so these are decisions that the owner may want to change.
 - A test of a settled flag is dropped along with its receiver, its arguments and any `await`. Other calls that would have run are kept, as in `save() && false`.
 - What a block implies about an operand lasts only until the next statement or call has run. For a steady flag, it lasts until the code names the flag, or its test's receiver or arguments, but doesn't reach into callbacks or open-ended loops. Operands are compared by their text, so `x == 1` says nothing about `x != 1`.
 - The code after a branch is dead if a decided condition makes that branch always return, throw, break, continue or `goto`. The range stops at a label, a directive or a hoisted declaration.
-- A C or C++ block with a label in it is never dead. Both sides of an `#if` are checked, and a branch that an `#if` cuts across is left alone.
+- Dead code may still declare a variable that live code uses, as JavaScript's `var` can.
+- A C or C++ block with a label, a `#define` or an `#undef` in it is never dead. Both sides of an `#if` are checked, and a branch that an `#if` cuts across is left alone.
 - Inside dead code, only unknown flags are reported. Code inside a string's interpolation isn't analyzed.
 - A search for a very large condition's value gives up after a fixed amount of work, which can only hide a finding.
 - A settled flag's name is also searched for as a whole word, even in comments, and listed as "named at".

@@ -4,6 +4,7 @@ import ./flag_tests { FlagTest }
 import ./jumps { can_be_jumped_into, is_reachable_after_exit }
 import ./logic { Formula, decide, negate, simplify }
 import ./operands { Memory }
+import ./preprocessor { changes_macros }
 import ./register { Register }
 import ./statements { Arm, Block, Statement, parse_block }
 import ./tokens { Source, Span }
@@ -61,7 +62,7 @@ fn runs_in_place(source: Source, statement: Statement) -> Bool {
 
 fn Walker.report_dead(edit self, span: Span, cause: Cause) {
   is_lone_semicolon = span.end == span.start + 1 and @source.reads(span.start, ";")
-  if not (span.is_empty() or is_lone_semicolon) {
+  if not (span.is_empty() or is_lone_semicolon or changes_macros(@source, span)) {
     @findings.push(Finding { span, kind: :dead(cause) })
   }
 }
@@ -166,7 +167,11 @@ fn Walker.walk_statement(edit self, statement: Statement, edit memory: Memory) -
 
 // Reports the statements at the start of `rest` that an exit cuts off, and returns their number.
 fn Walker.report_cut_off(edit self, rest: [Statement], keyword: Int) -> Int {
-  count = rest.find_where(statement => is_reachable_after_exit(@source, statement)) else rest.size
+  var count =
+    rest.find_where(statement => is_reachable_after_exit(@source, statement)) else rest.size
+
+  // A statement that's cut may be the start of the reachable one, as an attribute is.
+  while 0 < count < rest.size and rest[count - 1].is_cut { count -= 1 }
   if rest[..count].first_where(statement => not @source.reads(statement.span.start, ";"))
       is some(first) {
     @report_dead(

@@ -238,3 +238,19 @@ test "the code after a whole JSX element is" {
   value = each("<A b=\"1\" />", "<><p>a <b>c</b></p></>", "a<b", "f<T>(a)")
   expect dead_ranges(:javascript, ["if (ON) return {value};", "a()"]) == "2"
 }
+
+test "a declaration that earlier code can use isn't dead" {
+  declaration = each("class A \{}", "record A(int B);", "enum A \{}", "[Pure]\nstatic void F() \{}")
+  expect dead_ranges(:csharp, ["if (ON) return;", "a();", declaration]) == "2"
+  expect dead_ranges(:javascript, ["if (ON) throw e", "a()", `import "setup"`]) == "2"
+  expect dead_ranges(:rust, [
+    "if ON \{ return; }",
+    `println!("a");`,
+    each("thread_local! \{ static A: u8 = 1; }", "pub\nfn f() \{}", "extern crate a;"),
+  ]) == "2"
+}
+
+test "a block that defines a macro isn't dead" {
+  expect dead_ranges(:c, ["if (OFF) \{", each("#define X 1", "# undef X"), "}"]) == ""
+  expect dead_ranges(:c, ["if (OFF) \{", "#if X", "a();", "#endif", "}"]) == "2-4"
+}

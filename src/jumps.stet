@@ -41,15 +41,30 @@ fn is_csharp_local_function(source: Source, span: Span) -> Bool {
   ])
 }
 
+// An item may also be declared inside a macro, as in `thread_local! { static … }`.
+fn is_rust_item(source: Source, span: Span) -> Bool {
+  declaration = source.find_outer(span, at => {
+    is_macro_body = source.kind(at) == :open and source.reads(at - 1, "!")
+    source.has_outer(
+      if is_macro_body { source.inside(at) } else { Span { start: at, end: at + 1 } },
+      [
+        "#", "const", "enum", "extern", "fn", "impl", "mod", "static", "struct", "trait", "type",
+        "union", "use",
+      ],
+    )
+  })
+
+  declaration is not none
+}
+
 // Says whether the statement declares something that earlier statements can use.
 fn is_hoisted(source: Source, span: Span) -> Bool {
   match source.language {
-    :javascript => source.has_outer(span, ["function"])
-    :rust => source.has_outer(span, [
-      "#", "const", "enum", "fn", "impl", "mod", "static", "struct", "trait", "type", "union",
-      "use",
+    :javascript => source.has_outer(span, ["function", "import", "export"])
+    :rust => is_rust_item(source, span)
+    :csharp => is_csharp_local_function(source, span) or source.has_outer(span, [
+      "class", "delegate", "enum", "interface", "namespace", "record", "struct",
     ])
-    :csharp => is_csharp_local_function(source, span)
     :c | :go | :java => false
   }
 }

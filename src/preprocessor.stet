@@ -1,11 +1,26 @@
 // Deals with `#if`, whose conditions aren't evaluated: every branch of one is checked.
-import ./tokens { Source }
+import ./tokens { Source, Span }
 
 type Directive = begin | alternative | end
 
-fn directive_at(source: Source, at: Int) -> Directive? {
+// Returns what follows the `#` of a directive.
+fn directive_text(source: Source, at: Int) -> [u8]? {
   if source.kind(at) != :directive { return none }
-  name = (try source.text(at).strip_prefix("#")).trim_start()
+  (try source.text(at).strip_prefix("#")).trim_start()
+}
+
+// A macro is defined for the code after it, whether or not the block that it's in ever runs.
+pub fn changes_macros(source: Source, span: Span) -> Bool {
+  for at in span.start..span.end {
+    text = directive_text(source, at) else continue
+    if text.starts_with("define") or text.starts_with("undef") { return true }
+  }
+
+  false
+}
+
+fn directive_at(source: Source, at: Int) -> Directive? {
+  name = try directive_text(source, at)
   if name.starts_with("if") { return :begin }
   if name.starts_with("el") { return :alternative }
   if name.starts_with("endif") { :end } else { none }
