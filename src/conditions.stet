@@ -39,7 +39,9 @@ fn is_loose(source: Source, span: Span) -> Bool {
   operator = source.find_outer(span, at => {
     source.reads_any(at, [":", ",", ";", "=>", "??", "..", "..="])
       or source.is_assignment(at)
-      or source.is_keyword(at, ["let", "and", "or", "yield", "throw", "return"])
+      or source.is_keyword(at, [
+        "let", "and", "or", "yield", "throw", "return", "break", "continue",
+      ])
       or opens_logical_template(source, at, span.end)
   })
 
@@ -120,7 +122,10 @@ fn ConditionReader.read_operand(edit self, span: Span, edit memory: Memory) -> F
   if @tests.get(span.start) is some(test) {
     operator = test.span.end
     if operator == span.end { return @flag_term(test, edit memory) }
+
+    // A flag that isn't in the register may well be neither true nor false, but undefined.
     if @source.reads_any(operator, ["==", "===", "!=", "!=="])
+        and @register.flags.has(test.name)
         and truth_value(@source, Span { start: operator + 1, end: span.end }) is some(value) {
       asks_if_on = value == @source.text(operator).starts_with("=")
       flag = @flag_term(test, edit memory)

@@ -82,3 +82,19 @@ test "an awaited test of a settled flag is replaced" {
   expect simplified("a && await ON && !a") == "a && !a"
   expect is_left_alone("await BETA && !(await BETA)")
 }
+
+test "an operator that's a word isn't dropped with a test's receiver" {
+  expect is_left_alone(each("not (*flags).OFF", "not ::OFF"), :c)
+  expect is_left_alone("typeof (flags).OFF")
+  expect simplified("current(app).OFF") == "false"
+}
+
+test "a jump or a macro in a Rust condition is kept" {
+  expect simplified("(a || continue) && OFF", :rust) == "(a || continue) && false"
+  expect simplified("next![] && OFF", :rust) == "next![] && false"
+}
+
+test "a flag that isn't in the register needn't be either true or false" {
+  expect is_left_alone(`isEnabled("new") === true || isEnabled("new") === false`)
+  expect simplified("BETA === true || BETA === false") == "true"
+}

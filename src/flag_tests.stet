@@ -32,6 +32,12 @@ fn Pattern.qualifies(self, source: Source, word_at: Int) -> Bool {
   true
 }
 
+// In `not (*flags).isEnabled("a")`, the first word looks like a function, but isn't in the
+// receiver.
+const operator_words: List<Text> = [
+  "not", "compl", "sizeof", "typeof", "void", "await", "co_await", "yield", "throw", "return",
+]
+
 // Steps back over a receiver such as `Flags.get().`, but not over a `?.`, after which the call may
 // not be made.
 fn receiver_start(source: Source, word_at: Int) -> Int {
@@ -43,7 +49,7 @@ fn receiver_start(source: Source, word_at: Int) -> Int {
       start - 2
     }
 
-    if source.kind(owner) != :word { break }
+    if source.kind(owner) != :word or source.is_keyword(owner, operator_words) { break }
     start = owner
   }
 

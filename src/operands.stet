@@ -18,10 +18,11 @@ pub fn is_pure(source: Source, span: Span) -> Bool {
       :word | :number | :string => follows_operator and not source.reads(at, "await")
       :symbol => harmless_symbols.any(symbol => source.reads(at, symbol))
 
-      // `f<T>(…)`, `f!(…)` and `f?.(…)` are calls too.
+      // `f<T>(…)`, `f!(…)`, `f?.(…)` and Rust's `f![…]` are calls too.
       :open if source.reads(at, "(") =>
         at == span.start or (follows_operator and not source.reads_any(at - 1, [">", "!", "?."]))
-      :open => source.reads(at, "[")
+      :open =>
+        source.reads(at, "[") and not (source.language is :rust and source.reads(at - 1, "!"))
       :close => true
       :literal | :directive => false
     }
