@@ -155,7 +155,9 @@ fn Lexer.skip_interpolation(edit self, string_start: Int) {
     @skip_blanks()
     if @is_done() { fail @unclosed(string_start, "string") }
     if @sees("\{") { depth += 1 } else if @sees("}") { depth -= 1 }
-    _ = @read_token()
+
+    // The # of a C# format, as in `{n:#,##0}`, doesn't begin a directive.
+    if @sees("#") { @at += 1 } else { _ = @read_token() }
   }
 }
 

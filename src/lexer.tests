@@ -23,7 +23,10 @@ test "comments are dropped" {
 test "each language's literals hide what's inside them" {
   expect is_one_token(each(Language.all), each(`"}\"//"`, `'}'`, `'\''`, `'"'`, `""`))
   expect is_one_token(:c, each(`R"x(})")x"`, "1'000"))
-  expect is_one_token(:csharp, each(`@"\"`, `@"""}"`, `$"{{{f("}")}"`, `""""a"""}""""`))
+  expect is_one_token(
+    :csharp,
+    each(`@"\"`, `@"""}"`, `$"{{{f("}")}"`, `$"{n:#,##0}"`, `""""a"""}""""`),
+  )
   expect is_one_token(:go, "`\\\n}`")
   expect is_one_token(:java, "\"\"\"\n\"}\n\"\"\"")
   expect is_one_token(:javascript, each("`a$\{f(`}`, \{})}\n)`", `/[/)]\/"/`))
@@ -51,6 +54,9 @@ test "lines are counted with any ending" {
 test "what isn't closed is refused, with its line" {
   code = each("\{", "}", "(]", "/* a", "\"a\nb\"", "R\"(a")
   expect tokenize("x\n{code}\n", :c) fails InvalidSource { line: 2, .. }
+  expect tokenize("x\n`$\{a", :javascript) fails InvalidSource { line: 2, .. }
+  expect tokenize("x\n@\"a", :csharp) fails InvalidSource { line: 2, .. }
+  expect tokenize("x\n\"\"\"a", :java) fails InvalidSource { line: 2, .. }
   expect tokenize([0xff, 0xfe, 'a', 0], :c) fails InvalidSource { line: 1, .. }
 }
 
