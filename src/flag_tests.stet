@@ -34,7 +34,7 @@ fn Pattern.qualifies(self, source: Source, word_at: Int) -> Bool {
 
 // In `not (*flags).isEnabled("a")`, the first word looks like a function, but isn't in the
 // receiver.
-const operator_words: List<Text> = [
+const operator_words: [Str] = [
   "not", "compl", "sizeof", "typeof", "void", "await", "co_await", "yield", "throw", "return",
 ]
 

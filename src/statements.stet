@@ -28,14 +28,14 @@ pub data Arm { keyword: Int, header: Block, condition: Span, body: Block }
 type Parsed<T> { value: T, end: Int, is_cut: Bool }
 
 // A line break after one of these doesn't end a statement.
-const joining_words: List<Text> = [
+const joining_words: [Str] = [
   "new", "typeof", "delete", "throw", "instanceof", "in", "extends", "function", "class", "else",
   "do",
 ]
 
 // A line break after one of these may or may not, since it can also be a name, a type or a whole
 // expression.
-const unclear_endings: List<Text> = [
+const unclear_endings: [Str] = [
   ">", ">>", "!", "await", "yield", "void", "of", "as", "satisfies", "keyof", "async",
 ]
 
