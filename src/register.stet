@@ -39,8 +39,27 @@ pub fn Register.is_steady(self, name: Str) -> Bool {
   @flags.get(name) is some(flag) and not flag.states.has(:partial)
 }
 
+// Says whether the text is digits that spell `whole`, with at most a point and zeros after them.
+spec fn spells_exactly(number: [u8], whole: Int) -> Bool {
+  point = number.find('.') else number.size
+  point > 0
+    and (every digit in number[..point] { '0' <= digit <= '9' })
+    and value_of_digits(number[..point], 10) == whole
+    and point != number.size - 1
+    and every at in point + 1..number.size { number[at] == '0' }
+}
+
+// Says whether the cell is this word or exactly this percentage, apart from case and outer spaces.
+spec fn says(cell: Str, word: Str, percentage: Int) -> Bool {
+  text = cell.trim().lower_ascii()
+  text == word or (text.ends_with("%") and spells_exactly(text[..text.size - 1], percentage))
+}
+
 // A percentage is never rounded, so 99.99999999999999999% isn't fully on.
 fn parse_percentage(number: Str) -> State? {
+  claim (result == :on) == spells_exactly(number, 100)
+  claim (result == :off) == spells_exactly(number, 0)
+
   (whole_digits, fraction) = number.cut('.')
   whole = try whole_digits.parse_digits(10)
   digits = fraction else "0"
@@ -53,21 +72,48 @@ fn parse_percentage(number: Str) -> State? {
 }
 
 fn parse_state(cell: Str) -> State? {
+  claim (result == :on) == says(cell, "on", 100)
+  claim (result == :off) == says(cell, "off", 0)
+
   word = cell.trim().lower_ascii()
   if word.strip_suffix("%") is some(number) { return parse_percentage(number) }
   State.from_name(word)
 }
 
-fn parse_flag(header: [Text], row: [Text], line: Int) -> Flag {
-  if row.size != header.size {
-    fail InvalidRegister { line, reason: "expected {header.size} cells, but found {row.size}" }
+// A row of the CSV file. Its first cell is the flag's name, and the others are its states.
+type Row { line: Int, cells: List<Text> }
+
+// The value that the row's cells give to everyone, if there is one.
+spec fn stated_value(row: Row) -> Bool? {
+  if every at in 1..row.cells.size { says(row.cells[at], "on", 100) } { return true }
+  if every at in 1..row.cells.size { says(row.cells[at], "off", 0) } { return false }
+  none
+}
+
+spec fn is_row_for(row: Row, name: Str) -> Bool {
+  row.cells.size > 0 and row.cells[0].trim() == name
+}
+
+fn parse_flag(header: [Text], row: Row) -> Flag {
+  require header.size > 1
+  claim if succeeds {
+    row.cells.size == header.size and result.settled_value() == stated_value(row)
+  }
+
+  Row { line, cells } = row
+  if cells.size != header.size {
+    fail InvalidRegister { line, reason: "expected {header.size} cells, but found {cells.size}" }
   }
 
   var states = List<State>()
-  for column in 1..row.size {
-    state = parse_state(row[column]) else fail InvalidRegister {
+  for column in 1..cells.size {
+    invariant states.size == column - 1
+    invariant every at in 1..column { (states[at - 1] == :on) == says(cells[at], "on", 100) }
+    invariant every at in 1..column { (states[at - 1] == :off) == says(cells[at], "off", 0) }
+
+    state = parse_state(cells[column]) else fail InvalidRegister {
       line,
-      reason: "the state for {header[column].trim()} is \"{row[column].trim()}\", "
+      reason: "the state for {header[column].trim()} is \"{cells[column].trim()}\", "
         + "but has to be on, off, partial or a percentage",
     }
 
@@ -77,21 +123,39 @@ fn parse_flag(header: [Text], row: [Text], line: Int) -> Flag {
   Flag { line, states }
 }
 
-fn read_rows(edit reader: csv.Reader) -> Register {
-  // Without this test, a register that lacks a header would silently lose its first flag.
-  if not (reader.next() and reader.row.size > 1 and reader.row[0].trim().lower_ascii() == "flag") {
-    fail InvalidRegister {
-      line: reader.line,
-      reason: "expected a header such as flag,staging,production",
+fn register_of(header: [Text], rows: [Row]) -> Register {
+  require header.size > 1
+
+  // The register has just the rows' flags, and each row has a cell for every environment.
+  claim if succeeds {
+    every name: Text {
+      result.flags.has(name) == any row in rows { is_row_for(row, name) }
     }
   }
 
-  header = copy reader.row
+  // A flag is settled exactly if all its cells say on or 100%, or all say off or 0%.
+  claim if succeeds {
+    every row in rows {
+      row.cells.size == header.size
+        and result.settled_value(row.cells[0].trim()) == stated_value(row)
+    }
+  }
+
   var flags = Map<Text, Flag>()
-  while reader.next() {
-    line = reader.line
-    flag = parse_flag(header, reader.row, line)
-    name = reader.row[0].trim()
+  for index, row in rows {
+    invariant every key: Text {
+      flags.has(key) == any done in rows[..index] { is_row_for(done, key) }
+    }
+
+    invariant every done in rows[..index] {
+      done.cells.size == header.size
+        and flags.get(done.cells[0].trim()) is some(read_flag)
+        and read_flag.settled_value() == stated_value(done)
+    }
+
+    line = row.line
+    flag = parse_flag(header, row)
+    name = row.cells[0].trim()
     if name.is_empty() {
       fail InvalidRegister { line, reason: "the flag has no name" }
     }
@@ -104,6 +168,21 @@ fn read_rows(edit reader: csv.Reader) -> Register {
   }
 
   Register { flags }
+}
+
+fn read_rows(edit reader: csv.Reader) -> Register {
+  // Without this test, a register that lacks a header would silently lose its first flag.
+  if not (reader.next() and reader.row.size > 1 and reader.row[0].trim().lower_ascii() == "flag") {
+    fail InvalidRegister {
+      line: reader.line,
+      reason: "expected a header such as flag,staging,production",
+    }
+  }
+
+  header = copy reader.row
+  var rows = List<Row>()
+  while reader.next() { rows.push(Row { line: reader.line, cells: reader.row }) }
+  register_of(header, rows)
 }
 
 pub fn parse(text: Str) -> Register {
