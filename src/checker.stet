@@ -4,17 +4,22 @@ import ./flag_tests { Syntax, find_flag_tests }
 import ./language { Language }
 import ./lexer
 import ./register { Register }
-import ./retirement { Retirements }
+import ./retirement { Retirements, retire_just_the_settled }
 import ./wording { describe }
 
 pub type Checker {
-  register: Register,
-  syntax: Syntax,
+  pub readonly register: Register,
+  pub readonly syntax: Syntax,
   retirements: Retirements,
   pub readonly finding_count: Int = 0,
 }
+  claim every method {
+    identical(@register, old @register) and @syntax == old @syntax
+  }
 
 pub fn Checker.new(take register: Register, take syntax: Syntax) -> Checker {
+  claim identical(result.register, old register) and result.syntax == old syntax
+
   Checker { retirements: Retirements(register), register, syntax }
 }
 
@@ -37,6 +42,8 @@ pub fn Checker.check(edit self, file_name: Str, bytes: [u8], language: Language)
 
 // Returns the entries for the flags that can be retired, once all the files have been checked.
 pub fn Checker.finish(edit self, register_name: Str, is_complete: Bool) -> List<Text> {
+  claim retire_just_the_settled(result, @register, register_name)
+
   entries = @retirements.report(@register, register_name, is_complete)
   @finding_count += entries.size
   entries

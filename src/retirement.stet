@@ -4,7 +4,7 @@
 // to an unknown function, which would otherwise look unused and safe to delete.
 import extra/multi_search { Searcher }
 import ./flag_tests { FlagTest }
-import ./register { Register }
+import ./register { Flag, Register }
 import ./tokens { Source, ends_line }
 
 type Place { file_name: Text, line: Int }
@@ -52,31 +52,58 @@ pub fn Retirements.note_tests(edit self, file_name: Str, source: Source, tests: 
   }
 }
 
-// Returns an entry for each settled flag. `is_complete` says whether every file could be checked.
+// Returns the lines of an entry after its first. `is_complete` says whether every file was checked.
+fn Uses.describe(self, is_complete: Bool) -> Text {
+  var text = ""
+  for place in @tested { text += "\ntested at {place.file_name}:{place.line}" }
+  for place in @named {
+    if not @tested.has(place) { text += "\nnamed at {place.file_name}:{place.line}" }
+  }
+
+  if not is_complete {
+    text += "\nit may also be used in what couldn't be checked"
+  } else if @tested.is_empty() and @named.is_empty() {
+    text += "\nnot used in the files that were checked"
+  }
+
+  text
+}
+
+// Says whether the entry offers this flag for retirement, and is right about its states.
+spec fn retires(entry: Str, register_name: Str, name: Str, flag: Flag) -> Bool {
+  (entry.starts_with("{register_name}:{flag.line}: retire: \"{name}\" is on everywhere")
+      and every state in flag.states { state == :on })
+    or (entry.starts_with("{register_name}:{flag.line}: retire: \"{name}\" is off everywhere")
+      and every state in flag.states { state == :off })
+}
+
+// Says whether the entries retire all the settled flags, and no others.
+pub spec fn retire_just_the_settled(
+  entries: [Text],
+  register: Register,
+  register_name: Str,
+) -> Bool {
+  (every entry in entries {
+    any name, flag in register.flags { retires(entry, register_name, name, flag) }
+  })
+    and every name, flag in register.flags {
+      if flag.settled_value() is not none {
+        any entry in entries { retires(entry, register_name, name, flag) }
+      }
+    }
+}
+
 pub fn Retirements.report(
   self,
   register: Register,
   register_name: Str,
   is_complete: Bool,
 ) -> List<Text> {
-  var entries = List<Text>()
-  for name, uses in @uses {
-    state = if register.settled_value(name) == true { "on" } else { "off" }
-    var entry =
-      "{register_name}:{register.flags[name].line}: retire: \"{name}\" is {state} everywhere"
-    for place in uses.tested { entry += "\ntested at {place.file_name}:{place.line}" }
-    for place in uses.named {
-      if not uses.tested.has(place) { entry += "\nnamed at {place.file_name}:{place.line}" }
-    }
+  claim retire_just_the_settled(result, register, register_name)
 
-    if not is_complete {
-      entry += "\nit may also be used in what couldn't be checked"
-    } else if uses.tested.is_empty() and uses.named.is_empty() {
-      entry += "\nnot used in the files that were checked"
-    }
-
-    entries.push(entry)
-  }
-
-  entries
+  register.settled_names().map(name => {
+    flag = register.flags[name]
+    state = if flag.settled_value() == true { "on" } else { "off" }
+    "{register_name}:{flag.line}: retire: \"{name}\" is {state} everywhere{@uses[name].describe(is_complete)}"
+  })
 }
