@@ -1,10 +1,11 @@
 // Checks source files against a register, and words what it finds.
 import ./analysis { Finding, analyze }
-import ./flag_tests { Syntax, find_flag_tests }
+import ./flag_tests { FlagTest, Syntax, find_flag_tests }
 import ./language { Language }
 import ./lexer
 import ./register { Register }
 import ./retirement { Retirements, retire_just_the_settled }
+import ./tokens { Source }
 import ./wording { describe }
 
 pub type Checker {
@@ -23,21 +24,68 @@ pub fn Checker.new(take register: Register, take syntax: Syntax) -> Checker {
   Checker { retirements: Retirements(register), register, syntax }
 }
 
-// Returns the report's entries for one file, in the file's order.
-pub fn Checker.check(edit self, file_name: Str, bytes: [u8], language: Language) -> List<Text> {
-  @retirements.note_names(file_name, bytes, @syntax.prefixes)
-  source = lexer.tokenize(bytes, language)
-  tests = find_flag_tests(source, @syntax)
-  @retirements.note_tests(file_name, source, tests)
-  var findings = analyze(source, @register, tests)
-  for test in tests {
-    if @register.flags.has(test.name) { continue }
+// Says whether the entries report each test of a flag that isn't in the register, on its own line.
+spec fn report_unknown_flags(
+  entries: [Text],
+  register: Register,
+  file_name: Str,
+  source: Source,
+  tests: [FlagTest],
+) -> Bool {
+  every test in tests {
+    register.flags.has(test.name)
+      or (source.tokens.get(test.span.start) is some(token)
+        and entries.has(
+          "{file_name}:{token.line}: unknown flag: \"{test.name}\" isn't in the register"
+        ))
+  }
+}
+
+fn list_entries(
+  register: Register,
+  file_name: Str,
+  source: Source,
+  tests: [FlagTest],
+) -> List<Text> {
+  claim if succeeds {
+    report_unknown_flags(result, register, file_name, source, tests)
+  }
+
+  var findings = analyze(source, register, tests)
+  for index, test in tests {
+    invariant every done in tests[..index] {
+      register.flags.has(done.name)
+        or findings.has(Finding { span: done.span, kind: :unknown_flag(done.name) })
+    }
+
+    if register.flags.has(test.name) { continue }
     findings.push(Finding { span: test.span, kind: :unknown_flag(test.name) })
   }
 
   findings.sort_by_int(finding => finding.span.start)
-  @finding_count += findings.size
   findings.map(finding => "{file_name}:{describe(source, finding)}")
+}
+
+// Returns the report's entries for one file, in the file's order.
+pub fn Checker.check(edit self, file_name: Str, bytes: [u8], language: Language) -> List<Text> {
+  claim if succeeds {
+    lexer.tokenize(bytes, language) returns tokenized
+      and report_unknown_flags(
+        result,
+        @register,
+        file_name,
+        tokenized,
+        find_flag_tests(tokenized, @syntax),
+      )
+  }
+
+  @retirements.note_names(file_name, bytes, @syntax.prefixes)
+  source = lexer.tokenize(bytes, language)
+  tests = find_flag_tests(source, @syntax)
+  @retirements.note_tests(file_name, source, tests)
+  entries = list_entries(@register, file_name, source, tests)
+  @finding_count += entries.size
+  entries
 }
 
 // Returns the entries for the flags that can be retired, once all the files have been checked.

@@ -17,11 +17,15 @@ pub data FlagTest { name: Text, span: Span }
 type Pattern { qualifier: [u8], word: [u8] }
 
 fn pattern_of(text: [u8]) -> Pattern {
+  claim if is_one_word(text) { result.qualifier.is_empty() and result.word == text }
+
   cut = (text.find_last_where(byte => not word_bytes.has(byte) and byte < 128) else -1) + 1
   Pattern { qualifier: text[..cut], word: text[cut..] }
 }
 
 fn Pattern.qualifies(self, source: Source, word_at: Int) -> Bool {
+  claim if @qualifier.is_empty() { result }
+
   var rest = @qualifier, at = word_at
   while not rest.is_empty() {
     if at == 0 { return false }
@@ -57,6 +61,8 @@ fn receiver_start(source: Source, word_at: Int) -> Int {
 }
 
 fn read_call(source: Source, at: Int, calls: [Pattern]) -> FlagTest? {
+  claim if result is some(test) { is_test_at(test, source, at) }
+
   has_literal_argument = source.reads(at + 1, "(")
     and source.kind(at + 2) == :string
     and source.reads_any(at + 3, [")", ","])
@@ -85,14 +91,54 @@ fn read_prefixed_name(source: Source, at: Int, prefix: Pattern) -> FlagTest? {
   }
 }
 
+// Says whether the tokens begin a call such as `isEnabled("name")`, of a function that the syntax
+// names without a qualifier.
+spec fn begins_plain_call(source: Source, syntax: Syntax, at: Int) -> Bool {
+  source.kind(at) == :word
+    and (any call in syntax.calls { call.bytes == source.text(at) and is_one_word(call) })
+    and source.reads(at + 1, "(")
+    and source.kind(at + 2) == :string
+    and (source.reads(at + 3, ")") or source.reads(at + 3, ","))
+}
+
+spec fn is_one_word(text: [u8]) -> Bool {
+  every byte in text { word_bytes.has(byte) }
+}
+
+// Says whether it's the test that the call at this token makes.
+spec fn is_test_at(test: FlagTest, source: Source, at: Int) -> Bool {
+  test.name == source.unquoted(at + 2).utf8_lossy() and test.span.end == source.after(at + 1)
+}
+
 pub fn find_flag_tests(source: Source, syntax: Syntax) -> List<FlagTest> {
+  // No such call is missed, wherever it stands.
+  claim every at in 0..source.tokens.size {
+    if begins_plain_call(source, syntax, at) {
+      any test in result { is_test_at(test, source, at) }
+    }
+  }
+
   calls = syntax.calls.map(call => pattern_of(call))
   prefixes = syntax.prefixes.map(prefix => pattern_of(prefix))
   var tests = List<FlagTest>()
   for at, token in source.tokens {
+    invariant every done in 0..at {
+      if begins_plain_call(source, syntax, done) {
+        any test in tests { is_test_at(test, source, done) }
+      }
+    }
+
     if token.kind is not :word { continue }
     var found = read_call(source, at, calls)
+    prove if begins_plain_call(source, syntax, at) {
+      any call in calls { call.word == source.text(at) and call.qualifier.is_empty() }
+    }
+
     for prefix in prefixes {
+      invariant if begins_plain_call(source, syntax, at) {
+        found is some(test) and is_test_at(test, source, at)
+      }
+
       if found is none { found = read_prefixed_name(source, at, prefix) }
     }
 

@@ -40,6 +40,11 @@ fn explain(source: Source, cause: Cause) -> Text {
 }
 
 pub fn describe(source: Source, finding: Finding) -> Text {
+  claim if finding.kind is :unknown_flag(name) {
+    source.tokens.get(finding.span.start) is some(token)
+      and result == "{token.line}: unknown flag: \"{name}\" isn't in the register"
+  }
+
   line = source.tokens[finding.span.start].line
   match finding.kind {
     :decided(value, remainder) => {
