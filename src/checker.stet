@@ -12,7 +12,7 @@ pub type Checker {
   pub readonly register: Register,
   pub readonly syntax: Syntax,
   retirements: Retirements,
-  pub readonly finding_count: Int = 0,
+  pub readonly finding_count: Size = 0,
 }
   claim every method {
     identical(@register, old @register) and @syntax == old @syntax
@@ -68,6 +68,7 @@ fn list_entries(
 
 // Returns the report's entries for one file, in the file's order.
 pub fn Checker.check(edit self, file_name: Str, bytes: [u8], language: Language) -> List<Text> {
+  claim @finding_count == old @finding_count + if succeeds { result.size } else { 0 }
   claim if succeeds {
     lexer.tokenize(bytes, language) returns tokenized
       and report_unknown_flags(

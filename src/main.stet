@@ -33,7 +33,7 @@ Options is cli.Cli {
 }
 
 // Reports what couldn't be checked, and remembers that there was something.
-type Problems { count: Int = 0 }
+type Problems { count: Size = 0 }
 
 fn Problems.report(edit self, message: Str) {
   @count += 1
@@ -59,6 +59,8 @@ fn is_searched(folder: Str) -> Bool {
 }
 
 fn search_folder(folder: cli.File, edit problems: Problems) -> List<SourceFile> {
+  claim problems.count == old problems.count + Problems.report.calls.size
+
   prefix = if folder.text() == "." { "" } else { "{folder.text().trim_suffix("/")}/" }
   entries = io.walk(
     folder.path(),
@@ -102,8 +104,12 @@ fn list_operand(
 
 // A file that two operands lead to is listed once.
 fn list_sources(options: Options, edit problems: Problems) -> List<SourceFile> {
+  claim problems.count == old problems.count + Problems.report.calls.size
+
   var files = List<SourceFile>(), names = Set<Text>()
   for operand in options.sources {
+    invariant problems.count == old problems.count + Problems.report.calls.size
+
     found = list_operand(operand, options.language, edit problems) catch e {
       problems.report("{e.unquoted()}")
       continue
@@ -121,13 +127,24 @@ fn list_sources(options: Options, edit problems: Problems) -> List<SourceFile> {
 
 // Source code may hold characters that a terminal would act on. An entry's later lines are
 // indented, so that they can't pass for entries.
+fn shown(entry: Str) -> Text {
+  entry.lines().map(line => printf.replace_control_chars(line)).join("\n    ")
+}
+
 fn print_entries(entries: [Text]) {
-  for entry in entries {
-    Console.print(entry.lines().map(line => printf.replace_control_chars(line)).join("\n    "))
+  claim Console.print.calls.size == entries.size
+  claim before Console.print(text) {
+    Console.print.calls.size < entries.size and text == shown(entries[Console.print.calls.size])
   }
+
+  for entry in entries { Console.print(shown(entry)) }
 }
 
 fn check_file(file: SourceFile, edit checker: Checker, edit problems: Problems) {
+  // Either the file's entries are printed, or it's reported as a problem.
+  claim (any Checker.check returned entries { print_entries(entries) called })
+    or Problems.report called
+
   entries = checker.check(file.name, io.read(file.path), file.language) catch e {
     return problems.report(match e {
       InvalidSource(invalid) => "{file.name}:{invalid.line}: not checked: {invalid.reason}"
@@ -140,6 +157,28 @@ fn check_file(file: SourceFile, edit checker: Checker, edit problems: Problems) 
 }
 
 fn main() -> u8 {
+  claim never uses files except [files.read]
+
+  // What's printed is what the checker returned, all of it and nothing else.
+  claim never uses Stdout except [print_entries, cli.read, cli.report]
+  claim before print_entries(entries) {
+    Checker.check returned entries or Checker.finish returned entries
+  }
+
+  claim after Checker.check returned entries { print_entries(entries) called }
+  claim after Checker.finish returned entries { print_entries(entries) called }
+
+  // A file that can't be read or parsed is reported, and fails the run.
+  claim after list_operand failed _ { Problems.report called }
+  claim after io.read(_, _) failed _ { Problems.report called }
+  claim after Checker.check failed _ { Problems.report called }
+  claim if Problems.report called { result == 2 }
+
+  // A run that exits with 0 has found nothing.
+  claim if result == 0 {
+    every print_entries(entries) returned _ { entries.is_empty() }
+  }
+
   options = cli.read<Options>("staleflags") catch e { return cli.report(e) }
   var problems = Problems {}
   flags = read_register(options.register, edit problems) else return 2
@@ -153,7 +192,14 @@ fn main() -> u8 {
   }
 
   var checker = Checker(flags, syntax)
-  for file in list_sources(options, edit problems) { check_file(file, edit checker, edit problems) }
+  for file in list_sources(options, edit problems) {
+    invariant problems.count == Problems.report.calls.size
+    invariant checker.finding_count > 0
+      or every print_entries(entries) returned _ { entries.is_empty() }
+
+    check_file(file, edit checker, edit problems)
+  }
+
   print_entries(checker.finish(options.register.text(), is_complete: problems.count == 0))
 
   if problems.count > 0 { 2 } else if checker.finding_count > 0 { 1 } else { 0 }

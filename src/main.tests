@@ -1,5 +1,5 @@
 // These tests run the real main on a simulated machine.
-import server/scenarios { CommandResult, run_command, write_file }
+import server/scenarios { CommandResult, main_host, run_command, write_file }
 
 const files = [
   ("flags.csv", "flag,staging,production\nbeta,on,25%\n"),
@@ -72,6 +72,20 @@ test "the files after a damaged one are still checked" with scenarios {
     write_file("bad.js", "\nif (a) \{")
     expect run_command("flags.csv bad.js typo.js") == CommandResult {
       ..refusal("bad.js:2: not checked: this \{ isn't closed"),
+      stdout: unknown("typo.js:2", "btea"),
+    }
+  })
+}
+
+test "a file or a folder that can't be read fails the run, and the rest is checked" with scenarios {
+  with_tool(() => {
+    for name in ["a.js", "src/b.js", "src/lib/c.js"] { write_file(name, "") }
+
+    // The fake disk denies even a look at the path, so it's the folder above that can't be listed.
+    (denied, reported) = each(("a.js", "a.js"), ("src/b.js", "src"), ("src/lib/c.js", "src/lib"))
+    main_host().edit_disk(disk => disk.denied = [denied])
+    expect run_command("flags.csv a.js src typo.js") == CommandResult {
+      ..refusal("{reported}: access is denied"),
       stdout: unknown("typo.js:2", "btea"),
     }
   })
