@@ -143,3 +143,24 @@ test "a prefixed name counts as a use even where it isn't a test" with scenarios
       == "all.csv:2: retire: \"OLD\" is off everywhere\n    named at a.c:1\n"
   })
 }
+
+test "no suggestion is made whose literals would be changed by printing" with scenarios {
+  with_tool(() => {
+    literal =
+      each("`a\nb`".bytes, "'a\tb'".bytes, "'a\u{202e}b'".bytes, concat(["'", [0xe9], "'"])[..])
+    write_file("a.js", concat(["if (a && a && s == ", literal, ") go()"]))
+    printed = run_command("flags.csv a.js").stdout
+    expect printed.starts_with("a.js:1: simplify by hand: a && a && s == ")
+      and not printed.contains("==>")
+
+    write_file("a.js", concat(["if (save(", literal, ") && false && a) \{}"]))
+    expect run_command("flags.csv a.js").stdout.ends_with(" (keep its calls and effects)\n")
+  })
+}
+
+test "any other literal is suggested exactly" with scenarios {
+  with_tool(() => {
+    write_file("a.js", `if (a && a && s == "é  \t // b") go()`)
+    expect run_command("flags.csv a.js").stdout.ends_with(`  ==>  a && s == "é  \t // b"` + "\n")
+  })
+}

@@ -39,6 +39,19 @@ fn explain(source: Source, cause: Cause) -> Text {
   }
 }
 
+// Printing changes a literal that has a line break, a control character or bytes that aren't UTF-8.
+// A suggestion with one would look right, but mean something else when pasted.
+fn prints_exactly(source: Source, span: Span) -> Bool {
+  for at in span.start..span.end {
+    text = source.text(at).utf8() else return false
+    for character in text.chars {
+      if character.is_unsafe_to_print() { return false }
+    }
+  }
+
+  true
+}
+
 pub fn describe(source: Source, finding: Finding) -> Text {
   claim if finding.kind is :unknown_flag(name) {
     source.tokens.get(finding.span.start) is some(token)
@@ -48,10 +61,18 @@ pub fn describe(source: Source, finding: Finding) -> Text {
   line = source.tokens[finding.span.start].line
   match finding.kind {
     :decided(value, remainder) => {
-      warning = if remainder is some(text) { " (keep its calls and effects: {text})" } else { "" }
+      warning = match remainder {
+        none => ""
+        some(text) if prints_exactly(source, finding.span) =>
+          " (keep its calls and effects: {text})"
+        some(_) => " (keep its calls and effects)"
+      }
+
       "{line}: always {value}: {source.excerpt(finding.span)}{warning}"
     }
-    :simpler(text) => "{line}: simplify: {source.excerpt(finding.span)}  ==>  {text}"
+    :simpler(text) if prints_exactly(source, finding.span) =>
+      "{line}: simplify: {source.excerpt(finding.span)}  ==>  {text}"
+    :simpler(_) => "{line}: simplify by hand: {source.excerpt(finding.span)}"
     :dead(cause) => "{dead_range(source, finding.span)}: dead code: {explain(source, cause)}"
     :unknown_flag(name) => "{line}: unknown flag: \"{name}\" isn't in the register"
   }
