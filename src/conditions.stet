@@ -1,16 +1,17 @@
 // Turns a condition's tokens into a formula, and a formula back into source code.
 import ./flag_tests { FlagTest }
 import ./logic { Formula, Term, negate }
+import ./notation { Binding, Operand }
 import ./operands { Memory, Remembered, TestIndex, is_pure, is_pure_test }
 import ./register { Register }
 import ./tokens { Source, Span }
 
-// Reads the conditions of one file. A term's id is its index in `terms`.
+// Reads the conditions of one file. A term's id is its index in `operands`.
 pub type ConditionReader {
-  source: read Source,
+  pub readonly source: read Source,
   register: read Register,
   pub readonly tests: TestIndex,
-  terms: List<Span> = [],
+  pub readonly operands: List<Operand> = [],
   pub readonly settled_count: Int = 0,  // how many tests have been replaced by their values
 }
 
@@ -67,10 +68,21 @@ fn is_whole_operand(source: Source, span: Span) -> Bool {
     and (source.kind(last) != :symbol or source.reads_any(last, ["!", "?", "++", "--", ">", ">>"]))
 }
 
+// In Go and Rust, a brace outside parentheses would end the condition.
+fn binding_of(source: Source, span: Span) -> Binding {
+  if is_loose(source, span) or source.has_outer(span, ["&&", "||", "\{"]) { return :loose }
+  if is_tight(source, span) { :tight } else { :comparison }
+}
+
+// Returns the new term's id.
+fn ConditionReader.add_operand(edit self, span: Span) -> Int {
+  @operands.push(Operand { span, binding: binding_of(@source, span) })
+  @operands.size - 1
+}
+
 fn ConditionReader.opaque_term(edit self, span: Span, edit memory: Memory) -> Formula {
   memory.forget_after(@source, @tests, span)
-  @terms.push(span)
-  :term(Term { id: @terms.size - 1, has_effect: true })
+  :term(Term { id: @add_operand(span), has_effect: true })
 }
 
 fn ConditionReader.pure_term(
@@ -80,8 +92,7 @@ fn ConditionReader.pure_term(
   edit memory: Memory,
 ) -> Formula {
   if memory.recall(@source, span) is some(id) { return :term(Term { id, has_effect: false }) }
-  id = @terms.size
-  @terms.push(span)
+  id = @add_operand(span)
   memory.remember(Remembered { id, span, is_steady })
   :term(Term { id, has_effect: false })
 }
@@ -192,31 +203,6 @@ pub fn ConditionReader.read(edit self, span: Span, edit memory: Memory) -> Formu
   @read_expression(span, edit memory)
 }
 
-type Parent = nothing | negation | both | either
-
-fn term_needs_parentheses(source: Source, span: Span, parent: Parent) -> Bool {
-  is_loose(source, span)
-    or source.has_outer(span, ["&&", "||", "\{"])
-    or (parent is :negation and not is_tight(source, span))
+pub fn ConditionReader.write(self, formula: Formula) -> Text {
+  notation.write(formula, @operands, @source)
 }
-
-fn ConditionReader.write_under(self, formula: Formula, parent: Parent) -> Text {
-  (text, needs_parentheses) = match formula {
-    :constant(value) => ("{value}", false)
-    :term(term) => {
-      span = @terms[term.id]
-      (@source.excerpt(span), term_needs_parentheses(@source, span, parent))
-    }
-    :negation(inner) => ("!{@write_under(inner, :negation)}", false)
-    :both(left, right) =>
-      ("{@write_under(left, :both)} && {@write_under(right, :both)}", parent is :negation | :either)
-    :either(left, right) => (
-      "{@write_under(left, :either)} || {@write_under(right, :either)}",
-      parent is :negation | :both,
-    )
-  }
-
-  if needs_parentheses { "({text})" } else { text }
-}
-
-pub fn ConditionReader.write(self, formula: Formula) -> Text { @write_under(formula, :nothing) }

@@ -206,7 +206,7 @@ pub spec fn effects(formula: Formula, world: Set<Int>) -> [Int] {
 }
 
 // Says that `simpler` can stand in for `original` wherever the facts hold.
-spec fn can_replace(simpler: Formula, original: Formula, facts: [Formula]) -> Bool {
+pub spec fn can_replace(simpler: Formula, original: Formula, facts: [Formula]) -> Bool {
   every world: Set<Int> {
     if all_hold(facts, world) {
       holds(simpler, world) == holds(original, world)
