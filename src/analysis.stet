@@ -2,7 +2,8 @@
 import ./conditions { ConditionReader }
 import ./flag_tests { FlagTest }
 import ./jumps { can_be_jumped_into, is_reachable_after_exit }
-import ./logic { Formula, decide, negate, simplify }
+import ./logic { Formula, all_hold, can_replace, decide, holds, negate, simplify }
+import ./notation { acts_as }
 import ./operands { Memory }
 import ./preprocessor { changes_macros }
 import ./register { Register }
@@ -67,6 +68,39 @@ fn Walker.report_dead(edit self, span: Span, cause: Cause) {
   }
 }
 
+// Says whether the verdict is true of the condition, wherever the facts hold.
+spec fn Verdict.is_right(self, original: Formula, facts: [Formula]) -> Bool {
+  can_replace(@formula, original, facts)
+    and if @value is some(value) { always_equals(original, value, facts) } else { true }
+}
+
+spec fn always_equals(formula: Formula, value: Bool, facts: [Formula]) -> Bool {
+  every world: Set<Int> {
+    if all_hold(facts, world) { holds(formula, world) == value }
+  }
+}
+
+// Words the verdict. A reader may put its text, or else its value, in place of the condition.
+fn advise(
+  verdict: Verdict,
+  original: ProofOnly<Formula>,
+  facts: [Formula],
+  reader: ConditionReader,
+) -> FindingKind {
+  proved require verdict.is_right(original, facts)
+  claim match result {
+    :simpler(text) => acts_as(text, original, facts, reader.operands, reader.source)
+    :decided(value, some(text)) => always_equals(original, value, facts)
+      and acts_as(text, original, facts, reader.operands, reader.source)
+    :decided(value, none) => can_replace(:constant(value), original, facts)
+    :dead(_) | :unknown_flag(_) => false
+  }
+
+  if verdict.formula is :constant(value) { return :decided(value, none) }
+  text = reader.write(verdict.formula)
+  if verdict.value is some(value) { :decided(value, text) } else { :simpler(text) }
+}
+
 fn Walker.judge(edit self, arm: Arm, edit memory: Memory) -> Verdict {
   // The header may hold callbacks that have branches of their own.
   _ = @walk_block(arm.header, Memory())
@@ -76,18 +110,15 @@ fn Walker.judge(edit self, arm: Arm, edit memory: Memory) -> Verdict {
   settled_before = @reader.settled_count
   original = @reader.read(arm.condition, edit memory)
   formula = simplify(original, edit @facts)
-  value = decide(formula, @facts)
+  verdict = Verdict { formula, value: decide(formula, @facts) }
   if @reader.settled_count > settled_before or formula != original {
-    text = @reader.write(formula)
-    kind: FindingKind = match value {
-      some(constant) => :decided(constant, if formula is :constant(_) { none } else { text })
-      none => :simpler(text)
-    }
-
-    @findings.push(Finding { span: arm.condition, kind })
+    @findings.push(Finding {
+      span: arm.condition,
+      kind: advise(verdict, proof_only(original), @facts, @reader),
+    })
   }
 
-  Verdict { formula, value }
+  verdict
 }
 
 fn Walker.walk_arm(edit self, arm: Arm, verdict: Verdict, memory: Memory) -> Flow {

@@ -53,6 +53,15 @@ fn prints_exactly(source: Source, span: Span) -> Bool {
 }
 
 pub fn describe(source: Source, finding: Finding) -> Text {
+  // A suggestion is given whole, or else not at all.
+  claim if finding.kind is :simpler(text) and prints_exactly(source, finding.span) {
+    result.ends_with("  ==>  {text}")
+  }
+
+  claim if finding.kind is :decided(_, some(text)) and prints_exactly(source, finding.span) {
+    result.ends_with(" (keep its calls and effects: {text})")
+  }
+
   claim if finding.kind is :unknown_flag(name) {
     source.tokens.get(finding.span.start) is some(token)
       and result == "{token.line}: unknown flag: \"{name}\" isn't in the register"
