@@ -7,6 +7,7 @@ import ./notation { acts_as }
 import ./operands { Memory }
 import ./preprocessor { changes_macros }
 import ./register { Register }
+import ./runs { Run, stays_stopped }
 import ./statements { Arm, Block, Statement, parse_block }
 import ./tokens { Source, Span }
 
@@ -27,6 +28,41 @@ type Walker {
   reader: ConditionReader,
   facts: List<Formula> = [],  // what the enclosing conditions imply
   findings: List<Finding> = [],
+
+  // The claims hold whatever `run` is, provided that it's possible: each condition that's been read
+  // so far has to come out as its formula does.
+  run: ProofOnly<Run> = proof_only(Run { world: Set(), true_conditions: Set() }),
+  is_run_possible: ProofOnly<Bool> = proof_only(true),
+}
+
+// Says whether the run is possible, and the enclosing conditions let it get here.
+spec fn Walker.is_reached(self, facts: [Formula]) -> Bool {
+  @is_run_possible and all_hold(facts, @run.world)
+}
+
+// Says whether all that's been called dead since `before` is skipped by the run.
+spec fn Walker.is_sound_since(self, before: Walker, is_skipped: fn(Bool, Span) -> Bool) -> Bool {
+  identical(@run, before.run)
+    and (before.is_run_possible or not @is_run_possible)
+    and every is_entered: Bool {
+      if @is_run_possible and (not is_entered or all_hold(before.facts, @run.world)) {
+        every finding in @findings {
+          finding.kind is not :dead(_)
+            or before.findings.has(finding)
+            or is_skipped(is_entered, finding.span)
+        }
+      }
+    }
+}
+
+// Says whether the verdict foretells which way the run goes.
+spec fn Walker.foretells(self, verdict: Verdict, arm: Arm) -> Bool {
+  if @is_reached(@facts) {
+    holds(verdict.formula, @run.world) == @run.takes(arm)
+      and verdict.value != some(not @run.takes(arm))
+  } else {
+    true
+  }
 }
 
 // A condition that has been simplified, and its value if that's decided.
@@ -62,6 +98,13 @@ fn runs_in_place(source: Source, statement: Statement) -> Bool {
 }
 
 fn Walker.report_dead(edit self, span: Span, cause: Cause) {
+  claim @facts == old @facts
+    and identical(@run, old @run)
+    and @is_run_possible == old @is_run_possible
+  claim every finding in @findings {
+    (old @findings).has(finding) or (finding.span == span and not span.is_empty())
+  }
+
   is_lone_semicolon = span.end == span.start + 1 and @source.reads(span.start, ";")
   if not (span.is_empty() or is_lone_semicolon or changes_macros(@source, span)) {
     @findings.push(Finding { span, kind: :dead(cause) })
@@ -102,6 +145,9 @@ fn advise(
 }
 
 fn Walker.judge(edit self, arm: Arm, edit memory: Memory) -> Verdict {
+  claim @is_sound_since(old self, (is_entered, dead) => @run.skips(arm.header, is_entered, dead))
+  claim if succeeds { @facts == old @facts and @foretells(result, arm) }
+
   // The header may hold callbacks that have branches of their own.
   _ = @walk_block(arm.header, Memory())
   preamble = Span { start: arm.header.span.start, end: arm.condition.start }
@@ -109,6 +155,7 @@ fn Walker.judge(edit self, arm: Arm, edit memory: Memory) -> Verdict {
 
   settled_before = @reader.settled_count
   original = @reader.read(arm.condition, edit memory)
+  @is_run_possible = proof_only(@is_run_possible and holds(original, @run.world) == @run.takes(arm))
   formula = simplify(original, edit @facts)
   verdict = Verdict { formula, value: decide(formula, @facts) }
   if @reader.settled_count > settled_before or formula != original {
@@ -122,6 +169,16 @@ fn Walker.judge(edit self, arm: Arm, edit memory: Memory) -> Verdict {
 }
 
 fn Walker.walk_arm(edit self, arm: Arm, verdict: Verdict, memory: Memory) -> Flow {
+  proved require @foretells(verdict, arm)
+  claim @is_sound_since(
+    old self,
+    (is_tested, dead) => @run.skips(arm.body, is_tested and @run.takes(arm), dead),
+  )
+  claim if succeeds { @facts == old @facts }
+  claim if succeeds and result is :exits(_) and @is_reached(@facts) {
+    not (@run.takes(arm) and @run.finishes(arm.body))
+  }
+
   if can_be_jumped_into(@source, arm.body.span) { return @walk_block(arm.body, Memory()) }
   if verdict.value == false {
     @report_dead(arm.body.span, :condition(arm.keyword, false))
@@ -141,8 +198,31 @@ fn Walker.walk_branch(
   otherwise: read Block?,
   take memory: Memory,
 ) -> Flow {
+  claim @is_sound_since(
+    old self,
+    (is_entered, dead) => @run.skips_in_branch(span.end, arms, otherwise, is_entered, dead),
+  )
+  claim if succeeds { (old @facts).is_prefix_of(@facts) }
+  claim if succeeds and result is :exits(_) and @is_reached(old @facts) {
+    not @run.finishes_branch(arms, otherwise)
+  }
+
   var flow = Flow.exits(none)
   for index, arm in arms {
+    invariant @is_sound_since(
+      old self,
+      (is_entered, dead) => @run.skips_in_branch(span.end, arms, otherwise, is_entered, dead),
+    )
+    invariant (old @facts).is_prefix_of(@facts)
+    invariant if @is_reached(old @facts) and @run.takes_none(arms, index) { @is_reached(@facts) }
+    invariant if flow is :exits(_) and @is_reached(old @facts) {
+      every done in 0..index {
+        not (@run.takes_none(arms, done)
+          and @run.takes(arms[done])
+          and @run.finishes(arms[done].body))
+      }
+    }
+
     verdict = @judge(arm, edit memory)
     flow = flow.merge(@walk_arm(arm, verdict, memory))
     if verdict.value == true {
@@ -167,12 +247,24 @@ fn Walker.walk_branch(
 }
 
 fn Walker.walk_statement(edit self, statement: Statement, edit memory: Memory) -> Flow {
+  claim @is_sound_since(old self, (is_entered, dead) => @run.skips_in(statement, is_entered, dead))
+  claim if succeeds { @facts == old @facts }
+  claim if succeeds and result is :exits(_) and @is_reached(@facts) {
+    not @run.finishes_statement(statement)
+  }
+
   before = copy memory
   memory.forget_after(@source, @reader.tests, statement.span)
   match statement.form {
     :plain(blocks) | :exit(blocks) => {
       is_in_place = not blocks.is_empty() and runs_in_place(@source, statement)
       for block in blocks {
+        invariant @is_sound_since(
+          old self,
+          (is_entered, dead) => @run.skips_in(statement, is_entered, dead),
+        )
+        invariant @facts == old @facts
+
         inherits = is_in_place and @source.reads(block.span.end, "}")
         _ = @walk_block(block, if inherits { memory } else { Memory() })
       }
@@ -196,36 +288,63 @@ fn Walker.walk_statement(edit self, statement: Statement, edit memory: Memory) -
   }
 }
 
-// Reports the statements at the start of `rest` that an exit cuts off, and returns their number.
-fn Walker.report_cut_off(edit self, rest: [Statement], keyword: Int) -> Int {
+// Reports the statements from `start` on that an exit cuts off, and returns where they end.
+fn Walker.report_cut_off(edit self, statements: [Statement], start: Int, keyword: Int) -> Int {
+  proved require 0 <= start <= statements.size
+  proved require not (@is_reached(@facts) and @run.gets_past(statements, start))
+  claim @is_sound_since(
+    old self,
+    (is_entered, dead) => @run.stops_before(statements, is_entered, dead),
+  )
+  claim @facts == old @facts and start <= result <= statements.size
+  claim not (@is_reached(@facts) and @run.gets_past(statements, result))
+
+  rest = statements[start..]
   var count =
     rest.find_where(statement => is_reachable_after_exit(@source, statement)) else rest.size
 
   // A statement that's cut may be the start of the reachable one, as an attribute is.
   while 0 < count < rest.size and rest[count - 1].is_cut { count -= 1 }
-  if rest[..count].first_where(statement => not @source.reads(statement.span.start, ";"))
-      is some(first) {
-    @report_dead(
-      Span { start: first.span.start, end: rest[count - 1].span.end },
-      :early_exit(keyword),
-    )
+  end = start + count
+  prove every at in start..end { statements[at].form is not :label | :directive }
+  prove every at in start..end + 1 {
+    not (@is_reached(@facts) and @run.gets_past(statements, at))
+  } by {
+    stays_stopped(@run, statements, start, at)
   }
 
-  count
+  if rest[..count].find_where(statement => not @source.reads(statement.span.start, ";"))
+      is some(offset) {
+    span = Span { start: statements[start + offset].span.start, end: statements[end - 1].span.end }
+    prove @run.stops_before(statements, false, span)
+    prove if @is_reached(@facts) { @run.stops_before(statements, true, span) }
+    @report_dead(span, :early_exit(keyword))
+  }
+
+  end
 }
 
 fn Walker.walk_block(edit self, block: Block, take memory: Memory) -> Flow {
+  // Whatever is called dead is skipped by every possible run.
+  claim @is_sound_since(old self, (is_entered, dead) => @run.skips(block, is_entered, dead))
+  claim if succeeds { @facts == old @facts }
+  claim if succeeds and result is :exits(_) and @is_reached(@facts) { not @run.finishes(block) }
+
   var flow = Flow.continues, index = 0
   while block.statements.get(index) is some(statement) {
+    invariant 0 <= index <= block.statements.size and @facts == old @facts
+    invariant @is_sound_since(old self, (is_entered, dead) => @run.skips(block, is_entered, dead))
+    invariant if flow is :exits(_) and @is_reached(@facts) {
+      not @run.gets_past(block.statements, index)
+    }
+
     index += 1
     if not statement.is_standalone { memory = Memory() }
     if flow is :exits(_) and is_reachable_after_exit(@source, statement) { flow = :continues }
 
     own_flow = @walk_statement(statement, edit memory)
     if flow is :continues and statement.is_standalone and not statement.is_cut { flow = own_flow }
-    if flow is :exits(some(keyword)) {
-      index += @report_cut_off(block.statements[index..], keyword)
-    }
+    if flow is :exits(some(keyword)) { index = @report_cut_off(block.statements, index, keyword) }
   }
 
   flow
