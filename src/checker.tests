@@ -254,3 +254,16 @@ test "a block that defines a macro isn't dead" {
   expect dead_ranges(:c, ["if (OFF) \{", each("#define X 1", "# undef X"), "}"]) == ""
   expect dead_ranges(:c, ["if (OFF) \{", "#if X", "a();", "#endif", "}"]) == "2-4"
 }
+
+test "each test of an unknown flag is reported, wherever it stands" {
+  code = each(
+    "if (ON) return; x = NEW;",
+    "if (OFF) \{ NEW; }",
+    "f(() => a ? NEW : b);",
+    `isEnabled("on", NEW);`,
+    "if (OFF && NEW) \{}",
+  )
+  entries = report(:javascript, [code.replace("NEW", `flags.isEnabled("new", user)`)])
+  expect entries.filter(entry => entry.contains("unknown flag"))
+    == [`1: unknown flag: "new" isn't in the register`]
+}

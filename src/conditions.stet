@@ -98,6 +98,13 @@ fn ConditionReader.pure_term(
 }
 
 fn ConditionReader.flag_term(edit self, test: FlagTest, edit memory: Memory) -> Formula {
+  // Only a settled flag is replaced, and any other is left as an unknown term.
+  claim if @register.settled_value(test.name) is some(value) {
+    result == :constant(value)
+  } else {
+    result is :term(_)
+  }
+
   only_asks = is_pure_test(@source, test)
   if @register.settled_value(test.name) is some(value) {
     if not only_asks { memory.forget_after(@source, @tests, test.span) }

@@ -98,3 +98,17 @@ test "a flag that isn't in the register needn't be either true or false" {
   expect is_left_alone(`isEnabled("new") === true || isEnabled("new") === false`)
   expect simplified("BETA === true || BETA === false") == "true"
 }
+
+test "a prefixed name is a test like any other" {
+  source = tokenize("flags.on && flags.beta && !flags.off && flags.beta", :javascript)
+  flags = registers.parse("flag,production\non,on\noff,off\nbeta,10%")
+  var reader =
+    ConditionReader(source, flags, find_flag_tests(source, Syntax { prefixes: ["flags."] }))
+  var memory = Memory(), facts = List<Formula>()
+  formula = reader.read(source.whole(), edit memory)
+  expect reader.write(logic.simplify(formula, edit facts)) == "flags.beta"
+}
+
+test "a template may run code, so it's kept" {
+  expect simplified("`$\{save()}` && OFF") == "`$\{save()}` && false"
+}
