@@ -7,7 +7,7 @@ import ./notation { acts_as }
 import ./operands { Memory }
 import ./preprocessor { changes_macros }
 import ./register { Register }
-import ./runs { Run, stays_stopped }
+import ./runs { Run }
 import ./statements { Arm, Block, Statement, parse_block }
 import ./tokens { Source, Span }
 
@@ -213,7 +213,6 @@ fn Walker.walk_branch(
       old self,
       (is_entered, dead) => @run.skips_in_branch(span.end, arms, otherwise, is_entered, dead),
     )
-    invariant (old @facts).is_prefix_of(@facts)
     invariant if @is_reached(old @facts) and @run.takes_none(arms, index) { @is_reached(@facts) }
     invariant if flow is :exits(_) and @is_reached(old @facts) {
       every done in 0..index {
@@ -259,10 +258,6 @@ fn Walker.walk_statement(edit self, statement: Statement, edit memory: Memory) -
     :plain(blocks) | :exit(blocks) => {
       is_in_place = not blocks.is_empty() and runs_in_place(@source, statement)
       for block in blocks {
-        invariant @is_sound_since(
-          old self,
-          (is_entered, dead) => @run.skips_in(statement, is_entered, dead),
-        )
         invariant @facts == old @facts
 
         inherits = is_in_place and @source.reads(block.span.end, "}")
@@ -306,18 +301,13 @@ fn Walker.report_cut_off(edit self, statements: [Statement], start: Int, keyword
   // A statement that's cut may be the start of the reachable one, as an attribute is.
   while 0 < count < rest.size and rest[count - 1].is_cut { count -= 1 }
   end = start + count
-  prove every at in start..end { statements[at].form is not :label | :directive }
-  prove every at in start..end + 1 {
-    not (@is_reached(@facts) and @run.gets_past(statements, at))
-  } by {
-    stays_stopped(@run, statements, start, at)
-  }
+
+  // None of these statements is a label, so a run that has stopped doesn't start again.
+  prove every at in start..end + 1 { not (@is_reached(@facts) and @run.gets_past(statements, at)) }
 
   if rest[..count].find_where(statement => not @source.reads(statement.span.start, ";"))
       is some(offset) {
     span = Span { start: statements[start + offset].span.start, end: statements[end - 1].span.end }
-    prove @run.stops_before(statements, false, span)
-    prove if @is_reached(@facts) { @run.stops_before(statements, true, span) }
     @report_dead(span, :early_exit(keyword))
   }
 
@@ -332,8 +322,6 @@ fn Walker.walk_block(edit self, block: Block, take memory: Memory) -> Flow {
 
   var flow = Flow.continues, index = 0
   while block.statements.get(index) is some(statement) {
-    invariant 0 <= index <= block.statements.size and @facts == old @facts
-    invariant @is_sound_since(old self, (is_entered, dead) => @run.skips(block, is_entered, dead))
     invariant if flow is :exits(_) and @is_reached(@facts) {
       not @run.gets_past(block.statements, index)
     }

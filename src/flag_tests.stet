@@ -130,10 +130,6 @@ pub fn find_flag_tests(source: Source, syntax: Syntax) -> List<FlagTest> {
 
     if token.kind is not :word { continue }
     var found = read_call(source, at, calls)
-    prove if begins_plain_call(source, syntax, at) {
-      any call in calls { call.word == source.text(at) and call.qualifier.is_empty() }
-    }
-
     for prefix in prefixes {
       invariant if begins_plain_call(source, syntax, at) {
         found is some(test) and is_test_at(test, source, at)

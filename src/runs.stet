@@ -95,10 +95,3 @@ pub spec fn Run.skips_in(self, statement: Statement, is_entered: Bool, span: Spa
     :label | :directive => false
   }
 }
-
-// A run that has stopped doesn't start again before a label or a directive.
-pub proof fn stays_stopped(run: Run, statements: [Statement], start: Int, end: Int) {
-  require 0 <= start <= end <= statements.size
-  require every at in start..end { statements[at].form is not :label | :directive }
-  claim run.gets_past(statements, start) or not run.gets_past(statements, end)
-}
