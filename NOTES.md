@@ -8,6 +8,7 @@ SPEC.md is a brief, so these are decisions that the owner may want to change.
 - **Which languages are "brace-delimited"?** C, C++, C#, Go, Java, JavaScript, TypeScript and Rust.
 - **How long does what a block implies stay true?** Code inside a block can change what its condition tested, so a fact is dropped as soon as something may have changed it. Missing dead code is better than calling live code dead.
 - **Can a flag in rollout change its answer inside a block?** Yes, after any statement or call, since that may change the user, whether or not the test names one. So a repeated test of such a flag is only reported if nothing runs in between. A team whose user never changes would want more findings, which would need an option.
+- **May a suggestion drop a call in a settled test's arguments?** Yes. `isEnabled("on", nextUser())` goes as a whole, so whoever pastes the suggestion has to keep such a call if it matters.
 - **When is a flag ready for retirement?** When it's settled. A flag that's in rollout is never offered, even if no code names it.
 
 ## Rules that must always hold
@@ -25,10 +26,11 @@ SPEC.md is a brief, so these are decisions that the owner may want to change.
 - No replacement is printed for a condition with a literal that can't be shown exactly, such as one with a raw tab, a line break or bytes that aren't UTF-8. It's reported as "simplify by hand".
 - A test of a settled flag is dropped along with its receiver, its arguments and any `await`. Other calls that would have run are kept, as in `save() && false`.
 - What a block implies about an operand lasts only until the next statement or call has run. For a steady flag, it lasts until the code names the flag, or its test's receiver or arguments, but doesn't reach into callbacks or open-ended loops. Operands are compared by their text, so `x == 1` says nothing about `x != 1`.
-- The code after a branch is dead if a decided condition makes that branch always return, throw, break, continue or `goto`. The range stops at a label, a directive or a hoisted declaration.
+- The code after a branch is dead if a decided condition makes that branch always return, throw, break, continue or `goto`. The range stops at a label, a directive or a hoisted declaration. It isn't reported if it's unclear where the branch ends, as after JSX that spans lines without parentheses.
 - Dead code may still declare a variable that live code uses, as JavaScript's `var` can.
 - A C or C++ block with a label, a `#define` or an `#undef` in it is never dead. Both sides of an `#if` are checked, and a branch that an `#if` cuts across is left alone.
-- Inside dead code, only unknown flags are reported. Code inside a string's interpolation isn't analyzed.
+- Inside dead code, only unknown flags are reported. Code inside a string's interpolation isn't analyzed, and a name in backticks doesn't make a call a test.
+- A comparison with `true` or `false` counts as a test of the flag only if the flag is in the register, since another may be undefined.
 - A search for a very large condition's value gives up after a fixed amount of work, which can only hide a finding.
 - A settled flag's name is also searched for as a whole word, even in comments, and listed as "named at".
 - In a folder, files with other extensions, hidden folders, `node_modules` and links are skipped. A folder with no source file is an error.
