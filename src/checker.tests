@@ -221,7 +221,12 @@ test "a dead body without braces doesn't take in the next line" {
     each("i++", "continue outer", "return () => \{}"),
     "[a, b] = [b, a]",
   ]) == "2"
-  expect dead_ranges(:javascript, ["do a(); while (OFF)", "\{ live() }"]) == ""
+}
+
+test "a block after a do-while without braces isn't its body" {
+  start = each("do a();", "do a()\n", "if (b) do a();", "do if (b) \{ a() }")
+  expect dead_ranges(:javascript, ["{start} while (OFF){each(" ", "\n")}\{ live() }"]) == ""
+  expect dead_ranges(:javascript, ["while (OFF)", "\{", "a()", "}"]) == "3"
 }
 
 test "a statement in Go doesn't take in the label after it" {

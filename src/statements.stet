@@ -245,13 +245,11 @@ fn parse_loop(source: Source, span: Span) -> Parsed<Form>? {
   if header.is_empty() or source.has_outer(header, [";"]) { return none }
   if source.language is :go and source.has_outer(header, ["range"]) { return none }
 
-  // The `while` of a do-while has no body, and JavaScript needs no semicolon to show that. So there
-  // it's only taken to have one if a brace follows on the same line.
+  // The `while` of a do-while has no body, and JavaScript needs no semicolon to show that.
   follows_do = source.reads(span.start - 1, "}")
     and source.reads(source.tokens[span.start - 1].partner - 1, "do")
 
-  has_brace = source.reads(body_start, "\{") and not source.starts_line(body_start)
-  if follows_do or (source.language is :javascript and not has_brace) {
+  if follows_do or (source.language is :javascript and not source.reads(body_start, "\{")) {
     nothing = Block { span: Span { start: body_start, end: body_start }, statements: [] }
     arm = arm_of(source, span.start, header, nothing)
     return Parsed { value: :repeat(arm), end: body_start, is_cut: not follows_do }
@@ -301,10 +299,22 @@ fn parse_statement(source: Source, span: Span, is_standalone: Bool) -> Statement
   Statement { span: Span { start: span.start, end }, form: value, is_standalone, is_cut }
 }
 
+// After a JavaScript `do` without braces, `while (a) {…}` may be that loop's end and then a block.
+fn has_bare_do(source: Source, span: Span) -> Bool {
+  source.language is :javascript
+    and source.find_outer(span, at => source.reads(at, "do") and not source.reads(at + 1, "\{"))
+      is not none
+}
+
 pub fn parse_block(source: Source, span: Span) -> Block {
   var statements = List<Statement>(), at = span.start, is_standalone = true
+  is_while_unclear = has_bare_do(source, span)
   while at < span.end {
-    statement = parse_statement(source, Span { start: at, end: span.end }, is_standalone)
+    var statement = parse_statement(source, Span { start: at, end: span.end }, is_standalone)
+    if is_while_unclear and statement.form is :repeat(arm) and not arm.body.span.is_empty() {
+      statement.form = :plain([arm.header, arm.body])
+    }
+
     at = statement.span.end
     is_standalone = not statement.is_cut
     statements.push(statement)
