@@ -174,6 +174,11 @@ fn main() -> u8 {
   claim after Checker.check failed _ { Problems.report called }
   claim if Problems.report called { result == 2 }
 
+  // A run fails unless all that it printed was written.
+  claim if result != 2 {
+    after print_entries(_) returned _ { last Stdout.flush() returned :done }
+  }
+
   // A run that exits with 0 has found nothing.
   claim if result == 0 {
     every print_entries(entries) returned _ { entries.is_empty() }
