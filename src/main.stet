@@ -140,6 +140,15 @@ fn print_entries(entries: [Text]) {
   for entry in entries { Console.print(shown(entry)) }
 }
 
+// The runtime only reports lost output if main returns 0, which it never does after a finding.
+fn finish_output(edit problems: Problems) {
+  claim never uses Stdout except [Stdout.flush]
+
+  if Stdout.flush() is :failed(reason) {
+    problems.report("the report couldn't be written: {reason}")
+  }
+}
+
 fn check_file(file: SourceFile, edit checker: Checker, edit problems: Problems) {
   // Either the file's entries are printed, or it's reported as a problem.
   claim (any Checker.check returned entries { print_entries(entries) called })
@@ -160,7 +169,7 @@ fn main() -> u8 {
   claim never uses files except [files.read]
 
   // What's printed is what the checker returned, all of it and nothing else.
-  claim never uses Stdout except [print_entries, cli.read, cli.report]
+  claim never uses Stdout except [print_entries, finish_output, cli.read, cli.report]
   claim before print_entries(entries) {
     Checker.check returned entries or Checker.finish returned entries
   }
@@ -206,6 +215,7 @@ fn main() -> u8 {
   }
 
   print_entries(checker.finish(options.register.text(), is_complete: problems.count == 0))
+  finish_output(edit problems)
 
   if problems.count > 0 { 2 } else if checker.finding_count > 0 { 1 } else { 0 }
 }
