@@ -183,6 +183,15 @@ fn main() -> u8 {
   claim after Checker.check failed _ { Problems.report called }
   claim if Problems.report called { result == 2 }
 
+  // No listed file is passed over, and nor are the retirements.
+  claim if result != 2 {
+    after cli.read returned _ { list_sources called and Checker.finish called }
+  }
+
+  claim if result != 2 {
+    every list_sources returned listed { check_file.calls.size == listed.size }
+  }
+
   // A run fails unless all that it printed was written.
   claim if result != 2 {
     after print_entries(_) returned _ { last Stdout.flush() returned :done }
@@ -206,7 +215,8 @@ fn main() -> u8 {
   }
 
   var checker = Checker(flags, syntax)
-  for file in list_sources(options, edit problems) {
+  for index, file in list_sources(options, edit problems) {
+    invariant check_file.calls.size == index
     invariant problems.count == Problems.report.calls.size
     invariant checker.finding_count > 0
       or every print_entries(entries) returned _ { entries.is_empty() }

@@ -62,6 +62,11 @@ pub fn describe(source: Source, finding: Finding) -> Text {
     result.ends_with(" (keep its calls and effects: {text})")
   }
 
+  claim if finding.kind is :decided(value, _) {
+    source.tokens.get(finding.span.start) is some(token)
+      and result.starts_with("{token.line}: always {value}: ")
+  }
+
   claim if finding.kind is :unknown_flag(name) {
     source.tokens.get(finding.span.start) is some(token)
       and result == "{token.line}: unknown flag: \"{name}\" isn't in the register"
