@@ -112,3 +112,13 @@ test "a prefixed name is a test like any other" {
 test "a template may run code, so it's kept" {
   expect simplified("`$\{save()}` && OFF") == "`$\{save()}` && false"
 }
+
+test "an assignment in a settled test's arguments is kept" {
+  expect simplified(`isEnabled("on", u = next) && u.admin`)
+    == `(isEnabled("on", u = next) || true) && u.admin`
+}
+
+test "Rust's ? and C++'s co_await are kept" {
+  expect simplified("config?.ready && OFF", :rust) == "config?.ready && false"
+  expect simplified("co_await *task && OFF", :c) == "co_await *task && false"
+}
