@@ -122,3 +122,40 @@ test "Rust's ? and C++'s co_await are kept" {
   expect simplified("config?.ready && OFF", :rust) == "config?.ready && false"
   expect simplified("co_await *task && OFF", :c) == "co_await *task && false"
 }
+
+// Each language's ways to have an effect without a call.
+table effects_of(language: Language) -> Str {
+  :c          => "x = y; x |= y; x++; --x; co_await *x; co_yield x; x ? y : throw z"
+  :csharp     => "x = y; x ??= y; x++; --x; await x; x ?? throw y"
+  :go         => "<-x"
+  :java       => "x = y; x >>>= y; x++; --x"
+  :javascript => "x = y; x ||= y; x++; --x; await x; yield x; delete x.y; [\{ x: y = z }]"
+  :rust       => "x?; x?.y; x.await; x || return; x || break; x || continue; \{ x = y; z }"
+}
+
+test "no effect that would have run is dropped, wherever it stands" {
+  language = each(Language.all)
+  effect = each(effects_of(language).split(';').list()).trim()
+  operand = each(
+    "(E)",
+    "!(E)",
+    "a[E]",
+    "(E) == a",
+    `isEnabled("on", E)`,
+    `isEnabled("off", a[E]) == false`,
+    `isEnabled("beta", E)`,
+    `flags(E).isEnabled("on")`,
+  )
+    .replace("(E)", "({effect})")
+    .replace("[E]", "[{effect}]")
+    .replace(" E)", " {effect})")
+
+  condition = each("X && OFF", "X || ON", "ON && X && a", "!(X && OFF) && a").replace("X", operand)
+  expect simplified(condition, language).contains(effect)
+}
+
+test "a settled test whose arguments only describe the user is dropped whole" {
+  expect simplified(`isEnabled("on", { id: user?.id ?? 0 }) && a`) == "a"
+  expect simplified(`isEnabled("on", new Context { Id = user.Id }) && a`, :csharp) == "a"
+  expect simplified(`isEnabled("on", { .id = user->id() }) && a`, :c) == "a"
+}
