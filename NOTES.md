@@ -8,13 +8,13 @@ SPEC.md is a brief, so these are decisions that the owner may want to change.
 - **Which languages are "brace-delimited"?** C, C++, C#, Go, Java, JavaScript, TypeScript and Rust.
 - **How long does what a block implies stay true?** Code inside a block can change what its condition tested, so a fact is dropped as soon as something may have changed it. Missing dead code is better than calling live code dead.
 - **Can a flag in rollout change its answer inside a block?** Yes, after any statement or call, since that may change the user, whether or not the test names one. So a repeated test of such a flag is only reported if nothing runs in between. A team whose user never changes would want more findings, which would need an option.
-- **May a suggestion drop a call in a settled test's arguments?** Yes. `isEnabled("on", nextUser())` goes as a whole, so whoever pastes the suggestion has to keep such a call if it matters.
+- **May a suggestion drop a call in a settled test's arguments?** Yes. `isEnabled("on", nextUser())` goes as a whole, so whoever pastes the suggestion has to keep such a call if it matters, and gets no warning. Keeping every such test would be safe, but then `isEnabled("on", user.getId()) && a` would no longer become `a`.
 - **When is a flag ready for retirement?** When it's settled. A flag that's in rollout is never offered, even if no code names it.
 
 ## Rules that must always hold
 1. A flag is settled only when it's fully on everywhere or fully off everywhere, and only a settled flag is offered for retirement.
 2. A suggested condition agrees with the original for every value of the remaining terms, wherever the enclosing conditions hold.
-3. A suggested condition makes the same calls as the original, in the same order, apart from tests of flags.
+3. A suggested condition makes the same calls as the original, in the same order, apart from tests of flags and the calls in a settled test's receiver and arguments.
 4. Code that can still run is never reported as dead.
 5. A flag that isn't in the register is reported, and is never taken to be on or off.
 6. A source file that can't be read or parsed is reported, and fails the run.
@@ -24,7 +24,7 @@ SPEC.md is a brief, so these are decisions that the owner may want to change.
 - Conditions are reported even if they test no flag, as `if (false)` or a repeat of an enclosing condition is.
 - A suggestion never reorders operands, and judges each only by those before it, so it isn't always the shortest.
 - No replacement is printed for a condition with a literal that can't be shown exactly, such as one with a raw tab, a line break or bytes that aren't UTF-8. It's reported as "simplify by hand".
-- A test of a settled flag is dropped along with its receiver, its arguments and any `await`. Other calls that would have run are kept, as in `save() && false`.
+- A test of a settled flag is dropped along with its receiver, its arguments and any `await`. If those assign, count, wait or jump, it stays, as in `isEnabled("off", n++) && false`. Other calls that would have run are kept, as in `save() && false`.
 - What a block implies about an operand lasts only until the next statement or call has run. For a steady flag, it lasts until the code names the flag, or its test's receiver or arguments, but doesn't reach into callbacks or open-ended loops. Operands are compared by their text, so `x == 1` says nothing about `x != 1`.
 - The code after a branch is dead if a decided condition makes that branch always return, throw, break, continue or `goto`. The range stops at a label, a directive or a hoisted declaration. It isn't reported if it's unclear where the branch ends, as after JSX that spans lines without parentheses.
 - Dead code may still declare a variable that live code uses, as JavaScript's `var` can.

@@ -1,8 +1,8 @@
 // Turns a condition's tokens into a formula, and a formula back into source code.
 import ./flag_tests { FlagTest }
-import ./logic { Formula, Term, negate }
+import ./logic { Formula, Term, holds, negate }
 import ./notation { Binding, Operand }
-import ./operands { Memory, Remembered, TestIndex, is_pure, is_pure_test }
+import ./operands { Memory, Remembered, TestIndex, has_plain_effect, is_pure, is_pure_test }
 import ./register { Register }
 import ./tokens { Source, Span }
 
@@ -100,7 +100,8 @@ fn ConditionReader.pure_term(
 fn ConditionReader.flag_term(edit self, test: FlagTest, edit memory: Memory) -> Formula {
   // Only a settled flag is replaced, and any other is left as an unknown term.
   claim if @register.settled_value(test.name) is some(value) {
-    result == :constant(value)
+    (every world: Set<Int> { holds(result, world) == value })
+      and (result == :constant(value)) != has_plain_effect(@source, test.span)
   } else {
     result is :term(_)
   }
@@ -109,7 +110,11 @@ fn ConditionReader.flag_term(edit self, test: FlagTest, edit memory: Memory) -> 
   if @register.settled_value(test.name) is some(value) {
     if not only_asks { memory.forget_after(@source, @tests, test.span) }
     @settled_count += 1
-    return :constant(value)
+    if not has_plain_effect(@source, test.span) { return :constant(value) }
+
+    // The test has to stay for what it does, as in `isEnabled("on", user = next)`.
+    kept = @opaque_term(test.span, edit memory)
+    return if value { :either(kept, :constant(true)) } else { :both(kept, :constant(false)) }
   }
 
   if only_asks {
@@ -132,7 +137,8 @@ fn ConditionReader.read_operand(edit self, span: Span, edit memory: Memory) -> F
   if @source.reads(span.start, "await")
       and @tests.get(span.start + 1) is some(awaited)
       and awaited.span.end == span.end
-      and @register.settled_value(awaited.name) is not none {
+      and @register.settled_value(awaited.name) is not none
+      and not has_plain_effect(@source, awaited.span) {
     memory.forget_after(@source, @tests, span)  // Other code may run during the wait.
     return @flag_term(awaited, edit memory)
   }

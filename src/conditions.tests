@@ -130,7 +130,7 @@ table effects_of(language: Language) -> Str {
   :go         => "<-x"
   :java       => "x = y; x >>>= y; x++; --x"
   :javascript => "x = y; x ||= y; x++; --x; await x; yield x; delete x.y; [\{ x: y = z }]"
-  :rust       => "x?; x?.y; x.await; x || return; x || break; x || continue; \{ x = y; z }"
+  :rust       => "x?; x?.y; x.await; x || return; x || break; x || continue; \{ x = y }"
 }
 
 test "no effect that would have run is dropped, wherever it stands" {

@@ -10,13 +10,37 @@ const harmless_symbols: List<Text> = [
   "&", "|", "^", "!", "~", "&&", "||",
 ]
 
+// Says whether the token is an operator that changes something, waits or jumps.
+fn is_effect(source: Source, at: Int) -> Bool {
+  source.is_assignment(at) or source.reads_any(at, ["++", "--", "await"]) or match source.language {
+    :c => source.is_keyword(at, ["co_await", "co_yield", "throw"])
+    :csharp | :java => source.is_keyword(at, ["throw"])
+    :go => source.reads(at, "<-")
+    :javascript => source.is_keyword(at, ["yield", "delete"])
+    :rust => source.reads_any(at, ["?", "?.", "return", "break", "continue"])
+  }
+}
+
+// Says whether the span has an effect other than through a call.
+pub fn has_plain_effect(source: Source, span: Span) -> Bool {
+  var depth = 0
+  for at in span.start..span.end {
+    if source.reads(at, "\{") { depth += 1 } else if source.reads(at, "}") { depth -= 1 }
+    initializes_field = depth > 0 and source.language is :c | :csharp and source.reads(at, "=")
+    if is_effect(source, at) and not initializes_field { return true }
+  }
+
+  false
+}
+
 // Says whether the span only reads and compares. Anything that isn't understood may have an effect.
 pub fn is_pure(source: Source, span: Span) -> Bool {
   for at in span.start..span.end {
     follows_operator = at == span.start or source.tokens[at - 1].kind is :symbol | :open
     is_harmless = match source.tokens[at].kind {
-      :word | :number | :string => follows_operator and not source.reads(at, "await")
-      :symbol => harmless_symbols.any(symbol => source.reads(at, symbol))
+      :word | :number | :string => follows_operator and not is_effect(source, at)
+      :symbol =>
+        harmless_symbols.any(symbol => source.reads(at, symbol)) and not is_effect(source, at)
 
       // `f<T>(…)`, `f!(…)`, `f?.(…)` and Rust's `f![…]` are calls too.
       :open if source.reads(at, "(") =>
