@@ -272,3 +272,13 @@ test "each test of an unknown flag is reported, wherever it stands" {
   expect entries.filter(entry => entry.contains("unknown flag"))
     == [`1: unknown flag: "new" isn't in the register`]
 }
+
+test "a test is found inside a string's interpolation, or with its name in backticks" {
+  (language, code) = each(
+    (Language.javascript, "x = `a $\{isEnabled('new') ? 1 : 2}`"),
+    (Language.javascript, "isEnabled(`new`)"),
+    (Language.go, "IsEnabled(`new`)"),
+    (Language.csharp, `x = $"{IsEnabled("new")}";`),
+  )
+  expect report(language, [code]) == [`1: unknown flag: "new" isn't in the register`]
+}
