@@ -282,3 +282,39 @@ test "a test is found inside a string's interpolation, or with its name in backt
   )
   expect report(language, [code]) == [`1: unknown flag: "new" isn't in the register`]
 }
+
+// Each of these puts code, which is CODE, inside other code.
+fn wrappers_of(language: Language) -> List<Text> {
+  match language {
+    :javascript => [
+      "`$\{CODE}`",
+      "tag`a'$\{b} \\$\{ $\{CODE} //`",
+      "`$\{CODE}$\{b}`",
+      `f({ a: CODE })`,
+    ]
+    :csharp => [
+      `$"{CODE}"`,
+      `$"{{ {a,5} {CODE:#,##0} }}"`,
+      `@$"\""{CODE}"`,
+      `$"""a"b{CODE}"""`,
+      `$$"""{ "a": {{CODE}} }"""`,
+      "(a ? CODE : b)",
+    ]
+    :c | :go | :java | :rust => ["f(CODE)", "a[CODE]", `T{CODE}`]
+  }
+}
+
+test "a test is found however it's nested in other code" (language: Language, picks: [u8?; 4]) {
+  wrappers = wrappers_of(language)
+  var code = `isEnabled("new")`
+  for pick in picks {
+    if pick is some(index) {
+      code = wrappers[Int(index) % wrappers.size].replace("CODE", code)
+    }
+  }
+
+  expect report(language, ["if (OFF) \{", "x = {code};", "}", "live();"]).last_items(2) == [
+    "2: dead code: the condition on line 1 is always false",
+    `2: unknown flag: "new" isn't in the register`,
+  ]
+}
