@@ -29,7 +29,7 @@ SPEC.md is a brief, so these are decisions that the owner may want to change.
 - The code after a branch is dead if a decided condition makes that branch always return, throw, break, continue or `goto`. The range stops at a label, a directive or a hoisted declaration. It isn't reported if it's unclear where the branch ends, as after JSX that spans lines without parentheses.
 - Dead code may still declare a variable that live code uses, as JavaScript's `var` can.
 - A C or C++ block with a label, a `#define` or an `#undef` in it is never dead. Both sides of an `#if` are checked, and a branch that an `#if` cuts across is left alone.
-- Inside dead code, only unknown flags are reported. Code inside a string's interpolation isn't analyzed, and a name in backticks doesn't make a call a test.
+- Inside dead code, only unknown flags are reported.
 - A comparison with `true` or `false` counts as a test of the flag only if the flag is in the register, since another may be undefined.
 - A search for a very large condition's value gives up after a fixed amount of work, which can only hide a finding.
 - A settled flag's name is also searched for as a whole word, even in comments, and listed as "named at".

@@ -111,6 +111,8 @@ test "a prefixed name is a test like any other" {
 
 test "a template may run code, so it's kept" {
   expect simplified("`$\{save()}` && OFF") == "`$\{save()}` && false"
+  tagged = each("sql`a`", "sql<Row>`a`")
+  expect simplified("{tagged} && OFF") == "{tagged} && false"
 }
 
 test "an assignment in a settled test's arguments is kept" {

@@ -27,9 +27,10 @@ type Lexer {
   language: Language,
   bytes: [u8],
   at: Int = 0,
+  line_starts: List<Int>,
+  tokens: List<Token> = [],
+  token_start: Int = 0,
   follows_value: Bool = false,
-  counted: Int = 0,  // how many bytes `line_starts` accounts for
-  line_starts: List<Int> = [0],
 }
 
 fn is_word_byte(byte: u8) -> Bool { word_bytes.has(byte) or byte >= 128 }
@@ -40,19 +41,24 @@ fn Lexer.is_done(self) -> Bool { @at >= @bytes.size }
 
 fn Lexer.is_at_line_end(self) -> Bool { @is_done() or @bytes[@at] is '\n' | '\r' }
 
-// Positions have to be asked for in order.
-fn Lexer.line_at(edit self, position: Int) -> Int {
-  for at in @counted..position {
-    if ends_line(@bytes, at) { @line_starts.push(at + 1) }
-  }
-
-  @counted = position
-  @line_starts.size
+fn Lexer.line_at(self, position: Int) -> Int {
+  @line_starts.partition_point(start => start <= position)
 }
 
 fn Lexer.unclosed(self, start: Int, what: Str) -> InvalidSource {
-  var counter = Lexer { language: @language, bytes: @bytes }
-  InvalidSource { line: counter.line_at(start), reason: "this {what} isn't closed" }
+  InvalidSource { line: @line_at(start), reason: "this {what} isn't closed" }
+}
+
+fn Lexer.end_token(edit self, kind: Kind) {
+  @tokens.push(Token {
+    kind,
+    start: @token_start,
+    end: @at,
+    line: @line_at(@token_start),
+    last_line: @line_at(@at),
+    partner: @tokens.size,
+    section: -1,
+  })
 }
 
 // Moves past one byte, or past a backslash and what it escapes.
@@ -145,36 +151,63 @@ fn Lexer.try_regex(edit self) -> Bool {
   false
 }
 
-// Moves past the code in a string's `{…}`, from just after the opening brace.
-fn Lexer.skip_interpolation(edit self, string_start: Int) {
+// Reads the code in a string's `{…}`, from just after the opening brace. The text before it becomes
+// a token, and the closing brace begins the next one.
+fn Lexer.read_interpolation(edit self, string_start: Int) {
   max_depth 1000
 
+  @end_token(if @token_start == string_start { :open } else { :literal })
   @follows_value = false
-  var depth = 1
-  while depth > 0 {
+  var depth = 0
+  loop {
     @skip_blanks()
-    if @is_done() { fail @unclosed(string_start, "string") }
-    if @sees("\{") { depth += 1 } else if @sees("}") { depth -= 1 }
+    @token_start = @at
+    if @is_done() or depth < 0 { fail @unclosed(string_start, "string") }
+    if depth == 0 and @sees("}") { break }
 
-    // The # of a C# format, as in `{n:#,##0}`, doesn't begin a directive.
-    if @sees("#") { @at += 1 } else { _ = @read_token() }
+    // A C# format, as in `{n:#,##0}`, isn't code.
+    if depth == 0 and @language is :csharp and @sees(":") {
+      @at += @bytes[@at..].find_or_end('}')
+      @end_token(:literal)
+      continue
+    }
+
+    kind = @read_token()
+    if kind is :open { depth += 1 } else if kind is :close { depth -= 1 }
   }
+
+  @at += 1
 }
 
-fn Lexer.skip_template(edit self) {
+fn Lexer.read_template(edit self) -> Kind {
   start = @at
   @at += 1
   while not @sees("`") {
     if @is_done() { fail @unclosed(start, "string") }
     if @sees("$\{") {
       @at += 2
-      @skip_interpolation(start)
+      @read_interpolation(start)
     } else {
       @skip_escaped()
     }
   }
 
   @at += 1
+  if @token_start == start { :string } else { :literal }
+}
+
+// In a raw string, it takes as many braces to begin an interpolation as there are dollar signs.
+fn Lexer.read_csharp_raw_string(edit self, start: Int) {
+  dollar_count = @at - start
+  closer = `"`.repeat(@skip_run('"'))
+  while not @sees(closer) {
+    if @is_done() { fail @unclosed(start, "string") }
+    brace_count = @skip_run('{')
+    if brace_count == 0 { @at += 1 }
+    if 0 < dollar_count <= brace_count { @read_interpolation(start) }
+  }
+
+  @at += closer.size
 }
 
 // Moves past a C# string that's raw, verbatim or interpolated, if one starts here.
@@ -188,8 +221,7 @@ fn Lexer.try_csharp_string(edit self) -> Bool {
 
   @at = quote
   if is_raw {
-    count = @skip_run('"')
-    @skip_past(`"`.repeat(count), start, "string")
+    @read_csharp_raw_string(start)
     return true
   }
 
@@ -204,7 +236,7 @@ fn Lexer.try_csharp_string(edit self) -> Bool {
     byte = @bytes[@at]
     if is_verbatim { @at += 1 } else { @skip_escaped() }
     if byte == '"' { return true }
-    if byte == '{' and prefix.has('$') { @skip_interpolation(start) }
+    if byte == '{' and prefix.has('$') { @read_interpolation(start) }
   }
 }
 
@@ -257,14 +289,11 @@ fn Lexer.read_literal(edit self) -> Kind? {
       none  // The text of JSX can have a lone quote.
     }
     '\'' if @apostrophe_opens_literal() and @try_quoted("'") => :string
-    '`' if @language is :javascript => {
-      @skip_template()
-      :literal
-    }
+    '`' if @language is :javascript => @read_template()
     '`' if @language is :go => {
       @at += 1
       @skip_past("`", start, "string")
-      :literal
+      :string
     }
     '/'
       if @language is :javascript
@@ -324,11 +353,14 @@ fn Lexer.read_punctuation(edit self) -> Kind {
   }
 }
 
+// A literal with code in it adds several tokens.
 fn Lexer.read_token(edit self) -> Kind {
   start = @at
+  @token_start = start
   kind = @read_literal()
     else if is_word_byte(@bytes[start]) { @read_word() } else { @read_punctuation() }
 
+  @end_token(if @token_start == start { kind } else { :close })
   if @language is :javascript {
     text = @bytes[start..@at]
     @follows_value = match kind {
@@ -353,7 +385,7 @@ fn pair_brackets(edit source: Source) {
     partner = open.pop()
       else fail InvalidSource { line: token.line, reason: "this {closer} closes nothing" }
 
-    opener = Char(source.bytes[source.tokens[partner].start])
+    opener = Char(source.bytes[source.tokens[partner].end - 1])
     if (opener, closer) is not ('(', ')') | ('[', ']') | ('{', '}') {
       fail InvalidSource {
         line: token.line,
@@ -378,21 +410,27 @@ pub fn tokenize(bytes: [u8], language: Language) -> Source {
     fail InvalidSource { line: 1, reason: "the file is UTF-16, so convert it to UTF-8" }
   }
 
-  var lexer = Lexer { language, bytes }, tokens = List<Token>()
+  var line_starts: List<Int> = [0]
+  for at in 0..bytes.size {
+    if ends_line(bytes, at) { line_starts.push(at + 1) }
+  }
+
+  var lexer = Lexer { language, bytes, line_starts }
   if lexer.sees("\u{feff}") { lexer.at += 3 }
   if lexer.sees("#!/") { lexer.skip_line() }
   loop {
     lexer.skip_blanks()
     if lexer.is_done() { break }
-    start = lexer.at
-    line = lexer.line_at(start)
-    kind = lexer.read_token()
-    end = lexer.at
-    last_line = lexer.line_at(end)
-    tokens.push(Token { kind, start, end, line, last_line, partner: tokens.size, section: -1 })
+    _ = lexer.read_token()
   }
 
-  var source = Source { language, bytes, tokens, line_starts: take lexer.line_starts }
+  var source = Source {
+    language,
+    bytes,
+    tokens: take lexer.tokens,
+    line_starts: take lexer.line_starts,
+  }
+
   preprocessor.mark_sections(edit source)
   preprocessor.hide_repeated_brackets(edit source)
   pair_brackets(edit source)

@@ -23,14 +23,23 @@ test "comments are dropped" {
 test "each language's literals hide what's inside them" {
   expect is_one_token(each(Language.all), each(`"}\"//"`, `'}'`, `'\''`, `'"'`, `""`))
   expect is_one_token(:c, each(`R"x(})")x"`, "1'000"))
-  expect is_one_token(
-    :csharp,
-    each(`@"\"`, `@"""}"`, `$"{{{f("}")}"`, `$"{n:#,##0}"`, `""""a"""}""""`),
-  )
+  expect is_one_token(:csharp, each(`@"\"`, `@"""}"`, `$"{{"`, `""""a"""}""""`, `$$"""{a}"""`))
   expect is_one_token(:go, "`\\\n}`")
   expect is_one_token(:java, "\"\"\"\n\"}\n\"\"\"")
-  expect is_one_token(:javascript, each("`a$\{f(`}`, \{})}\n)`", `/[/)]\/"/`))
+  expect is_one_token(:javascript, each("`a}\n)`", `/[/)]\/"/`))
   expect is_one_token(:rust, each(`r#"a"}"#`, `r"\"`, "\"a\n}\"", "'é'"))
+}
+
+test "the code in a literal is split, and the text around it brackets it" {
+  (language, pieces) = each(
+    (Language.csharp, `$"{{{ · f · ( · "}" · ) · }"`),
+    (Language.csharp, `$"{ · n · :#,##0 · } { · d · :dd//MM 'yy · }"`),
+    (Language.javascript, "`a$\{ · f · ( · `}` · , · \{ · } · ) · }\n)`"),
+  )
+  code = pieces.replace(" · ", "")
+  expect split(language, code) == pieces
+  source = tokenize(code, language)
+  expect source.after(0) == source.tokens.size
 }
 
 test "a slash or a quote doesn't always begin a literal" {

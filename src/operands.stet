@@ -38,13 +38,12 @@ pub fn is_pure(source: Source, span: Span) -> Bool {
   for at in span.start..span.end {
     follows_operator = at == span.start or source.tokens[at - 1].kind is :symbol | :open
     is_harmless = match source.tokens[at].kind {
+      // `f<T>(…)`, `f!(…)`, `f?.(…)`, a tagged template and Rust's `f![…]` are calls too.
+      :open | :string if source.text(at).first() is some('(' | '`') =>
+        at == span.start or (follows_operator and not source.reads_any(at - 1, [">", "!", "?."]))
       :word | :number | :string => follows_operator and not is_effect(source, at)
       :symbol =>
         harmless_symbols.any(symbol => source.reads(at, symbol)) and not is_effect(source, at)
-
-      // `f<T>(…)`, `f!(…)`, `f?.(…)` and Rust's `f![…]` are calls too.
-      :open if source.reads(at, "(") =>
-        at == span.start or (follows_operator and not source.reads_any(at - 1, [">", "!", "?."]))
       :open =>
         source.reads(at, "[") and not (source.language is :rust and source.reads(at - 1, "!"))
       :close => true

@@ -1,8 +1,9 @@
 // A source file as a list of tokens, without its comments, and with its brackets paired.
 import ./language { Language }
 
-// A string is in plain quotes, and `literal` is any other kind, such as a template or a regular
-// expression. A directive is a whole preprocessor line.
+// A string is in plain quotes or backticks, and `literal` is any other kind, such as a regular
+// expression. If a literal has code in it, its first and last pieces of text are a pair of brackets
+// around that code. A directive is a whole preprocessor line.
 pub type Kind = word | number | string | literal | symbol | open | close | directive
 
 pub data Token {
