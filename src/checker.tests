@@ -318,3 +318,35 @@ test "a test is found however it's nested in other code" (language: Language, pi
     `2: unknown flag: "new" isn't in the register`,
   ]
 }
+
+test "the text of a JSX element isn't code" {
+  expect dead_ranges(:javascript, [
+    "if (ON) \{",
+    "banner = <p>",
+    "Please",
+    "continue to checkout</p>",
+    "}",
+    "live()",
+  ]) == ""
+
+  expect dead_ranges(:javascript, [
+    "if (OFF) \{",
+    "return <p>image/*</p>",
+    "}",
+    "live()",
+    "if (a) \{ /* why */",
+    "b() }",
+  ]) == "2"
+
+  text = each("see https://a.example", `{name}'s cart`, "1) first")
+  expect report(:javascript, ["x = <p>{text} \{isEnabled('new') && 'a'}</p>"])
+    == [`1: unknown flag: "new" isn't in the register`]
+}
+
+test "a statement can begin with a regular expression" {
+  expect report(:javascript, [each("if (a)", "if (a) \{}"), "/[(]/.test(s) && b()"]).is_empty()
+}
+
+test "a C comment that ends with two backslashes takes in the next line" {
+  expect report(:c, [`// C:\\`, "if (ON) return;", "live();"]).is_empty()
+}
