@@ -350,3 +350,50 @@ test "a statement can begin with a regular expression" {
 test "a C comment that ends with two backslashes takes in the next line" {
   expect report(:c, [`// C:\\`, "if (ON) return;", "live();"]).is_empty()
 }
+
+// Statements that hold some TEXT, and the characters that would end that text.
+table Holder    | language: Language | code: Str                                 | reserved: Str {
+  element       | :javascript        | `x = <p>TEXT</p>`                         | ""
+  children      | :javascript        | `x = a ? <><b.I>TEXT</b.I>TEXT{a}TEXT<br />TEXT</> : b` | ""
+  attribute     | :javascript        | `f(<A<B> /* c */ d-e="TEXT" {...f} g={<p>TEXT</p>} />)` | `"`
+  after_cast    | :javascript        | `x = <T>(a: T) => { return <any>"TEXT" }` | `"`
+  template      | :javascript        | "x = `TEXT$\{a}TEXT`"                     | "`"
+  pattern       | :javascript        | `x = /[TEXT]/; if (f(a) / 2) /[TEXT]/.exec(s); {} /[TEXT]/.exec(s)` | "]"
+  c_comment     | :c                 | "a(); /* TEXT */"                         | "/"
+  c_raw         | :c                 | `x = R"-(TEXT)-";`                        | ""
+  csharp_format | :csharp            | `x = $"TEXT{a:TEXT}";`                    | `"`
+  go_raw        | :go                | "x = `TEXT`"                              | "`"
+  java_string   | :java              | `x = "TEXT";`                             | `"`
+  rust_raw      | :rust              | `x = r#"TEXT"#;`                          | ""
+}
+
+test "what a text says doesn't change the report" (holder: Holder, picks: List<u8>) {
+  fragments: List<Text> = [
+    "//",
+    "/*",
+    "*/",
+    "'",
+    `"`,
+    "`",
+    "(",
+    ")",
+    "[",
+    "]",
+    ";",
+    `\\`,
+    " ",
+    "a",
+    "return ",
+    "if (OFF) a",
+  ]
+  allowed =
+    fragments.filter(fragment => not fragment.bytes.any(byte => holder.reserved.bytes.has(byte)))
+  code = holder.code.replace("TEXT", picks.map(pick => allowed[Int(pick) % allowed.size]).join(""))
+  lines = ["if (OFF) \{", code[..], "}", "if (ON) \{", code[..], "}", `f(isEnabled("new"));`]
+  expect report(holder.language, lines) == [
+    "1: always false: OFF",
+    "2: dead code: the condition on line 1 is always false",
+    "4: always true: ON",
+    `7: unknown flag: "new" isn't in the register`,
+  ]
+}
