@@ -389,8 +389,14 @@ test "what a text says doesn't change the report" (holder: Holder, picks: List<u
   allowed =
     fragments.filter(fragment => not fragment.bytes.any(byte => holder.reserved.bytes.has(byte)))
   code = holder.code.replace("TEXT", picks.map(pick => allowed[Int(pick) % allowed.size]).join(""))
-  lines = ["if (OFF) \{", code[..], "}", "if (ON) \{", code[..], "}", `f(isEnabled("new"));`]
-  expect report(holder.language, lines) == [
+  (off, on) = if holder.language.has_parenthesized_conditions {
+    ("(OFF)", "(ON)")
+  } else {
+    ("OFF", "ON")
+  }
+
+  program = "if {off} \{\n{code}\n}\nif {on} \{\n{code}\n}"
+  expect report(holder.language, [program, `f(isEnabled("new"));`]) == [
     "1: always false: OFF",
     "2: dead code: the condition on line 1 is always false",
     "4: always true: ON",

@@ -1,4 +1,6 @@
 // Splits source code into tokens. Its main job is to tell code from comments and literals.
+part jsx
+
 import ./language { Language }
 import ./preprocessor
 import ./tokens { Kind, Source, Token, ends_line }
@@ -17,7 +19,7 @@ const long_symbols: List<Text> = [
 const csharp_string_prefixes = ascii_set("$@")
 const second_symbol_bytes = ascii_set("=<>&|?*^.+-:")
 
-// In JavaScript, a slash or a quote after one of these begins a literal.
+// In JavaScript, a slash or a `<` after one of these begins a literal.
 const words_before_values: List<Text> = [
   "return", "typeof", "case", "in", "of", "void", "delete", "throw", "else", "do", "yield", "await",
   "from", "import", "default", "instanceof",
@@ -30,7 +32,11 @@ type Lexer {
   line_starts: List<Int>,
   tokens: List<Token> = [],
   token_start: Int = 0,
+
+  // These are only kept for JavaScript.
   follows_value: Bool = false,
+  openers: List<Int> = [],          // the tokens of the brackets that are still open
+  unclosed_tags: Set<Int> = Set(),  // Trying these again would take exponential time.
 }
 
 fn is_word_byte(byte: u8) -> Bool { word_bytes.has(byte) or byte >= 128 }
@@ -80,7 +86,7 @@ fn Lexer.skip_run(edit self, byte: u8) -> Int {
 
 fn Lexer.skip_line(edit self) {
   while not @is_at_line_end() {
-    if @language is :c { @skip_escaped() } else { @at += 1 }
+    if @language is :c and (@sees("\\\n") or @sees("\\\r")) { @skip_escaped() } else { @at += 1 }
   }
 }
 
@@ -262,16 +268,11 @@ fn Lexer.try_raw_string(edit self, start: Int) -> Bool {
   false
 }
 
-// Tells a quote that opens a literal from a Rust lifetime, or an apostrophe in the text of JSX.
+// Tells a quote that opens a literal from a Rust lifetime.
 fn Lexer.apostrophe_opens_literal(self) -> Bool {
-  match @language {
-    :rust => {
-      (character, size) = @bytes.decode_char(@at + 1) else return false
-      character == '\\' or @bytes.get(@at + 1 + size) == '\''
-    }
-    :javascript => not (@follows_value and is_word_byte(@bytes[@at - 1]))
-    :c | :csharp | :go | :java => true
-  }
+  if @language is not :rust { return true }
+  (character, size) = @bytes.decode_char(@at + 1) else return false
+  character == '\\' or @bytes.get(@at + 1 + size) == '\''
 }
 
 fn Lexer.read_literal(edit self) -> Kind? {
@@ -284,9 +285,8 @@ fn Lexer.read_literal(edit self) -> Kind? {
       :literal
     }
     '"' => {
-      if @try_quoted(`"`, spans_lines: @language is :rust) { return :string }
-      if @language is not :javascript { fail @unclosed(start, "string") }
-      none  // The text of JSX can have a lone quote.
+      if not @try_quoted(`"`, spans_lines: @language is :rust) { fail @unclosed(start, "string") }
+      :string
     }
     '\'' if @apostrophe_opens_literal() and @try_quoted("'") => :string
     '`' if @language is :javascript => @read_template()
@@ -295,10 +295,8 @@ fn Lexer.read_literal(edit self) -> Kind? {
       @skip_past("`", start, "string")
       :string
     }
-    '/'
-      if @language is :javascript
-        and not @follows_value
-        and @bytes.get(start - 1) != '<' => if @try_regex() { :literal } else { none }
+    '/' if @language is :javascript and not @follows_value and @try_regex() => :literal
+    '<' if @language is :javascript and not @follows_value and @try_element() => :literal
     else => none
   }
 }
@@ -353,6 +351,24 @@ fn Lexer.read_punctuation(edit self) -> Kind {
   }
 }
 
+fn Lexer.text(self, index: Int) -> [u8] {
+  token = @tokens.get(index) else return @bytes[..0]
+  @bytes[token.start..token.end]
+}
+
+// Says whether the bracket opens a block, or a header such as `if (…)`. An object looks like a
+// block, but nobody divides one.
+fn Lexer.precedes_statement(self, opener: Int) -> Bool {
+  keyword = opener - 1
+  @text(opener) == "\{".bytes
+    or (["if", "for", "while"].any(word => @text(keyword) == word.bytes)
+      and not @is_member(keyword))
+}
+
+fn Lexer.is_member(self, index: Int) -> Bool {
+  [".", "?."].any(access => @text(index - 1) == access.bytes)
+}
+
 // A literal with code in it adds several tokens.
 fn Lexer.read_token(edit self) -> Kind {
   start = @at
@@ -363,9 +379,11 @@ fn Lexer.read_token(edit self) -> Kind {
   @end_token(if @token_start == start { kind } else { :close })
   if @language is :javascript {
     text = @bytes[start..@at]
+    if kind is :open { @openers.push(@tokens.size - 1) }
     @follows_value = match kind {
-      :word => @bytes.get(start - 1) == '.' or not words_before_values.any(w => text == w.bytes)
-      :number | :string | :literal | :close => true
+      :word => @is_member(@tokens.size - 1) or not words_before_values.any(w => text == w.bytes)
+      :number | :string | :literal => true
+      :close => @openers.pop() is some(opener) and not @precedes_statement(opener)
       :symbol => @follows_value and ["++", "--", "!"].any(postfix => text == postfix.bytes)
       :open | :directive => false
     }

@@ -45,7 +45,9 @@ test "the code in a literal is split, and the text around it brackets it" {
 test "a slash or a quote doesn't always begin a literal" {
   expect split(:javascript, "a / (b++ / c)") == "a · / · ( · b · ++ · / · c · )"
   expect split(:javascript, "return /(/") == "return · /(/"
-  expect split(:javascript, "It's (<'a'/>)").starts_with("It · ' · s · ( · < · 'a' · /")
+  expect is_one_token(:javascript, "<p>It's (<A b='a'/>)</p>")
+  expect split(:javascript, "<T>a < b.if(c) / d / e")
+    .starts_with("< · T · > · a · < · b · . · if · ( · c · ) · / · d")
   expect split(:rust, "<'a>(&'a T)") == "< · ' · a · > · ( · & · ' · a · T · )"
 }
 
@@ -70,7 +72,7 @@ test "what isn't closed is refused, with its line" {
 }
 
 test "any bytes are split or refused" (language: Language, picks: List<u8>) {
-  alphabet = "\"'`\\/*\{}()[]$@#Rr1 \n\r<.é".bytes
+  alphabet = "\"'`\\/*\{}()[]$@#Rr1 \n\r<>:.é".bytes
   bytes = picks.map(pick => alphabet[Int(pick) % alphabet.size])
   source = tokenize(bytes, language) catch InvalidSource(_) { return }
   expect source.tokens.all(token => token.start < token.end <= bytes.size)

@@ -98,29 +98,6 @@ fn is_certain_end(source: Source, at: Int) -> Bool {
       and not source.reads_any(at, ["instanceof", "in", "of", "as", "satisfies", "extends"]))
 }
 
-// Says whether the span stops inside a JSX element, where a semicolon or a line break is only text.
-fn stops_in_element(source: Source, span: Span) -> Bool {
-  if source.language is not :javascript { return false }
-  var depth = 0, at = span.start
-  while at < span.end {
-    if source.reads(at, "<") {
-      expects_value = at == span.start
-        or source.kind(at - 1) == :symbol
-        or source.is_keyword(at - 1, ["return", "throw", "yield", "await"])
-
-      if source.reads(at + 1, "/") { depth -= 1 } else if depth > 0 or expects_value { depth += 1 }
-    } else if source.reads(at, "/")
-        and source.reads(at + 1, ">")
-        and not source.reads(at - 1, "<") {
-      depth -= 1
-    }
-
-    at = source.after(at)
-  }
-
-  depth > 0
-}
-
 fn parse_plain(source: Source, span: Span) -> Parsed<Form> {
   is_exit = begins_exit(source, span.start)
   stops_at_lines = not (is_exit and source.language.needs_semicolons)
@@ -148,7 +125,6 @@ fn parse_plain(source: Source, span: Span) -> Parsed<Form> {
     }
   }
 
-  if stops_in_element(source, Span { start: span.start, end: at }) { is_cut = true }
   Parsed { value: if is_exit { :exit(blocks) } else { :plain(blocks) }, end: at, is_cut }
 }
 

@@ -32,6 +32,13 @@ expect wide.js 1 1
 { repeat 990 'if (isEnabled("staged")) { a(%d)\n'; echo 'if (!isEnabled("staged")) b()'; repeat 990 '} // %d\n'; } > deep.js
 expect deep.js 1 1
 
+# Each of these is tried as a JSX element.
+{ repeat 50000 'x = <any>y; if (isEnabled("off")) { z = <T>f(%d) }\n'; } > casts.ts
+expect casts.ts 1 50000
+
+{ repeat 300 'f = <T>(x: T) => { a(%d)\n'; echo 'if (isEnabled("off")) b()'; repeat 300 '} // %d\n'; } > generics.ts
+expect generics.ts 1 1
+
 repeat 100000 'if (x == %d) ' > too-deep.js
 echo 'a()' >> too-deep.js
 expect too-deep.js 2 0
