@@ -403,3 +403,15 @@ test "what a text says doesn't change the report" (holder: Holder, picks: List<u
     `7: unknown flag: "new" isn't in the register`,
   ]
 }
+
+test "a test on a Rust tuple's field is found" {
+  expect report(:rust, [`self.0.is_enabled("new");`])
+    == [`1: unknown flag: "new" isn't in the register`]
+}
+
+test "a name that's spelled like a keyword isn't one" {
+  expect dead_ranges(:javascript, ["if (OFF)", "a = from / 2; b = to / 2;"]) == "2:1-2:13"
+  expect dead_ranges(:javascript, ["if (OFF)", "this.#catch(e)", "live()"]) == "2"
+  expect dead_ranges(:csharp, ["if (ON) a = @else + f();"]) == ""
+  expect dead_ranges(:c, ["if (ON) throw(ball);", "live();"]) == ""
+}
