@@ -415,3 +415,36 @@ test "a name that's spelled like a keyword isn't one" {
   expect dead_ranges(:csharp, ["if (ON) a = @else + f();"]) == ""
   expect dead_ranges(:c, ["if (ON) throw(ball);", "live();"]) == ""
 }
+
+// Lists legal ways to name a value that look like something else.
+fn odd_names(language: Language) -> List<Text> {
+  keywords = "if else while for do switch case default catch with in new return break throw"
+  (prefixes, others) = match language {
+    :c => ("", "throw from of yield lock")
+    :csharp => ("@ this.@", "from of with")
+    :go => ("", "throw while do catch in new")
+    :java => ("", "from of in with lock")
+    :javascript => ("this. this.#", "from of goto lock")
+    :rust => ("r# self.r#", "self.0 self.0.1 throw case default")
+  }
+
+  prefixes.words().list().flat_map(prefix => keywords.words().map(word => "{prefix}{word}"))
+    + others.words().map(word => Text(word))
+}
+
+test "what a value is named doesn't change the report" {
+  language = each(Language.all)
+  name = each(odd_names(language))
+  plain_name = "q".repeat(name.size)
+  statement =
+    each("NAME(a)", "NAME = a", "a = NAME", "a = NAME / 2; b(c / 2)", `NAME.isEnabled("new")`)
+  end = if language.needs_semicolons { ";" } else { "" }
+  code = if language.has_parenthesized_conditions {
+    "if (OFF)\n{statement}{end}\na();\nif (ON)\n{statement}{end}\nb();"
+  } else {
+    "if OFF \{\n{statement}{end}\n}\nif ON \{\n{statement}{end}\n}\nb();"
+  }
+
+  expect report(language, [code.replace("NAME", name)])
+    == report(language, [code.replace("NAME", plain_name)])
+}
