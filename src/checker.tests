@@ -414,6 +414,7 @@ test "a name that's spelled like a keyword isn't one" {
   expect dead_ranges(:javascript, ["if (OFF)", "this.#catch(e)", "live()"]) == "2"
   expect dead_ranges(:csharp, ["if (ON) a = @else + f();"]) == ""
   expect dead_ranges(:c, ["if (ON) throw(ball);", "live();"]) == ""
+  expect dead_ranges(:c, ["if (ON) throw{each("", " E()", " ::E()", " 1")};", "a();"]) == "2"
 }
 
 // Lists legal ways to name a value that look like something else.

@@ -21,8 +21,8 @@ const second_symbol_bytes = ascii_set("=<>&|?*^.+-:")
 
 // In JavaScript, a slash or a `<` after one of these begins a literal.
 const words_before_values: List<Text> = [
-  "return", "typeof", "case", "in", "of", "void", "delete", "throw", "else", "do", "yield", "await",
-  "from", "import", "default", "instanceof",
+  "return", "typeof", "case", "in", "void", "delete", "throw", "else", "do", "yield", "await",
+  "default", "instanceof",
 ]
 
 type Lexer {
@@ -317,6 +317,9 @@ fn Lexer.read_word(edit self) -> Kind {
   is_number = @bytes[start].is_digit()
   while @bytes.get(@at) is some(byte) and not @sees("\u{a0}") {
     is_in_number = is_number and match byte {
+      // In Rust's `self.0.flags`, the number is a field.
+      '.' if @language is :rust and @bytes.get(@at + 1) is some(next) and is_word_byte(next) =>
+        next.is_digit()
       '.' => not @sees("..")
       '\'' => @language is :c
       else => false
@@ -366,7 +369,7 @@ fn Lexer.precedes_statement(self, opener: Int) -> Bool {
 }
 
 fn Lexer.is_member(self, index: Int) -> Bool {
-  [".", "?."].any(access => @text(index - 1) == access.bytes)
+  [".", "?.", "#"].any(access => @text(index - 1) == access.bytes)
 }
 
 // A literal with code in it adds several tokens.
@@ -381,6 +384,8 @@ fn Lexer.read_token(edit self) -> Kind {
     text = @bytes[start..@at]
     if kind is :open { @openers.push(@tokens.size - 1) }
     @follows_value = match kind {
+      // `of` is only a keyword after a value.
+      :word if text == "of".bytes => not @follows_value
       :word => @is_member(@tokens.size - 1) or not words_before_values.any(w => text == w.bytes)
       :number | :string | :literal => true
       :close => @openers.pop() is some(opener) and not @precedes_statement(opener)

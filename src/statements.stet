@@ -40,6 +40,11 @@ const unclear_endings: [Str] = [
 ]
 
 fn begins_exit(source: Source, at: Int) -> Bool {
+  // C and C++ aren't told apart, and in C, `throw(a)` and `throw = a` use an ordinary name.
+  if source.language is :c and source.reads(at, "throw") {
+    return source.kind(at + 1) is not some(:open | :symbol) or source.reads_any(at + 1, [";", "::"])
+  }
+
   source.is_keyword(at, ["return", "break", "continue"])
     or (source.language is :c | :csharp | :go and source.is_keyword(at, ["goto"]))
     or (source.language is not :go | :rust and source.is_keyword(at, ["throw"]))

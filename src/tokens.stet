@@ -37,9 +37,13 @@ pub fn Source.reads(self, at: Int, text: Str) -> Bool { @text(at) == text.bytes 
 
 pub fn Source.reads_any(self, at: Int, texts: [Str]) -> Bool { texts.any(text => @reads(at, text)) }
 
-// Tells a keyword from a member of the same name, as in `promise.catch`.
+// Tells a keyword from a name that's spelled the same, as in `promise.catch`, `this.#catch`, `r#if`
+// and `@else`.
 pub fn Source.is_keyword(self, at: Int, keywords: [Str]) -> Bool {
-  @kind(at) == :word and @reads_any(at, keywords) and not @is_member_access(at - 1)
+  @kind(at) == :word
+    and @reads_any(at, keywords)
+    and not @is_member_access(at - 1)
+    and not @reads_any(at - 1, ["#", "@"])
 }
 
 pub fn Source.is_member_access(self, at: Int) -> Bool {
