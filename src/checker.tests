@@ -449,3 +449,12 @@ test "what a value is named doesn't change the report" {
   expect report(language, [code.replace("NAME", name)])
     == report(language, [code.replace("NAME", plain_name)])
 }
+
+test "C#'s default value isn't a label" {
+  expect dead_ranges(:csharp, ["if (ON) \{ x = ok ? default : throw e; }", "live();"]) == ""
+}
+
+test "a label is seen after a Go loop's semicolon, and after a C attribute" {
+  expect dead_ranges(:go, ["if ON \{ goto done }", "for range x \{};", "done:", "live()"]) == "2"
+  expect dead_ranges(:c, ["if (OFF) \{ [[maybe_unused]] done: live(); }"]) == ""
+}
