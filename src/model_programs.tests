@@ -71,7 +71,9 @@ fn Author.call(edit self) -> Text {
     :javascript => [
       "work()", "lock(m)", "await (p)", "yield", "x = work() as void", "x = work() + of",
     ]
-    :c | :csharp | :java | :rust => ["work()"]
+    :csharp => ["work()", "x = work() || true ? default : throw e"]
+    :c | :java => ["work()", "x = work() ? y : z"]
+    :rust => ["work()"]
   }
 
   calls[@rng.below(calls.size)]
@@ -221,6 +223,7 @@ fn Author.escapable(edit self, place: Place) -> Step {
   if @language is :c | :csharp | :go {
     _ = @write("")  // This keeps the next label's number different.
     body = @steps(inner)
+    if @language is :c and @one_in(2) { @pending = "[[likely]] " }
     _ = @write("l{label}: ;")
     return :escapable(body)
   }
@@ -257,7 +260,10 @@ fn Author.step(edit self, place: Place, is_lone: Bool = false) -> Step {
     :escapable => @escapable(inner)
   }
 
-  if not @pending.is_empty() { _ = @write("") }
+  if not @pending.is_empty() {
+    _ = @write(if @is_terse() and @one_in(2) { ";" } else { "" })
+  }
+
   step
 }
 
