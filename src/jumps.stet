@@ -6,7 +6,7 @@ fn is_named_label(source: Source, at: Int) -> Bool {
   source.kind(at) == :word
     and source.reads(at + 1, ":")
     and not source.reads(at, "default")
-    and (source.reads_any(at - 1, [";", "\{", "}", ")", ":", "else", "do"])
+    and (source.reads_any(at - 1, [";", "\{", "}", ")", "]", ":", "else", "do"])
       or source.kind(at - 1) == :directive
       or source.starts_line(at))
 }

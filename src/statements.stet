@@ -106,12 +106,13 @@ fn is_certain_end(source: Source, at: Int) -> Bool {
 fn parse_plain(source: Source, span: Span) -> Parsed<Form> {
   is_exit = begins_exit(source, span.start)
   stops_at_lines = not (is_exit and source.language.needs_semicolons)
-  has_clauses = source.language is :go and source.reads_any(span.start, ["for", "switch"])
+  var has_clauses = source.language is :go and source.reads_any(span.start, ["for", "switch"])
   var blocks = List<Block>(), at = span.start, is_cut = false
   loop {
     current = at
     at = source.after(current)
     if source.kind(current) == :open { blocks.push(parse_block(source, source.inside(current))) }
+    if source.reads(current, "\{") { has_clauses = false }
     if at >= span.end or (source.reads(current, ";") and not has_clauses) { break }
 
     if not is_exit
@@ -121,8 +122,9 @@ fn parse_plain(source: Source, span: Span) -> Parsed<Form> {
       break
     }
 
+    // In the middle of a C# statement, `default` is a value, as in `a ? default : b`.
     if source.is_keyword(at, ["if", "else"])
-        or begins_case(source, at)
+        or (begins_case(source, at) and source.language is not :csharp)
         or source.kind(at) == :directive
         or (stops_at_lines and source.starts_line(at) and may_end_line(source, at)) {
       is_cut = not is_certain_end(source, at)
