@@ -458,3 +458,8 @@ test "a label is seen after a Go loop's semicolon, and after a C attribute" {
   expect dead_ranges(:go, ["if ON \{ goto done }", "for range x \{};", "done:", "live()"]) == "2"
   expect dead_ranges(:c, ["if (OFF) \{ [[maybe_unused]] done: live(); }"]) == ""
 }
+
+test "a TypeScript type or a C# extern function after a return isn't dead" {
+  expect dead_ranges(:javascript, ["if (ON) return x as A", "a()", "type A = number"]) == "2"
+  expect dead_ranges(:csharp, ["if (ON) return F();", "a();", "static extern int F();"]) == "2"
+}
