@@ -463,3 +463,56 @@ test "a TypeScript type or a C# extern function after a return isn't dead" {
   expect dead_ranges(:javascript, ["if (ON) return x as A", "a()", "type A = number"]) == "2"
   expect dead_ranges(:csharp, ["if (ON) return F();", "a();", "static extern int F();"]) == "2"
 }
+
+// One of each kind of declaration that code before it in the block can use.
+fn hoisted_declarations(language: Language) -> List<Text> {
+  match language {
+    :csharp => [
+      "class A \{}",
+      "struct A \{}",
+      "interface A \{}",
+      "enum A \{}",
+      "record A(int B);",
+      "delegate void A();",
+      "namespace A \{}",
+      "void F() \{}",
+      "int F() => 1;",
+      "T F<T>()\nwhere T : new() \{}",
+      "[DllImport(\"a\")]\nstatic extern int F();",
+    ]
+    :javascript => [
+      "function f() \{}",
+      "async function* f() \{}",
+      "import a from 'a'",
+      "export \{ a }",
+      "type A<T> = \{ a: T }",
+      "interface A \{}",
+      "declare const a: A",
+      "const enum A \{}",
+      "enum A \{}",
+      "namespace A \{}",
+    ]
+    :rust => [
+      "fn f() \{}",
+      "const A: u8 = 1;",
+      "static A: u8 = 1;",
+      "struct A;",
+      "enum A \{}",
+      "union A \{}",
+      "type A = B;",
+      "trait A \{}",
+      "impl A \{}",
+      "mod a \{}",
+      "use a::b;",
+      "extern \{}",
+    ]
+    :c | :go | :java => []
+  }
+}
+
+test "a dead range stops just before any hoisted declaration" {
+  language = each(Language.csharp, Language.javascript, Language.rust)
+  exit = if language is :rust { "if ON \{ return; }" } else { "if (ON) return;" }
+  dead = if language is :javascript { "type = a.namespace;" } else { "a();" }
+  expect dead_ranges(language, [exit, dead, each(hoisted_declarations(language))]) == "2"
+}
