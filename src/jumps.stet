@@ -41,6 +41,17 @@ fn is_csharp_local_function(source: Source, span: Span) -> Bool {
   ])
 }
 
+// Most of these words can also be names, but then no name follows them.
+fn declares_typescript_type(source: Source, span: Span) -> Bool {
+  keyword = source.find_outer(span, at => {
+    source.is_keyword(at, ["declare", "enum", "interface", "namespace", "type"])
+      and at + 1 < span.end
+      and source.kind(at + 1) == :word
+  })
+
+  keyword is not none
+}
+
 // An item may also be declared inside a macro, as in `thread_local! { static … }`.
 fn is_rust_item(source: Source, span: Span) -> Bool {
   declaration = source.find_outer(span, at => {
@@ -61,9 +72,10 @@ fn is_rust_item(source: Source, span: Span) -> Bool {
 fn is_hoisted(source: Source, span: Span) -> Bool {
   match source.language {
     :javascript => source.has_outer(span, ["function", "import", "export"])
+      or declares_typescript_type(source, span)
     :rust => is_rust_item(source, span)
     :csharp => is_csharp_local_function(source, span) or source.has_outer(span, [
-      "class", "delegate", "enum", "interface", "namespace", "record", "struct",
+      "class", "delegate", "enum", "extern", "interface", "namespace", "record", "struct",
     ])
     :c | :go | :java => false
   }
