@@ -516,3 +516,8 @@ test "a dead range stops just before any hoisted declaration" {
   dead = if language is :javascript { "type = a.namespace;" } else { "a();" }
   expect dead_ranges(language, [exit, dead, each(hoisted_declarations(language))]) == "2"
 }
+
+test "a condition isn't cut inside nested template arguments, or at a Rust macro's braces" {
+  expect report(:c, ["if (OFF && f<g<T> || b>(x)) \{}"]).is_empty()
+  expect report(:rust, ["if OFF && m!\{a} as u8 == 1 || b \{ live() }"]).is_empty()
+}
