@@ -521,3 +521,38 @@ test "a condition isn't cut inside nested template arguments, or at a Rust macro
   expect report(:c, ["if (OFF && f<g<T> || b>(x)) \{}"]).is_empty()
   expect report(:rust, ["if OFF && m!\{a} as u8 == 1 || b \{ live() }"]).is_empty()
 }
+
+test "an operand with brackets of its own is kept whole, or the condition is left alone" (
+  is_rust: Bool,
+  first: u8,
+  rest: [u8?; 3],
+) {
+  forms: List<Text> = if is_rust {
+    [`m!{X} as u8 > 0`, `{X} as u8 > 0`, "const \{X}\n> c", "\{a || X}\n& c", `unsafe {X}`, `f(X)?`]
+  } else {
+    ["f<X>()", "v<X>", "v<a || X>", "t<X && b>::value", "t<v<X>&&>::value", "f<X || b>(c)"]
+  }
+
+  var operand = forms[Int(first) % forms.size]
+  for pick in rest {
+    if pick is some(index) {
+      operand = operand.replace("X", forms[Int(index) % forms.size])
+    }
+  }
+
+  entries = if is_rust {
+    report(:rust, ["if ON && {operand} \{}"])
+  } else {
+    report(:c, ["if (ON && {operand}) \{}"])
+  }
+
+  for entry in entries {
+    expect entry.replace("\n", " ").ends_with("==>  {operand.replace("\n", " ")}")
+  }
+}
+
+test "comparisons aren't taken for template arguments" {
+  rest =
+    each("a<b && c<d", "a < b && c > (d)", "a<b && c>d", "f<g<T>>(a) && v<T>", "a<b && f<T>(c)")
+  expect report(:c, ["if (ON && {rest}) \{}"]) == ["1: simplify: ON && {rest}  ==>  {rest}"]
+}
