@@ -27,11 +27,14 @@ pub fn ConditionReader.new(
 fn opens_logical_template(source: Source, at: Int, end: Int) -> Bool {
   if not (source.language is :c and source.reads(at, "<")) { return false }
   if source.tokens[at - 1].end < source.tokens[at].start { return false }
-  close = source.find_outer(Span { start: at + 1, end }, next => source.reads_any(next, ["<", ">"]))
-    else return false
+  var depth = 0
+  close = source.find_outer(Span { start: at, end }, next => {
+    if source.reads(next, "<") { depth += 1 }
+    if source.reads_any(next, [">", ">>"]) { depth -= source.text(next).size }
+    depth <= 0
+  }) else return false
 
-  source.reads(close, ">")
-    and source.has_outer(Span { start: at, end: close }, ["&&", "||"])
+  source.has_outer(Span { start: at, end: close }, ["&&", "||"])
     and (close + 1 == end or source.reads_any(close + 1, ["(", "\{", "::", "&&", "||"]))
 }
 

@@ -166,6 +166,13 @@ fn find_body_brace(source: Source, span: Span) -> Int? {
   })
 
   if not source.reads(brace, "\{") { return none }
+
+  // After `const`, an operator or a macro's `!`, the brace begins an operand.
+  if source.reads(brace - 1, "const") { return none }
+  if source.kind(brace - 1) == :symbol and not source.reads_any(brace - 1, ["?", ">", ">>"]) {
+    return none
+  }
+
   next = source.after(brace)
   if next >= span.end or source.kind(next) == :word or source.reads_any(next, [";", ","]) {
     return brace
