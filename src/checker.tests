@@ -200,6 +200,11 @@ test "the semicolons in a Go loop's header don't end it" {
     == "2"
 }
 
+test "a semicolon after a Go loop isn't part of its header" {
+  expect dead_ranges(:go, ["if STAGED \{ for i := 0; i < 2; i++ \{ if !STAGED \{", "a()", "} }; }"])
+    == "2"
+}
+
 test "an empty body isn't dead code" {
   expect dead_ranges(:c, [each("if (OFF) \{}", "if (OFF);", "do a(); while (OFF);")]) == ""
 }
