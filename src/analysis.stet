@@ -90,7 +90,7 @@ fn runs_in_place(source: Source, statement: Statement) -> Bool {
     clauses = source.split(header, ";")
     return not source.reads(start + 1, "await")
       and (source.has_outer(header, ["in", "of", ":", "range"])
-        or (clauses.size == 3 and not clauses[1].is_empty()))
+        or (clauses.size >= 3 and not clauses[1].is_empty()))
   }
 
   source.reads_any(start, ["\{", "switch", "try", "foreach", "using", "lock", "synchronized"])
