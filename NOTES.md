@@ -9,6 +9,8 @@ SPEC.md is a brief, so these are decisions that the owner may want to change.
 - **How long does what a block implies stay true?** Code inside a block can change what its condition tested, so a fact is dropped as soon as something may have changed it. Missing dead code is better than calling live code dead.
 - **Can a flag in rollout change its answer inside a block?** Yes, after any statement or call, since that may change the user, whether or not the test names one. So a repeated test of such a flag is only reported if nothing runs in between. A team whose user never changes would want more findings, which would need an option.
 - **May a suggestion drop a call in a settled test's arguments?** Yes. `isEnabled("on", nextUser())` goes as a whole, so whoever pastes the suggestion has to keep such a call if it matters, and gets no warning. Keeping every such test would be safe, but then `isEnabled("on", user.getId()) && a` would no longer become `a`.
+- **Should a dead range be safe to delete as it stands?** It isn't: it only says that the code doesn't run. Its lines may hold a live block's brace or `else`, or a `var` that live code uses. In `if (off) for (…) if (b) x();` it covers only the `for (…)`. The alternative is to print a patch.
+- **Should a `--call` that can't match be refused?** It isn't. `--call 'isOn()'` finds no tests, and the run can exit with 0.
 - **When is a flag ready for retirement?** When it's settled. A flag that's in rollout is never offered, even if no code names it.
 
 ## Rules that must always hold
@@ -27,7 +29,8 @@ SPEC.md is a brief, so these are decisions that the owner may want to change.
 - A test of a settled flag is dropped along with its receiver, its arguments and any `await`. If those assign, count, wait or jump, it stays, as in `isEnabled("off", n++) && false`. Other calls that would have run are kept, as in `save() && false`.
 - What a block implies about an operand lasts only until the next statement or call has run. For a steady flag, it lasts until the code names the flag, or its test's receiver or arguments, but doesn't reach into callbacks or open-ended loops. Operands are compared by their text, so `x == 1` says nothing about `x != 1`.
 - The code after a branch is dead if a decided condition makes that branch always return, throw, break, continue or `goto`. The range stops at a label, a directive or a hoisted declaration. It isn't reported if it's unclear where the branch begins or ends, as just after a directive. In C and C++, `throw(e)` isn't taken for a jump, since in C it's a call.
-- Dead code may still declare a variable that live code uses, as JavaScript's `var` can.
+- A test is only simplified if its receiver is a chain of plain names and calls. After `flags?.`, `this.#flags.`, `flags[0].` or `self.0.`, it just counts as a use or as an unknown flag.
+- A flag's name is taken as it's written, with no escapes decoded. One in `@"…"` or `r"…"`, or after a label such as `name:`, doesn't make a call a test, and nor does `isEnabled?.(…)`.
 - A C or C++ block with a label, a `#define` or an `#undef` in it is never dead. Both sides of an `#if` are checked, and a branch that an `#if` cuts across is left alone.
 - Inside dead code, only unknown flags are reported.
 - A comparison with `true` or `false` counts as a test of the flag only if the flag is in the register, since another may be undefined.
