@@ -164,3 +164,34 @@ test "any other literal is suggested exactly" with scenarios {
     expect run_command("flags.csv a.js").stdout.ends_with(`  ==>  a && s == "é  \t // b"` + "\n")
   })
 }
+
+fn expect_refusal(option: Str, value: Str, reason: Str) {
+  expect run_command("flags.csv typo.js {option} '{value}'")
+    == refusal("{option}: {reason} (see --help)")
+}
+
+test "a mistyped option is refused" with scenarios {
+  with_tool(() => {
+    for option in ["--call", "--prefix"] {
+      expect_refusal(option, " ", "can't be blank")
+      for value in ["isOn,isOff", "isOn isOff", " isOn", "flags.\tisOn", "isOn\u{a0}"] {
+        expect_refusal(option, value, "can't hold white space or a comma")
+      }
+    }
+
+    for value in ["isOn()", "flags.", "flags.0"] {
+      expect_refusal("--call", value, "has to end in a name")
+    }
+
+    expect_refusal("--prefix", "FLAG_*", "can't end in *")
+  })
+}
+
+test "an option that's only unusual is accepted" with scenarios {
+  with_tool(() => {
+    spelling = each("on2", "$", "_", "activé", "flags().on", "Flags::on", "(*flags)->on")
+    write_file("a.c", "{spelling}(\"x\"); {spelling}y;")
+    expect run_command("flags.csv a.c --call '{spelling}' --prefix '{spelling}'")
+      == CommandResult { exit_code: 1, stdout: unknown("a.c:1", "x") + unknown("a.c:1", "y") }
+  })
+}
