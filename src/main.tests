@@ -195,3 +195,24 @@ test "an option that's only unusual is accepted" with scenarios {
       == CommandResult { exit_code: 1, stdout: unknown("a.c:1", "x") + unknown("a.c:1", "y") }
   })
 }
+
+test "a slip in an option never lets a misspelt flag pass" with scenarios {
+  with_tool(() => {
+    write_file("a.js", `if (flags.isOn("typo") && FLAG_typo) a();`)
+    (option, meant) = each(("--call", "flags.isOn"), ("--prefix", "FLAG_"))
+    var slips: List<Text> = ["{meant}*", "{meant}.*"]
+    for at in 0..=meant.size {
+      for stray in [" ", "\n", "\u{3000}", ","] { slips.push("{meant[..at]}{stray}{meant[at..]}") }
+    }
+
+    if option == "--call" {
+      for ending in ["(", "()", `("")`, ".", "?.", "::", ";"] { slips.push("{meant}{ending}") }
+    }
+
+    expect run_command("flags.csv a.js {option} {meant}").exit_code == 1
+    for slip in slips {
+      result = run_command("flags.csv a.js {option} '{slip}'")
+      expect result.exit_code == 2 and result.stdout == "" and result.stderr.contains(option)
+    }
+  })
+}
