@@ -10,7 +10,6 @@ SPEC.md is a brief, so these are decisions that the owner may want to change.
 - **Can a flag in rollout change its answer inside a block?** Yes, after any statement or call, since that may change the user, whether or not the test names one. So a repeated test of such a flag is only reported if nothing runs in between. A team whose user never changes would want more findings, which would need an option.
 - **May a suggestion drop a call in a settled test's arguments?** Yes. `isEnabled("on", nextUser())` goes as a whole, so whoever pastes the suggestion has to keep such a call if it matters, and gets no warning. Keeping every such test would be safe, but then `isEnabled("on", user.getId()) && a` would no longer become `a`.
 - **Should a dead range be safe to delete as it stands?** It isn't: it only says that the code doesn't run. Its lines may hold a live block's brace or `else`, or a `var` that live code uses. In `if (off) for (…) if (b) x();` it covers only the `for (…)`. The alternative is to print a patch.
-- **Should a `--call` that can't match be refused?** It isn't. `--call 'isOn()'` finds no tests, and the run can exit with 0.
 - **When is a flag ready for retirement?** When it's settled. A flag that's in rollout is never offered, even if no code names it.
 
 ## Rules that must always hold

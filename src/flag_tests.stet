@@ -23,6 +23,10 @@ fn pattern_of(text: [u8]) -> Pattern {
   Pattern { qualifier: text[..cut], word: text[cut..] }
 }
 
+pub fn ends_in_name(call: [u8]) -> Bool {
+  pattern_of(call).word.first() is some(byte) and not byte.is_digit()
+}
+
 fn Pattern.qualifies(self, source: Source, word_at: Int) -> Bool {
   claim if @qualifier.is_empty() { result }
 

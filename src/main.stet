@@ -6,7 +6,7 @@ import io
 import printf
 import system
 import ./checker { Checker }
-import ./flag_tests { Syntax, default_calls }
+import ./flag_tests { Syntax, default_calls, ends_in_name }
 import ./language { Language, language_of }
 import ./lexer { InvalidSource }
 import ./register { InvalidRegister, Register }
@@ -14,15 +14,22 @@ import ./register { InvalidRegister, Register }
 // Finds dead branches, unknown flags and flags that are ready for retirement. Exits with 0 if there
 // are none, 1 if there are some, and 2 if something couldn't be checked.
 data Options {
-  register: cli.File,        // a CSV file with a header such as flag,staging,production
-  sources: Sources,          // source files, or folders to search for them
-  calls: List<Spelling>,     // a function that tests a flag, in place of isEnabled and the like
-  prefixes: List<Spelling>,  // what comes before a flag's name in code, such as flags. or FLAG_
-  language: Language?,       // the language of a named file whose extension isn't known
+  register: cli.File,      // a CSV file with a header such as flag,staging,production
+  sources: Sources,        // source files, or folders to search for them
+  calls: List<Call>,       // a function that tests a flag, in place of isEnabled and the like
+  prefixes: List<Prefix>,  // what comes before a flag's name in code, such as flags. or FLAG_
+  language: Language?,     // the language of a named file whose extension isn't known
 }
 
 type Sources = List<cli.File> where it.size > 0
-type Spelling = Text where not it.is_blank(), "can't be blank"
+
+// A mistyped option would match no code, and so pass the run without checking anything.
+type Spelling = Text
+  where not it.is_blank(), "can't be blank",
+    not it.chars.any(c => c.is_space() or c == ','), "can't hold white space or a comma"
+
+type Call = Spelling where ends_in_name(it), "has to end in a name"
+type Prefix = Spelling where not it.ends_with("*"), "can't end in *"
 
 Options is cli.Cli {
   register as "REGISTER",
