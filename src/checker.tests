@@ -561,3 +561,38 @@ test "comparisons aren't taken for template arguments" {
     each("a<b && c<d", "a < b && c > (d)", "a<b && c>d", "f<g<T>>(a) && v<T>", "a<b && f<T>(c)")
   expect report(:c, ["if (ON && {rest}) \{}"]) == ["1: simplify: ON && {rest}  ==>  {rest}"]
 }
+
+test "a flag's name is seen in a string with a prefix or a suffix" {
+  expect report(:csharp, [
+    `if (f.IsEnabled(@"typo")) A();`,
+    `if (f.IsEnabled(@"off") || ok) B();`,
+    `if (f.IsEnabled($"off{n}") || ok) C();`,
+  ])
+    == [
+      `1: unknown flag: "typo" isn't in the register`,
+      `2: simplify: f.IsEnabled(@"off") || ok  ==>  ok`,
+    ]
+
+  expect report(:rust, [
+    `if is_enabled(r#"typo"#) { a(); }`,
+    `if is_enabled(r"off") {`,
+    "b();",
+    "}",
+  ])
+    == [
+      `1: unknown flag: "typo" isn't in the register`,
+      `2: always false: is_enabled(r"off")`,
+      "3: dead code: the condition on line 2 is always false",
+    ]
+
+  expect report(:c, [
+    `if (isEnabled(L"wide")) a();`,
+    `if (isEnabled(R"(raw)")) b();`,
+    `if (isEnabled("off"sv) || ok) c();`,
+  ])
+    == [
+      `1: unknown flag: "wide" isn't in the register`,
+      `2: unknown flag: "raw" isn't in the register`,
+      `3: simplify: isEnabled("off"sv) || ok  ==>  ok`,
+    ]
+}
