@@ -596,3 +596,47 @@ test "a flag's name is seen in a string with a prefix or a suffix" {
       `3: simplify: isEnabled("off"sv) || ok  ==>  ok`,
     ]
 }
+
+// Each language's other ways to write "NAME".
+table spellings_of(language: Language) -> Str {
+  :c                          => `L"NAME" u"NAME" U"NAME" u8"NAME" R"(NAME)" LR"-(NAME)-" "NAME"s u8"NAME"sv R"(NAME)"s`
+  :csharp                     => `@"NAME" $"NAME" $@"NAME" @$"NAME"`
+  :rust                       => `r"NAME" r#"NAME"# r##"NAME"##`
+  :go or :java or :javascript => ""
+}
+
+test "a flag gets the same findings in any kind of string as in plain quotes" {
+  language = each(Language.c, Language.csharp, Language.rust)
+  name = each("on", "off", "beta", "staged", "new", "", "(é)")
+  (plain, spelled) =
+    ("\"{name}\"", each(spellings_of(language).words().list()).replace("NAME", name))
+  code = each(
+    "if (isEnabled(X)) \{\na();\n} else \{\nb();\n}",
+    `if (f() && !flags.isEnabled(X, user) || ON && a) {}`,
+    `if (isEnabled(X) && a && isEnabled(PLAIN)) {}`,
+    "if (isEnabled(X)) \{ if (!isEnabled(X)) \{\na();\n} }",
+    "if (isEnabled(PLAIN, u)) \{ if (!isEnabled(X, u)) \{\na();\n} }",
+    "if (STAGED) \{ a = isEnabled(X); if (!STAGED) \{\nb();\n} }",
+    "if (isEnabled(PLAIN)) \{ disable(X); if (!isEnabled(PLAIN)) \{\na();\n} }",
+    "if (isEnabled(X)) \{ disable(PLAIN); if (!isEnabled(X)) \{\na();\n} }",
+  ).replace("PLAIN", plain)
+
+  expect report(language, [code.replace("X", spelled)]).map(entry => entry.replace(spelled, plain))
+    == report(language, [code.replace("X", plain)])
+}
+
+test "strings that only look alike aren't taken to be equal" {
+  (language, first, second) = each(
+    (Language.csharp, `isEnabled("a\tb")`, `isEnabled(@"a\tb")`),
+    (Language.csharp, `isEnabled("{{")`, `isEnabled($"{{")`),
+    (Language.c, `pointer == "a"s`, `pointer == "a"`),
+    (Language.c, `isEnabled("beta", "a")`, `isEnabled("beta", 'a')`),
+  )
+  expect dead_ranges(language, ["if ({first}) \{ if (!({second})) live(); }"]) == ""
+}
+
+test "a string that may hold something else names no flag" {
+  expect report(:c, ["isEnabled({each(`L "a"`, `PREFIX"a"`, `"a"_id`, `"a"svg`, `"a"s + b`)});"])
+    .is_empty()
+  expect report(:csharp, ["isEnabled({each(`$"a{b}"`, `$@"{b}a"`, `@"a" + b`)});"]).is_empty()
+}
