@@ -20,16 +20,17 @@ SPEC.md is a brief, so these are decisions that the owner may want to change.
 5. A flag that isn't in the register is reported, and is never taken to be on or off.
 6. A source file that can't be read or parsed is reported, and fails the run.
 7. The checker changes no file.
+8. A flag gets the same findings in each kind of string that README.md lists as in plain quotes.
 
 ## Other rules
 - Conditions are reported even if they test no flag, as `if (false)` or a repeat of an enclosing condition is.
 - A suggestion never reorders operands, and judges each only by those before it, so it isn't always the shortest.
 - No replacement is printed for a condition with a literal that can't be shown exactly, such as one with a raw tab, a line break or bytes that aren't UTF-8. It's reported as "simplify by hand".
 - A test of a settled flag is dropped along with its receiver, its arguments and any `await`. If those assign, count, wait or jump, it stays, as in `isEnabled("off", n++) && false`. Other calls that would have run are kept, as in `save() && false`.
-- What a block implies about an operand lasts only until the next statement or call has run. For a steady flag, it lasts until the code names the flag, or its test's receiver or arguments, but doesn't reach into callbacks or open-ended loops. Operands are compared by their text, so `x == 1` says nothing about `x != 1`.
+- What a block implies about an operand lasts only until the next statement or call has run. For a steady flag, it lasts until the code names the flag, or its test's receiver or arguments, but doesn't reach into callbacks or open-ended loops. Operands are compared by their text, apart from how a flag's name is quoted, so `x == 1` says nothing about `x != 1`.
 - The code after a branch is dead if a decided condition makes that branch always return, throw, break, continue or `goto`. The range stops at a label, a directive or a hoisted declaration. It isn't reported if it's unclear where the branch begins or ends, as just after a directive. In C and C++, `throw(e)` isn't taken for a jump, since in C it's a call.
 - A test is only simplified if its receiver is a chain of plain names and calls. After `flags?.`, `this.#flags.`, `flags[0].` or `self.0.`, it just counts as a use or as an unknown flag.
-- A flag's name is taken as it's written, with no escapes decoded. One in `@"…"` or `r"…"`, or after a label such as `name:`, doesn't make a call a test, and nor does `isEnabled?.(…)`.
+- A name in C#'s or Java's `"""…"""`, or in Rust's byte or C strings, doesn't make a call a test, and nor does `isEnabled?.(…)`.
 - A C or C++ block with a label, a `#define` or an `#undef` in it is never dead. Both sides of an `#if` are checked, and a branch that an `#if` cuts across is left alone.
 - Inside dead code, only unknown flags are reported.
 - A comparison with `true` or `false` counts as a test of the flag only if the flag is in the register, since another may be undefined.

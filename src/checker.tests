@@ -17,12 +17,12 @@ fn new_checker() -> Checker {
 fn report(language: Language, lines: [Str]) -> List<Text> {
   var code = lines.join("\n"), checker = new_checker()
   for (short, long) in shorthands { code = code.replace(short, long) }
-  var entries = checker.check("", code, language).map(entry => Text(entry[1..]))
-  for edit entry in entries {
-    for (short, long) in shorthands { entry = entry.replace(long, short) }
-  }
+  checker.check("", code, language).map(entry => shortened(entry[1..]))
+}
 
-  entries
+fn shortened(take entry: Text) -> Text {
+  for (short, long) in shorthands { entry = entry.replace(long, short) }
+  entry
 }
 
 fn dead_ranges(language: Language, lines: [Str]) -> Text {
@@ -614,14 +614,15 @@ test "a flag gets the same findings in any kind of string as in plain quotes" {
     "if (isEnabled(X)) \{\na();\n} else \{\nb();\n}",
     `if (f() && !flags.isEnabled(X, user) || ON && a) {}`,
     `if (isEnabled(X) && a && isEnabled(PLAIN)) {}`,
-    "if (isEnabled(X)) \{ if (!isEnabled(X)) \{\na();\n} }",
-    "if (isEnabled(PLAIN, u)) \{ if (!isEnabled(X, u)) \{\na();\n} }",
-    "if (STAGED) \{ a = isEnabled(X); if (!STAGED) \{\nb();\n} }",
-    "if (isEnabled(PLAIN)) \{ disable(X); if (!isEnabled(PLAIN)) \{\na();\n} }",
-    "if (isEnabled(X)) \{ disable(PLAIN); if (!isEnabled(X)) \{\na();\n} }",
+    "if (isEnabled(X)) \{\nif (!isEnabled(X)) \{\na();\n} }",
+    "if (isEnabled(PLAIN, u)) \{\nif (!isEnabled(X, u)) \{\na();\n} }",
+    "if (STAGED) \{\na = isEnabled(X); if (!STAGED) \{\nb();\n} }",
+    "if (isEnabled(PLAIN)) \{\ndisable(X); if (!isEnabled(PLAIN)) \{\na();\n} }",
+    "if (isEnabled(X)) \{\ndisable(PLAIN); if (!isEnabled(X)) \{\na();\n} }",
   ).replace("PLAIN", plain)
 
-  expect report(language, [code.replace("X", spelled)]).map(entry => entry.replace(spelled, plain))
+  expect report(language, [code.replace("X", spelled)])
+      .map(entry => shortened(entry.replace(spelled, plain)))
     == report(language, [code.replace("X", plain)])
 }
 

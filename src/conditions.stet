@@ -88,14 +88,19 @@ fn ConditionReader.opaque_term(edit self, span: Span, edit memory: Memory) -> Fo
   :term(Term { id: @add_operand(span), has_effect: true })
 }
 
+// `test` is the test of a flag that the span makes, if it's just that.
 fn ConditionReader.pure_term(
   edit self,
   span: Span,
-  is_steady: Bool,
+  test: read FlagTest?,
   edit memory: Memory,
 ) -> Formula {
-  if memory.recall(@source, span) is some(id) { return :term(Term { id, has_effect: false }) }
+  if memory.recall(@source, span, test?.name_at) is some(id) {
+    return :term(Term { id, has_effect: false })
+  }
+
   id = @add_operand(span)
+  is_steady = test is some(flag) and @register.is_steady(flag.name)
   memory.remember(Remembered { id, span, is_steady })
   :term(Term { id, has_effect: false })
 }
@@ -121,7 +126,7 @@ fn ConditionReader.flag_term(edit self, test: FlagTest, edit memory: Memory) -> 
   }
 
   if only_asks {
-    @pure_term(test.span, @register.is_steady(test.name), edit memory)
+    @pure_term(test.span, test, edit memory)
   } else {
     @opaque_term(test.span, edit memory)
   }
@@ -161,7 +166,7 @@ fn ConditionReader.read_operand(edit self, span: Span, edit memory: Memory) -> F
   }
 
   if is_pure(@source, span) {
-    @pure_term(span, false, edit memory)
+    @pure_term(span, none, edit memory)
   } else {
     @opaque_term(span, edit memory)
   }

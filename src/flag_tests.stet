@@ -11,7 +11,8 @@ pub const default_calls: List<Text> = [
 ]
 
 // The span includes any receiver and arguments, as in `app.flags.isEnabled("beta", user)`.
-pub data FlagTest { name: Text, span: Span }
+// `name_at` is the token that holds the name.
+pub data FlagTest { name: Text, name_at: Int, span: Span }
 
 // A call or a prefix, cut before its last word.
 type Pattern { qualifier: [u8], word: [u8] }
@@ -67,9 +68,8 @@ fn receiver_start(source: Source, word_at: Int) -> Int {
 fn read_call(source: Source, at: Int, calls: [Pattern]) -> FlagTest? {
   claim if result is some(test) { is_test_at(test, source, at) }
 
-  has_literal_argument = source.reads(at + 1, "(")
-    and source.kind(at + 2) == :string
-    and source.reads_any(at + 3, [")", ","])
+  has_literal_argument =
+    source.reads(at + 1, "(") and source.is_string(at + 2) and source.reads_any(at + 3, [")", ","])
 
   if not has_literal_argument { return none }
   if not calls.any(call => call.word == source.text(at) and call.qualifies(source, at)) {
@@ -78,6 +78,7 @@ fn read_call(source: Source, at: Int, calls: [Pattern]) -> FlagTest? {
 
   FlagTest {
     name: source.unquoted(at + 2).utf8_lossy(),
+    name_at: at + 2,
     span: Span { start: receiver_start(source, at), end: source.after(at + 1) },
   }
 }
@@ -91,6 +92,7 @@ fn read_prefixed_name(source: Source, at: Int, prefix: Pattern) -> FlagTest? {
 
   FlagTest {
     name: name.utf8_lossy(),
+    name_at: at,
     span: Span { start: receiver_start(source, at), end: at + 1 },
   }
 }
@@ -101,7 +103,7 @@ spec fn begins_plain_call(source: Source, syntax: Syntax, at: Int) -> Bool {
   source.kind(at) == :word
     and (any call in syntax.calls { call.bytes == source.text(at) and is_one_word(call) })
     and source.reads(at + 1, "(")
-    and source.kind(at + 2) == :string
+    and source.is_string(at + 2)
     and (source.reads(at + 3, ")") or source.reads(at + 3, ","))
 }
 

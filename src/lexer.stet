@@ -217,18 +217,18 @@ fn Lexer.read_csharp_raw_string(edit self, start: Int) {
 }
 
 // Moves past a C# string that's raw, verbatim or interpolated, if one starts here.
-fn Lexer.try_csharp_string(edit self) -> Bool {
+fn Lexer.read_csharp_string(edit self) -> Kind? {
   start = @at
   quote = @bytes.skip(start, csharp_string_prefixes)
   prefix = @bytes[start..quote]
   is_verbatim = prefix.has('@')
   is_raw = not is_verbatim and @bytes[quote..].starts_with(`"""`)
-  if @bytes.get(quote) != '"' or (prefix.is_empty() and not is_raw) { return false }
+  if @bytes.get(quote) != '"' or (prefix.is_empty() and not is_raw) { return none }
 
   @at = quote
   if is_raw {
     @read_csharp_raw_string(start)
-    return true
+    return :literal
   }
 
   @at += 1
@@ -241,31 +241,53 @@ fn Lexer.try_csharp_string(edit self) -> Bool {
 
     byte = @bytes[@at]
     if is_verbatim { @at += 1 } else { @skip_escaped() }
-    if byte == '"' { return true }
+    if byte == '"' { return :marked_string }
     if byte == '{' and prefix.has('$') { @read_interpolation(start) }
   }
 }
 
-// Moves past the rest of a C++ or Rust raw string, if the word just read is the prefix of one.
-fn Lexer.try_raw_string(edit self, start: Int) -> Bool {
+// Moves past the `s` or `sv` after a C++ string, if there is one.
+fn Lexer.try_suffix(edit self) -> Bool {
+  if @language is not :c { return false }
+  end = @bytes.skip(@at, word_bytes)
+  if not ["s", "sv"].any(suffix => @bytes[@at..end] == suffix.bytes) { return false }
+  @at = end
+  true
+}
+
+fn Lexer.read_string(edit self) -> Kind {
+  if not @try_quoted(`"`, spans_lines: @language is :rust) { fail @unclosed(@at, "string") }
+  if @try_suffix() { :marked_string } else { :string }
+}
+
+// Moves past the rest of a C, C++ or Rust string, if the word just read is the prefix of one.
+fn Lexer.read_prefixed_string(edit self, start: Int) -> Kind? {
   word = @bytes[start..@at]
-  if @language is :c and @sees(`"`) and ["R", "LR", "uR", "UR", "u8R"].any(p => word == p.bytes) {
-    delimiter_start = @at + 1
-    @skip_past("(", start, "string")
-    @skip_past(concat([")", @bytes[delimiter_start..@at - 1], `"`]), start, "string")
-    return true
+  if @language is :c and @sees(`"`) {
+    if ["L", "u", "U", "u8"].any(prefix => word == prefix.bytes) {
+      _ = @read_string()
+      return :marked_string
+    }
+
+    if ["R", "LR", "uR", "UR", "u8R"].any(prefix => word == prefix.bytes) {
+      delimiter_start = @at + 1
+      @skip_past("(", start, "string")
+      @skip_past(concat([")", @bytes[delimiter_start..@at - 1], `"`]), start, "string")
+      _ = @try_suffix()
+      return :marked_string
+    }
   }
 
   if @language is :rust and ["r", "br", "cr"].any(prefix => word == prefix.bytes) {
     quote = @bytes.skip(@at, "#")
-    if @bytes.get(quote) != '"' { return false }
+    if @bytes.get(quote) != '"' { return none }
     closer = concat([`"`, @bytes[@at..quote]])
     @at = quote + 1
     @skip_past(closer, start, "string")
-    return true
+    return if word == "r".bytes { :marked_string } else { :literal }
   }
 
-  false
+  none
 }
 
 // Tells a quote that opens a literal from a Rust lifetime.
@@ -277,17 +299,14 @@ fn Lexer.apostrophe_opens_literal(self) -> Bool {
 
 fn Lexer.read_literal(edit self) -> Kind? {
   start = @at
-  if @language is :csharp and @try_csharp_string() { return :literal }
+  if @language is :csharp and @read_csharp_string() is some(kind) { return kind }
   first = @bytes[start]
   match first {
     '"' if @language is :java and @sees(`"""`) => {
       if not @try_quoted(`"""`, spans_lines: true) { fail @unclosed(start, "string") }
       :literal
     }
-    '"' => {
-      if not @try_quoted(`"`, spans_lines: @language is :rust) { fail @unclosed(start, "string") }
-      :string
-    }
+    '"' => @read_string()
     '\'' if @apostrophe_opens_literal() and @try_quoted("'") => :string
     '`' if @language is :javascript => @read_template()
     '`' if @language is :go => {
@@ -329,7 +348,7 @@ fn Lexer.read_word(edit self) -> Kind {
     @at += 1
   }
 
-  if is_number { :number } else if @try_raw_string(start) { :literal } else { :word }
+  if is_number { :number } else { @read_prefixed_string(start) else :word }
 }
 
 fn Lexer.read_punctuation(edit self) -> Kind {
@@ -387,7 +406,7 @@ fn Lexer.read_token(edit self) -> Kind {
       // `of` is only a keyword after a value.
       :word if text == "of".bytes => not @follows_value
       :word => @is_member(@tokens.size - 1) or not words_before_values.any(w => text == w.bytes)
-      :number | :string | :literal => true
+      :number | :string | :marked_string | :literal => true
       :close => @openers.pop() is some(opener) and not @precedes_statement(opener)
       :symbol => @follows_value and ["++", "--", "!"].any(postfix => text == postfix.bytes)
       :open | :directive => false

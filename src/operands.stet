@@ -47,7 +47,7 @@ pub fn is_pure(source: Source, span: Span) -> Bool {
       :open =>
         source.reads(at, "[") and not (source.language is :rust and source.reads(at - 1, "!"))
       :close => true
-      :literal | :directive => false
+      :marked_string | :literal | :directive => false
     }
 
     if not is_harmless { return false }
@@ -62,7 +62,7 @@ pub fn is_pure_test(source: Source, test: FlagTest) -> Bool {
   if not source.reads(last, ")") { return is_pure(source, test.span) }
   open = source.tokens[last].partner
   is_pure(source, Span { start: test.span.start, end: open })
-    and source.split(source.inside(open), ",").all(argument => is_pure(source, argument))
+    and source.split(source.inside(open), ",")[1..].all(argument => is_pure(source, argument))
 }
 
 // A file's flag tests, each under the index of its first token.
@@ -78,15 +78,37 @@ pub fn Memory.new() -> Memory { Memory {} }
 
 pub fn Memory.remember(edit self, operand: Remembered) { @operands.push(operand) }
 
-pub fn Memory.recall(self, source: Source, span: Span) -> Int? {
-  @operands.first_where(operand => source.read_the_same(operand.span, span))?.id
+// A backslash or a brace is an escape in only some kinds of string.
+fn name_the_same_flag(source: Source, first: Int, second: Int) -> Bool {
+  source.is_string(first)
+    and source.is_string(second)
+    and source.unquoted(first) == source.unquoted(second)
+    and not source.unquoted(first).any(byte => byte is '\\' | '{' | '}')
+}
+
+// If the first span is a test of a flag, `name_at` is its name, which may be quoted differently.
+fn read_the_same(source: Source, first: Span, second: Span, name_at: Int?) -> Bool {
+  if first.end - first.start != second.end - second.start { return false }
+  for at in first.start..first.end {
+    other = at - first.start + second.start
+    if source.text(at) == source.text(other) { continue }
+    if not (name_at == at and name_the_same_flag(source, at, other)) { return false }
+  }
+
+  true
+}
+
+pub fn Memory.recall(self, source: Source, span: Span, name_at: Int?) -> Int? {
+  @operands.first_where(operand => read_the_same(source, span, operand.span, name_at))?.id
 }
 
 // Says whether the code names the test's flag, receiver or arguments, other than to test a flag.
 fn may_disturb(source: Source, tests: TestIndex, code: Span, test: Span) -> Bool {
   var names = List<[u8]>()
   for at in test.start..test.end {
-    if source.tokens[at].kind is :word | :string { names.push(source.unquoted(at)) }
+    if source.tokens[at].kind is :word | :string | :marked_string {
+      names.push(source.unquoted(at))
+    }
   }
 
   var at = code.start

@@ -1,10 +1,11 @@
 // A source file as a list of tokens, without its comments, and with its brackets paired.
 import ./language { Language }
 
-// A string is in plain quotes or backticks, and `literal` is any other kind, such as a regular
-// expression. If a literal has code in it, its first and last pieces of text are a pair of brackets
-// around that code. A directive is a whole preprocessor line.
-pub type Kind = word | number | string | literal | symbol | open | close | directive
+// A string is in plain quotes or backticks, and a marked one has a prefix or a suffix, as `@"a"`
+// and `"a"sv` do. `literal` is any other kind, such as a regular expression. If a literal has code
+// in it, its first and last pieces of text are a pair of brackets around that code. A directive is
+// a whole preprocessor line.
+pub type Kind = word | number | string | marked_string | literal | symbol | open | close | directive
 
 pub data Token {
   kind: Kind,
@@ -103,19 +104,18 @@ pub fn Source.are_compiled_together(self, first: Int, second: Int) -> Bool {
   @tokens[first].section == @tokens[second].section
 }
 
+pub fn Source.is_string(self, at: Int) -> Bool { @kind(at) is some(:string | :marked_string) }
+
+// Decodes no escapes, and returns any token but a string as it is.
 pub fn Source.unquoted(self, at: Int) -> [u8] {
   text = @text(at)
-  if @kind(at) == :string { text[1..text.size - 1] } else { text }
-}
+  if @kind(at) == :string { return text[1..text.size - 1] }
+  if @kind(at) != :marked_string { return text }
 
-pub fn Source.read_the_same(self, first: Span, second: Span) -> Bool {
-  size = first.end - first.start
-  if second.end - second.start != size { return false }
-  for offset in 0..size {
-    if @text(first.start + offset) != @text(second.start + offset) { return false }
-  }
-
-  true
+  (prefix, some(rest)) = text.cut('"') else panic("a marked string has quotes")
+  quoted = rest.cut_last('"').0
+  margin = if prefix.ends_with("R") { quoted.find_or_end('(') + 1 } else { 0 }  // as in R"x(a)x"
+  quoted[margin..quoted.size - margin]
 }
 
 // Writes the span without its comments, and on one line. Line breaks are kept only beside
