@@ -641,3 +641,11 @@ test "a string that may hold something else names no flag" {
     .is_empty()
   expect report(:csharp, ["isEnabled({each(`$"a{b}"`, `$@"{b}a"`, `@"a" + b`)});"]).is_empty()
 }
+
+test "a call that may not be made is a test, but is never simplified" {
+  expect report(:javascript, [
+    `if (flags.isEnabled?.("typo")) a();`,
+    `if (flags.isEnabled?.("on") && ok) b();`,
+    `if (app?.flags[0].isEnabled("on") && ok) c();`,
+  ]) == [`1: unknown flag: "typo" isn't in the register`]
+}
