@@ -649,3 +649,26 @@ test "a call that may not be made is a test, but is never simplified" {
     `if (app?.flags[0].isEnabled("on") && ok) c();`,
   ]) == [`1: unknown flag: "typo" isn't in the register`]
 }
+
+test "a test with a ?. in any place is only a use, or an unknown flag" {
+  call = each(
+    `isEnabled?.("NAME")`,
+    `flags.isEnabled?.("NAME", user())`,
+    `flags?.isEnabled?.("NAME")`,
+    `flags?.isEnabled("NAME")`,
+    `flags?.[0].isEnabled("NAME")`,
+    `flags?.().isEnabled("NAME")`,
+    `app?.#flags.isEnabled("NAME")`,
+    `app?.flags!.isEnabled("NAME")`,
+    `flags[user?.id].isEnabled("NAME")`,
+    `flags(user?.id).isEnabled("NAME")`,
+  )
+  code = "if ({each("X", "!X && a", "X === false", "await X", "X && !X").replace("X", call)}) b()"
+  expect report(:javascript, [code.replace("NAME", each("on", "off", "staged"))]).is_empty()
+  expect report(:javascript, [code.replace("NAME", "new")])
+    .has(`1: unknown flag: "new" isn't in the register`)
+
+  var checker = new_checker()
+  _ = checker.check("a.js", code.replace("NAME", "on"), :javascript)
+  expect checker.finish("", is_complete: true)[0].ends_with("everywhere\ntested at a.js:1")
+}
