@@ -30,7 +30,7 @@ SPEC.md is a brief, so these are decisions that the owner may want to change.
 - What a block implies about an operand lasts only until the next statement or call has run. For a steady flag, it lasts until the code names the flag, or its test's receiver or arguments, but doesn't reach into callbacks or open-ended loops. Operands are compared by their text, apart from how a flag's name is quoted, so `x == 1` says nothing about `x != 1`.
 - The code after a branch is dead if a decided condition makes that branch always return, throw, break, continue or `goto`. The range stops at a label, a directive or a hoisted declaration. It isn't reported if it's unclear where the branch begins or ends, as just after a directive. In C and C++, `throw(e)` isn't taken for a jump, since in C it's a call.
 - A test is only simplified if its receiver is a chain of plain names and calls. After `flags?.`, `this.#flags.`, `flags[0].` or `self.0.`, it just counts as a use or as an unknown flag.
-- A name in C#'s or Java's `"""…"""`, or in Rust's byte or C strings, doesn't make a call a test, and nor does `isEnabled?.(…)`.
+- A name in C#'s or Java's `"""…"""`, or in Rust's byte or C strings, doesn't make a call a test.
 - A C or C++ block with a label, a `#define` or an `#undef` in it is never dead. Both sides of an `#if` are checked, and a branch that an `#if` cuts across is left alone.
 - Inside dead code, only unknown flags are reported.
 - A comparison with `true` or `false` counts as a test of the flag only if the flag is in the register, since another may be undefined.

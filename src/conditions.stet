@@ -23,6 +23,12 @@ pub fn ConditionReader.new(
   ConditionReader { source, register, tests: Map.of(tests, test => (test.span.start, test)) }
 }
 
+// Finds the test that begins at this token. An optional one is read as any other code is.
+fn ConditionReader.test_at(self, start: Int) -> FlagTest? {
+  test = try @tests.get(start)
+  if test.is_optional(@source) { none } else { test }
+}
+
 // Says whether `<` opens template arguments with a logical operator in them, as in `f<a || b>(x)`.
 fn opens_logical_template(source: Source, at: Int, end: Int) -> Bool {
   if not (source.language is :c and source.reads(at, "<")) { return false }
@@ -143,7 +149,7 @@ fn truth_value(source: Source, span: Span) -> Bool? {
 fn ConditionReader.read_operand(edit self, span: Span, edit memory: Memory) -> Formula {
   if truth_value(@source, span) is some(value) { return :constant(value) }
   if @source.reads(span.start, "await")
-      and @tests.get(span.start + 1) is some(awaited)
+      and @test_at(span.start + 1) is some(awaited)
       and awaited.span.end == span.end
       and @register.settled_value(awaited.name) is not none
       and not has_plain_effect(@source, awaited.span) {
@@ -151,7 +157,7 @@ fn ConditionReader.read_operand(edit self, span: Span, edit memory: Memory) -> F
     return @flag_term(awaited, edit memory)
   }
 
-  if @tests.get(span.start) is some(test) {
+  if @test_at(span.start) is some(test) {
     operator = test.span.end
     if operator == span.end { return @flag_term(test, edit memory) }
 

@@ -14,6 +14,15 @@ pub const default_calls: List<Text> = [
 // `name_at` is the token that holds the name.
 pub data FlagTest { name: Text, name_at: Int, span: Span }
 
+// After a `?.`, the test may not be made, and then it's neither true nor false.
+pub fn FlagTest.is_optional(self, source: Source) -> Bool {
+  for at in @span.start..@name_at {
+    if source.reads(at, "?.") { return true }
+  }
+
+  false
+}
+
 // A call or a prefix, cut before its last word.
 type Pattern { qualifier: [u8], word: [u8] }
 
@@ -68,8 +77,10 @@ fn receiver_start(source: Source, word_at: Int) -> Int {
 fn read_call(source: Source, at: Int, calls: [Pattern]) -> FlagTest? {
   claim if result is some(test) { is_test_at(test, source, at) }
 
-  has_literal_argument =
-    source.reads(at + 1, "(") and source.is_string(at + 2) and source.reads_any(at + 3, [")", ","])
+  open = if source.reads(at + 1, "?.") { at + 2 } else { at + 1 }
+  has_literal_argument = source.reads(open, "(")
+    and source.is_string(open + 1)
+    and source.reads_any(open + 2, [")", ","])
 
   if not has_literal_argument { return none }
   if not calls.any(call => call.word == source.text(at) and call.qualifies(source, at)) {
@@ -77,9 +88,9 @@ fn read_call(source: Source, at: Int, calls: [Pattern]) -> FlagTest? {
   }
 
   FlagTest {
-    name: source.unquoted(at + 2).utf8_lossy(),
-    name_at: at + 2,
-    span: Span { start: receiver_start(source, at), end: source.after(at + 1) },
+    name: source.unquoted(open + 1).utf8_lossy(),
+    name_at: open + 1,
+    span: Span { start: receiver_start(source, at), end: source.after(open) },
   }
 }
 
@@ -97,14 +108,20 @@ fn read_prefixed_name(source: Source, at: Int, prefix: Pattern) -> FlagTest? {
   }
 }
 
-// Says whether the tokens begin a call such as `isEnabled("name")`, of a function that the syntax
-// names without a qualifier.
+// Where the arguments would open, if the token is a function's name.
+spec fn arguments_at(source: Source, at: Int) -> Int {
+  if source.reads(at + 1, "?.") { at + 2 } else { at + 1 }
+}
+
+// Says whether the tokens begin a call such as `isEnabled("name")` or `isEnabled?.("name")`, of a
+// function that the syntax names without a qualifier.
 spec fn begins_plain_call(source: Source, syntax: Syntax, at: Int) -> Bool {
+  open = arguments_at(source, at)
   source.kind(at) == :word
     and (any call in syntax.calls { call.bytes == source.text(at) and is_one_word(call) })
-    and source.reads(at + 1, "(")
-    and source.is_string(at + 2)
-    and (source.reads(at + 3, ")") or source.reads(at + 3, ","))
+    and source.reads(open, "(")
+    and source.kind(open + 1) is some(:string | :marked_string)
+    and (source.reads(open + 2, ")") or source.reads(open + 2, ","))
 }
 
 spec fn is_one_word(text: [u8]) -> Bool {
@@ -113,7 +130,8 @@ spec fn is_one_word(text: [u8]) -> Bool {
 
 // Says whether it's the test that the call at this token makes.
 spec fn is_test_at(test: FlagTest, source: Source, at: Int) -> Bool {
-  test.name == source.unquoted(at + 2).utf8_lossy() and test.span.end == source.after(at + 1)
+  open = arguments_at(source, at)
+  test.name == source.unquoted(open + 1).utf8_lossy() and test.span.end == source.after(open)
 }
 
 pub fn find_flag_tests(source: Source, syntax: Syntax) -> List<FlagTest> {
