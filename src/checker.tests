@@ -672,3 +672,24 @@ test "a test with a ?. in any place is only a use, or an unknown flag" {
   _ = checker.check("a.js", code.replace("NAME", "on"), :javascript)
   expect checker.finish("", is_complete: true)[0].ends_with("everywhere\ntested at a.js:1")
 }
+
+test "a test is judged after a private field, a !, an index or a tuple's field" {
+  expect report(:javascript, [
+    "if (this.#flags.OFF) \{",
+    "a();",
+    "}",
+    "if (!this.flags!.OFF && ok) b();",
+    "if (flags[0].OFF || ok) c();",
+    "if (flags[i++].OFF || ok) d();",
+  ])
+    == [
+      "1: always false: this.#flags.OFF",
+      "2: dead code: the condition on line 1 is always false",
+      "4: simplify: !this.flags!.OFF && ok  ==>  ok",
+      "5: simplify: flags[0].OFF || ok  ==>  ok",
+      "6: simplify: flags[i++].OFF || ok  ==>  (flags[i++].OFF && false) || ok",
+    ]
+
+  expect report(:rust, [`if self.0.OFF || ok { a(); }`])
+    == ["1: simplify: self.0.OFF || ok  ==>  ok"]
+}
