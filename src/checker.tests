@@ -9,13 +9,13 @@ const shorthands = [
   ("STAGED", `isEnabled("staged")`),
 ]
 
-fn new_checker() -> Checker {
+fn new_checker(syntax: Syntax = Syntax {}) -> Checker {
   flags = "flag,staging,production\non,on,on\noff,off,off\nbeta,on,10%\nstaged,on,off"
-  Checker(registers.parse(flags), Syntax {})
+  Checker(registers.parse(flags), syntax)
 }
 
-fn report(language: Language, lines: [Str]) -> List<Text> {
-  var code = lines.join("\n"), checker = new_checker()
+fn report(language: Language, lines: [Str], syntax: Syntax = Syntax {}) -> List<Text> {
+  var code = lines.join("\n"), checker = new_checker(syntax)
   for (short, long) in shorthands { code = code.replace(short, long) }
   checker.check("", code, language).map(entry => shortened(entry[1..]))
 }
@@ -692,4 +692,49 @@ test "a test is judged after a private field, a !, an index or a tuple's field" 
 
   expect report(:rust, [`if self.0.OFF || ok { a(); }`])
     == ["1: simplify: self.0.OFF || ok  ==>  ok"]
+}
+
+// Each language's receivers that only read.
+table receivers_of(language: Language) -> Str {
+  :c           => "flags[0]. all[i][j]-> this->all[i].flags."
+  :csharp      => "flags!. flags[0]. this.all![i]!.flags."
+  :go or :java => "flags[0]. s.all[i][j].flags."
+  :javascript  => "this.#flags. this.flags!. flags[0]. this.#all![i]!.#flags. all['a'][0]."
+  :rust        => "self.0. self.0.1. self.0[i].1.flags. flags[0]."
+}
+
+test "a test gets the same findings after any receiver as after a plain name" {
+  language = each(Language.all)
+  receiver = each(receivers_of(language).words().list())
+  flag = each("ON", "OFF", "BETA", "STAGED", `isEnabled("new")`, "FLAG_off", "FLAG_beta")
+  code = each(
+    "if (X) \{\na();\n} else \{\nb();\n}",
+    `if (!X && ON && a) {}`,
+    `if (!(X && ON)) {}`,
+    `if (X == false || f()) {}`,
+    "if (X) \{\nif (!X) \{\na();\n} }",
+    "if (X) \{\na = X; if (!X) \{\nb();\n} }",
+    "if (!X) \{\nreturn;\n}\na();",
+  )
+
+  syntax = Syntax { prefixes: ["FLAG_"] }
+  expect report(language, [code.replace("X", receiver + flag)], syntax)
+      .map(entry => entry.replace(receiver, "plain."))
+    == report(language, [code.replace("X", "plain.{flag}")], syntax)
+}
+
+test "a ! after a receiver doesn't hide it from a qualified call or prefix" {
+  flag = each(`this.flags!.isOn("off")`, "this.flags!.off", `this.#flags.isOn("off")`)
+  expect report(:javascript, ["if ({flag}) \{}"], Syntax {
+    calls: ["flags.isOn"],
+    prefixes: ["flags."],
+  }) == ["1: always false: {flag}"]
+}
+
+test "what comes before a receiver isn't taken for a part of it" {
+  expect report(:csharp, [`if (flags?[0].OFF == false) {}`]).is_empty()
+  expect report(:javascript, ["if ({each("!", "typeof ", "a in ", "a, !")}[flags][0].OFF) \{}"])
+    .is_empty()
+  expect report(:c, ["if (a)", `(*flags).isEnabled("new");`])
+    == [`2: unknown flag: "new" isn't in the register`]
 }
