@@ -29,7 +29,8 @@ SPEC.md is a brief, so these are decisions that the owner may want to change.
 - A test of a settled flag is dropped along with its receiver, its arguments and any `await`. If those assign, count, wait or jump, it stays, as in `isEnabled("off", n++) && false`. Other calls that would have run are kept, as in `save() && false`.
 - What a block implies about an operand lasts only until the next statement or call has run. For a steady flag, it lasts until the code names the flag, or its test's receiver or arguments, but doesn't reach into callbacks or open-ended loops. Operands are compared by their text, apart from how a flag's name is quoted, so `x == 1` says nothing about `x != 1`.
 - The code after a branch is dead if a decided condition makes that branch always return, throw, break, continue or `goto`. The range stops at a label, a directive or a hoisted declaration. It isn't reported if it's unclear where the branch begins or ends, as just after a directive. In C and C++, `throw(e)` isn't taken for a jump, since in C it's a call.
-- A test is only simplified if its receiver is a chain of plain names and calls. After `flags?.`, `this.#flags.`, `flags[0].` or `self.0.`, it just counts as a use or as an unknown flag.
+- A test is only simplified if its receiver is a chain of names, private names, tuple fields, calls, indexes and non-null `!`s. After another, such as `(a || b).`, `new Flags().` or `get<T>().`, it just counts as a use or as an unknown flag.
+- A qualified `--call` or `--prefix` such as `flags.` also matches `flags!.`, but not `flags?.`.
 - A name in C#'s or Java's `"""…"""`, or in Rust's byte or C strings, doesn't make a call a test.
 - A C or C++ block with a label, a `#define` or an `#undef` in it is never dead. Both sides of an `#if` are checked, and a branch that an `#if` cuts across is left alone.
 - Inside dead code, only unknown flags are reported.

@@ -699,7 +699,7 @@ table receivers_of(language: Language) -> Str {
   :c           => "flags[0]. all[i][j]-> this->all[i].flags."
   :csharp      => "flags!. flags[0]. this.all![i]!.flags."
   :go or :java => "flags[0]. s.all[i][j].flags."
-  :javascript  => "this.#flags. this.flags!. flags[0]. this.#all![i]!.#flags. all['a'][0]."
+  :javascript  => "this.#flags. this.flags!. flags[0]. this.#all![i]!.#flags. all['key'][0]."
   :rust        => "self.0. self.0.1. self.0[i].1.flags. flags[0]."
 }
 

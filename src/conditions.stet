@@ -59,11 +59,12 @@ fn is_loose(source: Source, span: Span) -> Bool {
 }
 
 // Says whether a `!` before the span would apply to all of it, unlike in `!a == b`.
-fn is_tight(source: Source, span: Span) -> Bool {
-  operator = source.find_outer(span, at => match source.tokens[at].kind {
-    :symbol => not source.is_member_access(at)
+fn ConditionReader.is_tight(self, span: Span) -> Bool {
+  if @test_at(span.start)?.span == span { return true }
+  operator = @source.find_outer(span, at => match @source.tokens[at].kind {
+    :symbol => not @source.is_member_access(at)
     :open => false
-    else => at > span.start and not source.is_member_access(at - 1)
+    else => at > span.start and not @source.is_member_access(at - 1)
   })
 
   not span.is_empty() and operator is none
@@ -78,14 +79,14 @@ fn is_whole_operand(source: Source, span: Span) -> Bool {
 }
 
 // In Go and Rust, a brace outside parentheses would end the condition.
-fn binding_of(source: Source, span: Span) -> Binding {
-  if is_loose(source, span) or source.has_outer(span, ["&&", "||", "\{"]) { return :loose }
-  if is_tight(source, span) { :tight } else { :comparison }
+fn ConditionReader.binding_of(self, span: Span) -> Binding {
+  if is_loose(@source, span) or @source.has_outer(span, ["&&", "||", "\{"]) { return :loose }
+  if @is_tight(span) { :tight } else { :comparison }
 }
 
 // Returns the new term's id.
 fn ConditionReader.add_operand(edit self, span: Span) -> Int {
-  @operands.push(Operand { span, binding: binding_of(@source, span) })
+  @operands.push(Operand { span, binding: @binding_of(span) })
   @operands.size - 1
 }
 
@@ -208,7 +209,7 @@ fn ConditionReader.read_expression(edit self, span: Span, edit memory: Memory) -
 
   var start = span.start
   while start < span.end and @source.reads(start, "!") { start += 1 }
-  if start > span.start and is_tight(@source, Span { start, end: span.end }) {
+  if start > span.start and @is_tight(Span { start, end: span.end }) {
     inner = @read_expression(Span { start, end: span.end }, edit memory)
     return if (start - span.start) % 2 == 1 { negate(inner) } else { inner }
   }

@@ -1,5 +1,6 @@
 // Finds the places where source code asks for a flag's value.
 import ./lexer { word_bytes }
+import ./statements { closes_header }
 import ./tokens { Source, Span }
 
 // A call or a prefix may be qualified, as `flags.isOn` and `Flags::` are.
@@ -37,6 +38,11 @@ pub fn ends_in_name(call: [u8]) -> Bool {
   pattern_of(call).word.first() is some(byte) and not byte.is_digit()
 }
 
+// After a value, as in `flags!.`, this `!` does nothing when the code runs.
+fn may_assert_non_null(source: Source, at: Int) -> Bool {
+  source.language is :csharp | :javascript and source.reads(at, "!")
+}
+
 fn Pattern.qualifies(self, source: Source, word_at: Int) -> Bool {
   claim if @qualifier.is_empty() { result }
 
@@ -44,7 +50,11 @@ fn Pattern.qualifies(self, source: Source, word_at: Int) -> Bool {
   while not rest.is_empty() {
     if at == 0 { return false }
     at -= 1
-    rest = rest.strip_suffix(source.text(at)) else return false
+    if rest.strip_suffix(source.text(at)) is some(shorter) {
+      rest = shorter
+    } else if not (may_assert_non_null(source, at) and source.reads(at + 1, ".")) {
+      return false
+    }
   }
 
   true
@@ -56,19 +66,37 @@ const operator_words: [Str] = [
   "not", "compl", "sizeof", "typeof", "void", "await", "co_await", "yield", "throw", "return",
 ]
 
+// A JavaScript private name begins at its `#`.
+fn name_start(source: Source, word_at: Int) -> Int {
+  if source.language is :javascript and source.reads(word_at - 1, "#") {
+    word_at - 1
+  } else {
+    word_at
+  }
+}
+
+// Steps back from the last token of one link in a receiver, such as `get()`, `all![i]` or the `0`
+// of Rust's `self.0`. Returns none if it doesn't begin with a name or such a field.
+fn link_start(source: Source, last: Int) -> Int? {
+  var at = last
+  while source.reads_any(at, [")", "]"]) or may_assert_non_null(source, at) {
+    if closes_header(source, at) { return none }
+    at = source.tokens[at].partner - 1
+  }
+
+  match try source.kind(at) {
+    :word if not source.is_keyword(at, operator_words) => name_start(source, at)
+    :number if source.is_member_access(at - 1) => at
+    else => none
+  }
+}
+
 // Steps back over a receiver such as `Flags.get().`, but not over a `?.`, after which the call may
 // not be made.
 fn receiver_start(source: Source, word_at: Int) -> Int {
-  var start = word_at
+  var start = name_start(source, word_at)
   while source.is_member_access(start - 1) and not source.reads(start - 1, "?.") {
-    owner = if source.reads(start - 2, ")") {
-      source.tokens[start - 2].partner - 1
-    } else {
-      start - 2
-    }
-
-    if source.kind(owner) != :word or source.is_keyword(owner, operator_words) { break }
-    start = owner
+    start = link_start(source, start - 2) else break
   }
 
   start

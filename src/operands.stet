@@ -56,13 +56,21 @@ pub fn is_pure(source: Source, span: Span) -> Bool {
   true
 }
 
+// Cuts a test into its receiver with the function's name, and its arguments after the flag's name.
+fn parts_of(source: Source, test: FlagTest) -> (Span, Span) {
+  last = test.span.end - 1
+  if last == test.name_at { return (test.span, Span { start: last, end: last }) }
+  (
+    Span { start: test.span.start, end: source.tokens[last].partner },
+    Span { start: test.name_at + 1, end: last },
+  )
+}
+
 // Says whether a test does nothing but ask, unlike `isEnabled("beta", nextUser())`.
 pub fn is_pure_test(source: Source, test: FlagTest) -> Bool {
-  last = test.span.end - 1
-  if not source.reads(last, ")") { return is_pure(source, test.span) }
-  open = source.tokens[last].partner
-  is_pure(source, Span { start: test.span.start, end: open })
-    and source.split(source.inside(open), ",")[1..].all(argument => is_pure(source, argument))
+  (callee, arguments) = parts_of(source, test)
+  source.split(callee, "#").all(names => is_pure(source, names))
+    and source.split(arguments, ",").all(argument => is_pure(source, argument))
 }
 
 // A file's flag tests, each under the index of its first token.

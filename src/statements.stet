@@ -57,7 +57,7 @@ fn begins_case(source: Source, at: Int) -> Bool {
 }
 
 // Says whether the token is the `)` of a header such as `for (…)`, which a body has to follow.
-fn closes_header(source: Source, at: Int) -> Bool {
+pub fn closes_header(source: Source, at: Int) -> Bool {
   if not source.reads(at, ")") { return false }
   keyword = source.tokens[at].partner - 1
   source.is_keyword(keyword, ["if", "while", "for", "switch", "catch"]) or match source.language {
