@@ -738,3 +738,25 @@ test "what comes before a receiver isn't taken for a part of it" {
   expect report(:c, ["if (a)", `(*flags).isEnabled("new");`])
     == [`2: unknown flag: "new" isn't in the register`]
 }
+
+test "a dead body without braces takes in an if under a loop" {
+  expect report(:javascript, [
+    "if (OFF)",
+    "for (const a of items)",
+    "if (OFF || a.ok)",
+    "send(a);",
+    "done();",
+  ]) == ["1: always false: OFF", "2-4: dead code: the condition on line 1 is always false"]
+
+  expect dead_ranges(:csharp, [
+    "if (OFF)",
+    "foreach (var x in xs)",
+    "if (x.Ok)",
+    "Send(x);",
+    "else",
+    "Skip(x);",
+    "else",
+    "Live();",
+    "Done();",
+  ]) == "2-6"
+}
