@@ -760,3 +760,96 @@ test "a dead body without braces takes in an if under a loop" {
     "Done();",
   ]) == "2-6"
 }
+
+// Each of these makes one statement out of another, which is BODY. None leaves an `if` open.
+fn enclosures_of(language: Language) -> List<Text> {
+  common: List<Text> = [
+    "for (i = 0; i < n; i++)\nBODY",
+    "for (;;) BODY",
+    "for (;;)\n\{\nBODY\n}",
+    "while (a)\nBODY",
+    "do\nBODY\nwhile (OFF || a);",
+    "do \{\nBODY\n} while (a);",
+    "if (OFF || a)\nBODY\nelse\nb();",
+    "if (a)\nb();\nelse\nBODY",
+    "try \{\nBODY\n}\ncatch (E) \{\n}",
+    "try\n\{\n}\ncatch (E)\n\{\nBODY\n}",
+  ]
+  own: List<Text> = match language {
+    :c => ["for (auto x : xs)\nBODY", "[[likely]]\nBODY", "switch (a)\nBODY"]
+    :csharp => [
+      "foreach (var x in xs)\nBODY",
+      "await foreach (var x in xs)\nBODY",
+      "using (var x = Open())\nBODY",
+      "lock (a)\nBODY",
+      "fixed (int* p = a)\nBODY",
+    ]
+    :java => ["for (X x : xs)\nBODY", "outer:\nBODY", "try (X x = f()) \{\n}\nfinally \{\nBODY\n}"]
+    :javascript => [
+      "for await (x of xs)\nBODY",
+      "with (a)\nBODY",
+      "outer:\nBODY",
+      "do\nBODY\nwhile (a)",
+      "try \{\n}\ncatch\n\{\n}\nfinally\n\{\nBODY\n}",
+    ]
+    :go | :rust => []
+  }
+
+  common + own
+}
+
+// Statements with no other in them. Most have a line break or a brace where one could end.
+fn simple_statements_of(language: Language) -> List<Text> {
+  match language {
+    :c => [
+      "a();",
+      "return\na;",
+      "in >>\na;",
+      "out << \"a\"\n\"b\";",
+      "out << T\{1}\n<< a;",
+      `a = T{1} + b;`,
+    ]
+    :csharp => [
+      "a();",
+      "await\na();",
+      "a = from b in c\nselect b;",
+      "a = b ? new T \{}\n: c;",
+      `a = new T {} as U;`,
+    ]
+    :java => ["a();", "break;", "a = (T)\nb;", `a = new int[] {1}[0];`]
+    :javascript => ["a()", "a();", "return", "a = b\n? \{}\n: \{}", `a = {} as T`, `var { a } = b`]
+    :go | :rust => []
+  }
+}
+
+fn expect_whole_body(language: Language, body: Str) {
+  size = body.lines().size
+  for after in ["live();", "else\nlive();", "while (b)\nlive();", "if (b)\nlive();"] {
+    expect report(language, ["if (OFF)", body, after]).size == 2
+    for header in ["if (OFF)", "if (ON) live(); else", "while (OFF)"] {
+      if after.starts_with("else") and header != "if (OFF)" { continue }
+      expect dead_ranges(language, [header, body, after])
+        == if size == 1 { "2" } else { "2-{size + 1}" }
+    }
+  }
+}
+
+test "a dead body without braces is covered whole, and nothing more is" {
+  language = each(Language.c, Language.csharp, Language.java, Language.javascript)
+  enclosures = enclosures_of(language) + ["BODY"]
+  inner =
+    each(simple_statements_of(language) + enclosures.map(code => code.replace("BODY", "a();")))
+  expect_whole_body(language, each(enclosures).replace("BODY", inner))
+}
+
+test "so is one that's nested more deeply" (first: u8, picks: [u8; 5]) {
+  for language in [Language.c, Language.csharp, Language.java, Language.javascript] {
+    (statements, enclosures) = (simple_statements_of(language), enclosures_of(language))
+    var body = statements[Int(first) % statements.size]
+    for pick in picks {
+      body = enclosures[Int(pick) % enclosures.size].replace("BODY", body)
+    }
+
+    expect_whole_body(language, body)
+  }
+}
