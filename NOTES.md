@@ -9,7 +9,7 @@ SPEC.md is a brief, so these are decisions that the owner may want to change.
 - **How long does what a block implies stay true?** Code inside a block can change what its condition tested, so a fact is dropped as soon as something may have changed it. Missing dead code is better than calling live code dead.
 - **Can a flag in rollout change its answer inside a block?** Yes, after any statement or call, since that may change the user, whether or not the test names one. So a repeated test of such a flag is only reported if nothing runs in between. A team whose user never changes would want more findings, which would need an option.
 - **May a suggestion drop a call in a settled test's arguments?** Yes. `isEnabled("on", nextUser())` goes as a whole, so whoever pastes the suggestion has to keep such a call if it matters, and gets no warning. Keeping every such test would be safe, but then `isEnabled("on", user.getId()) && a` would no longer become `a`.
-- **Should a dead range be safe to delete as it stands?** It isn't: it only says that the code doesn't run. Its lines may hold a live block's brace or `else`, or a `var` that live code uses. In `if (off) for (…) if (b) x();` it covers only the `for (…)`. The alternative is to print a patch.
+- **Should a dead range be safe to delete as it stands?** It isn't: it only says that the code doesn't run. Its lines may hold a live block's brace or `else`, or a `var` that live code uses. The alternative is to print a patch.
 - **When is a flag ready for retirement?** When it's settled. A flag that's in rollout is never offered, even if no code names it.
 
 ## Rules that must always hold
@@ -32,6 +32,7 @@ SPEC.md is a brief, so these are decisions that the owner may want to change.
 - A test is only simplified if its receiver is a chain of names, private names, tuple fields, calls, indexes and non-null `!`s. After another, such as `(a || b).`, `new Flags().` or `get<T>().`, it just counts as a use or as an unknown flag.
 - A qualified `--call` or `--prefix` such as `flags.` also matches `flags!.`, but not `flags?.`.
 - A name in C#'s or Java's `"""…"""`, or in Rust's byte or C strings, doesn't make a call a test.
+- A dead body without braces is covered whole, with any `else` of an `if` inside it. The range stops early only where the body may have ended: at a directive, after what may be a C macro, as in `EACH(x) if (…)`, at an unclear line break in JavaScript, as after `await` or `>`, or after braces that may be a block's, as in `[&]{…}();`.
 - A C or C++ block with a label, a `#define` or an `#undef` in it is never dead. Both sides of an `#if` are checked, and a branch that an `#if` cuts across is left alone.
 - Inside dead code, only unknown flags are reported.
 - A comparison with `true` or `false` counts as a test of the flag only if the flag is in the register, since another may be undefined.

@@ -853,3 +853,19 @@ test "so is one that's nested more deeply" (first: u8, picks: [u8; 5]) {
     expect_whole_body(language, body)
   }
 }
+
+test "a body without braces stops where it may have ended" {
+  (language, code) = each(
+    (Language.java, "if (OFF)\nif (a) b = 1; else \{\n} live();"),
+    (Language.c, "if (OFF)\nfor (;;) \{\n} ++live;"),
+    (Language.javascript, "if (OFF)\ndo a = 1; while (b\n) live();"),
+  )
+  expect dead_ranges(language, [code]) == "2:1-3:1"
+
+  expect dead_ranges(:c, ["if (OFF)", `for (;;) {}`, each("finally", "catch") + "(live);"]) == "2"
+  expect dead_ranges(:c, ["if (OFF)", each("for (;;) LOG(a)", "__asm int 3"), "if (a) live();"])
+    == "2"
+  expect dead_ranges(:c, ["if (OFF)", "for (;;)", "#if X", "a();", "#endif", "live();"]) == "2"
+  expect dead_ranges(:c, ["if (OFF)", "for (;;) if (a)", "again: live();"]) == ""
+  expect dead_ranges(:rust, ["if ON \{} else", "$block", "live();"]) == "2"
+}

@@ -61,7 +61,7 @@ pub fn closes_header(source: Source, at: Int) -> Bool {
   if not source.reads(at, ")") { return false }
   keyword = source.tokens[at].partner - 1
   source.is_keyword(keyword, ["if", "while", "for", "switch", "catch"]) or match source.language {
-    :csharp => source.is_keyword(keyword, ["foreach", "using", "lock"])
+    :csharp => source.is_keyword(keyword, ["foreach", "using", "lock", "fixed"])
     :java => source.is_keyword(keyword, ["synchronized"])
     :javascript => source.is_keyword(keyword, ["with"])
       or (source.reads(keyword, "await") and source.reads(keyword - 1, "for"))
@@ -135,6 +135,78 @@ fn parse_plain(source: Source, span: Span) -> Parsed<Form> {
   Parsed { value: if is_exit { :exit(blocks) } else { :plain(blocks) }, end: at, is_cut }
 }
 
+// No statement begins with one of these.
+const infix_symbols: [Str] = ["=", "?", ":", "??", "?.", "&&", "||", "==", "!=", "===", "!==", "<<"]
+
+// Says whether a statement can end as the span does, though no semicolon follows.
+fn may_lack_semicolon(source: Source, span: Span) -> Bool {
+  last = span.end - 1
+  if closes_header(source, last) or source.is_keyword(last, ["do", "try", "catch", "finally"]) {
+    return false
+  }
+
+  match source.language {
+    // It may be a macro, or a line of assembly.
+    :c => source.reads(last, ")")
+      or (source.kind(last) == :word and not begins_exit(source, last))
+      or source.has_outer(span, ["_asm", "__asm"])
+    :csharp | :java => false
+    :go | :javascript | :rust => not source.reads(last, ":")
+  }
+}
+
+// Says whether a body without braces certainly goes on. `body` is what's been read, and `part` is
+// the last statement in that.
+fn goes_on(source: Source, body: Span, part: Statement) -> Bool {
+  (last, next) = (body.end - 1, body.end)
+  if source.reads(next, "else") or source.kind(next) == :directive { return false }
+  if part.form is not :plain(_) { return part.form is :label }
+  if not source.reads(last, "}") {
+    return part.is_cut and not may_lack_semicolon(source, part.span)
+  }
+
+  // In C, these two can be ordinary names.
+  if source.reads(next, "catch") { return source.has_outer(body, ["try"]) }
+  if source.reads(next, "finally") { return source.language is not :c }
+
+  // Otherwise, it goes on only if the braces were a part of an expression.
+  source.reads_any(next, infix_symbols)
+    or (not source.starts_line(next) and source.has_outer(body, ["="]))
+}
+
+fn count_dos(source: Source, span: Span) -> Int {
+  source.split(span, "do")[1..].count(rest => source.is_keyword(rest.start - 1, ["do"]))
+}
+
+// A body without braces is one statement of the language, but may be read here as several, as
+// `for (…) if (…) a();` and `do a(); while (…);` are.
+fn parse_bare_body(source: Source, span: Span) -> Parsed<Block> {
+  var body = Block { span: Span { start: span.start, end: span.start }, statements: [] }
+  var is_unfinished = true, is_cut = false, open_dos = 0
+  while body.span.end < span.end {
+    rest = Span { start: body.span.end, end: span.end }
+    if not is_unfinished and not (open_dos > 0 and source.reads(rest.start, "while")) { break }
+    part = if is_unfinished {
+      parse_statement(source, rest, is_standalone: body.statements.is_empty())
+    } else {
+      parse_do_ending(source, rest) else break
+    }
+
+    if not is_unfinished { open_dos -= 1 }
+    if part.form is :plain(_) { open_dos += count_dos(source, part.span) }
+    body.span.end = part.span.end
+
+    // An `else` after an `if` that wasn't understood mustn't be given to the `if` around it.
+    is_lost = part.form is :plain(_) and source.reads(rest.start, "if")
+    is_cut = part.is_cut or is_lost
+    is_unfinished = body.span.end < span.end and goes_on(source, body.span, part)
+    body.statements.push(part)
+    if is_lost { break }
+  }
+
+  Parsed { end: body.span.end, is_cut: is_cut or open_dos > 0, value: body }
+}
+
 // `owner` is the keyword of the whole statement.
 fn parse_body(source: Source, owner: Int, span: Span) -> Parsed<Block>? {
   if span.is_empty() or not source.are_compiled_together(owner, span.start) { return none }
@@ -144,16 +216,8 @@ fn parse_body(source: Source, owner: Int, span: Span) -> Parsed<Block>? {
     return Parsed { value: parse_block(source, inside), end: inside.end + 1, is_cut: false }
   }
 
-  if source.kind(span.start) == :directive or label_end(source, span) is not none { return none }
-  statement = parse_statement(source, span, is_standalone: true)
-
-  // An `else` after an `if` that wasn't understood mustn't be given to the `if` around it.
-  is_cut = statement.is_cut or (statement.form is :plain(_) and source.reads(span.start, "if"))
-  Parsed {
-    end: statement.span.end,
-    is_cut,
-    value: Block { span: statement.span, statements: [statement] },
-  }
+  if source.kind(span.start) == :directive { return none }
+  parse_bare_body(source, span)
 }
 
 // Finds the brace that ends a condition in Go or Rust. A condition can have braces of its own, and
@@ -230,7 +294,21 @@ fn parse_branch(source: Source, span: Span) -> Parsed<Form>? {
   Parsed { value: :branch(arms, otherwise), end, is_cut }
 }
 
-fn parse_loop(source: Source, span: Span) -> Parsed<Form>? {
+// Reads the `while (…);` of a do-while, as a loop with no body.
+fn parse_do_ending(source: Source, span: Span) -> Statement? {
+  (header, after) = try find_header(source, span)
+  if header.is_empty() { return none }
+  has_semicolon = after < span.end and source.reads(after, ";")
+  nothing = Block { span: Span { start: after, end: after }, statements: [] }
+  Statement {
+    span: Span { start: span.start, end: if has_semicolon { after + 1 } else { after } },
+    form: :repeat(arm_of(source, span.start, header, nothing)),
+    is_standalone: false,
+    is_cut: source.language.needs_semicolons and not has_semicolon,
+  }
+}
+
+fn parse_loop(source: Source, span: Span, is_while_unclear: Bool) -> Parsed<Form>? {
   (header, body_start) = try find_header(source, span)
   if header.is_empty() or source.has_outer(header, [";"]) { return none }
   if source.language is :go and source.has_outer(header, ["range"]) { return none }
@@ -239,10 +317,9 @@ fn parse_loop(source: Source, span: Span) -> Parsed<Form>? {
   follows_do = source.reads(span.start - 1, "}")
     and source.reads(source.tokens[span.start - 1].partner - 1, "do")
 
-  if follows_do or (source.language is :javascript and not source.reads(body_start, "\{")) {
-    nothing = Block { span: Span { start: body_start, end: body_start }, statements: [] }
-    arm = arm_of(source, span.start, header, nothing)
-    return Parsed { value: :repeat(arm), end: body_start, is_cut: not follows_do }
+  if follows_do or (is_while_unclear and not source.reads(body_start, "\{")) {
+    ending = try parse_do_ending(source, span)
+    return Parsed { value: take ending.form, end: body_start, is_cut: not follows_do }
   }
 
   Parsed { value, end, is_cut } = try parse_arm(source, span.start, span)
@@ -261,7 +338,7 @@ fn label_end(source: Source, span: Span) -> Int? {
   }
 }
 
-fn parse_special(source: Source, span: Span) -> Parsed<Form>? {
+fn parse_special(source: Source, span: Span, is_while_unclear: Bool) -> Parsed<Form>? {
   at = span.start
   if source.kind(at) == :directive {
     return Parsed { value: :directive, end: at + 1, is_cut: true }
@@ -274,33 +351,39 @@ fn parse_special(source: Source, span: Span) -> Parsed<Form>? {
 
   if source.is_keyword(at, ["if"]) { return parse_branch(source, span) }
   if source.is_keyword(at, [if source.language is :go { "for" } else { "while" }]) {
-    return parse_loop(source, span)
+    return parse_loop(source, span, is_while_unclear)
   }
 
   none
 }
 
 // Reads the statement at the start of the span.
-fn parse_statement(source: Source, span: Span, is_standalone: Bool) -> Statement {
+fn parse_statement(
+  source: Source,
+  span: Span,
+  is_standalone: Bool,
+  is_while_unclear: Bool = false,
+) -> Statement {
   max_depth 1000
 
-  parsed = parse_special(source, span) else parse_plain(source, span)
+  parsed = parse_special(source, span, is_while_unclear) else parse_plain(source, span)
   Parsed { value, end, is_cut } = take parsed
   Statement { span: Span { start: span.start, end }, form: value, is_standalone, is_cut }
 }
 
 // After a JavaScript `do` without braces, `while (a) {…}` may be that loop's end and then a block.
-fn has_bare_do(source: Source, span: Span) -> Bool {
-  source.language is :javascript
-    and source.find_outer(span, at => source.reads(at, "do") and not source.reads(at + 1, "\{"))
-      is not none
+fn find_bare_do(source: Source, span: Span) -> Int? {
+  if source.language is not :javascript { return none }
+  source.find_outer(span, at => source.reads(at, "do") and not source.reads(at + 1, "\{"))
 }
 
 pub fn parse_block(source: Source, span: Span) -> Block {
   var statements = List<Statement>(), at = span.start, is_standalone = true
-  is_while_unclear = has_bare_do(source, span)
+  bare_do = find_bare_do(source, span) else span.end
   while at < span.end {
-    var statement = parse_statement(source, Span { start: at, end: span.end }, is_standalone)
+    is_while_unclear = at > bare_do
+    var statement =
+      parse_statement(source, Span { start: at, end: span.end }, is_standalone, is_while_unclear)
     if is_while_unclear and statement.form is :repeat(arm) and not arm.body.span.is_empty() {
       statement.form = :plain([arm.header, arm.body])
     }

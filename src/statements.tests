@@ -46,8 +46,7 @@ test "a chain of branches is one statement" {
 
 test "an else belongs to the nearest if" {
   expect outline(:c, "if (a) if (b) x; else y;") == "IF a [IF b [x;] ELSE [y;]]"
-  expect outline(:c, "if (a) for (;;) if (b) x; else y;")
-    == "IF a [for(;;)…]… | IF b [x;] ELSE [y;]"
+  expect outline(:c, "if (a) for (;;) if (b) x; else y;") == "IF a [for(;;)… | IF b [x;] ELSE [y;]]"
   expect outline(:c, "if (a) if consteval x; else y;") == "IF a [ifconstevalx;]… | elsey;"
 }
 
