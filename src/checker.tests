@@ -869,3 +869,24 @@ test "a body without braces stops where it may have ended" {
   expect dead_ranges(:c, ["if (OFF)", "for (;;) if (a)", "again: live();"]) == ""
   expect dead_ranges(:rust, ["if ON \{} else", "$block", "live();"]) == "2"
 }
+
+const warning = " (drops a call inside a flag test)"
+
+test "a finding that drops a call inside a flag test says so" {
+  expect report(:javascript, [
+    `if (isEnabled("off", nextUser()) || ok) a();`,
+    "if (getFlags().ON) b();",
+    `if (save() && isEnabled("off", user.getId())) {`,
+    "c();",
+    "}",
+    `if (isEnabled("on", user.id) && ready()) d();`,
+  ])
+    == [
+      `1: simplify: isEnabled("off", nextUser()) || ok  ==>  ok` + warning,
+      "2: always true: getFlags().ON" + warning,
+      `3: always false: save() && isEnabled("off", user.getId()) (keep its calls and effects: save() && false)`
+        + warning,
+      "4: dead code: the condition on line 3 is always false",
+      `6: simplify: isEnabled("on", user.id) && ready()  ==>  ready()`,
+    ]
+}
