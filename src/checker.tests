@@ -890,3 +890,59 @@ test "a finding that drops a call inside a flag test says so" {
       `6: simplify: isEnabled("on", user.id) && ready()  ==>  ready()`,
     ]
 }
+
+// Each language's ways to make a call.
+table calls_of(language: Language) -> Str {
+  :c          => `f(); a->f(b); (*f)(a); fs[0](); f<T>(a); f<g<T>>(); new T; T{a}; T<U>{a}; [&]{}(); a.operator+(b)`
+  :csharp     => `F(); a?.F(); F<T>(a); f!(a); new T(); new(a); new T { A = 1 }; new a.T<U> {}; $"{F()}"; @default(a)`
+  :go         => `f(); a.f(b); f[T](a); func() {}(); T{A: f()}; sizeof(a)`
+  :java       => `f(); a.<T>f(b); new T(); new T<>(); () -> f()`
+  :javascript => "f(); a.if(b); f?.(); f!(); f<T>(); (f)(); fs[0](); new T; this.#f(); t`a`; t`$\{a}`; `$\{f()}`; \{ a: f() }; sizeof(a)"
+  :rust       => `f(); a.0.f(); f::<T>(); (a.f)(); m!(a); m![a]; m!{a}; default(); T::new()`
+}
+
+// What may look like a call, but isn't one.
+table lookalikes_of(language: Language) -> Str {
+  :c          => `(int)a; sizeof(a); static_cast<T>(a); {.a = 1}; [&](int a) {}; L"f()"; new int[2]`
+  :csharp     => `(int)a; (int)(a); nameof(a); typeof(T); default(T); new { A = 1 }; new[] { 1 }; $"{(a)}"`
+  :go         => `T{A: 1}; func(a T) {}; []T{a}`
+  :java       => `(T)(a); T::new; new int[] {1}; (a) -> a`
+  :javascript => "this.#a; a!; `f()`; `$\{(a)}`; \{ a: b?.c }; typeof (a); (a) => a; async (a) => a; function (a) \{ return (a) }; a as T"
+  :rust       => `T { a }; &(a, b); |a| (a); r"f()"; a.0`
+}
+
+test "a dropped test is warned of exactly if there's a call in it" {
+  (language, is_call) = (each(Language.all), each(true, false))
+  choices = if is_call {
+    Text(calls_of(language))
+  } else {
+    "(a); !(a); a > (b); a[(b)]; \"f()\"; {lookalikes_of(language)}"
+  }
+
+  flag = each(`isEnabled("on", CODE)`, `isEnabled("off", a, CODE, b)`, "flags[CODE].ON")
+    .replace("CODE", each(choices.split(';').list()).trim())
+
+  entries =
+    report(language, ["if ({each("X", "!X && a", "X == false || X").replace("X", flag)}) \{}"])
+  is_optional = flag.starts_with("flags") and flag.contains("?.")
+  expect entries.map(entry => entry.count(warning))
+    == if is_optional { [] } else if is_call { [1] } else { [0] }
+}
+
+test "a call that stays, or that could never have run, needs no warning" {
+  (code, warns) = each(
+    ("if (OFF && X) \{}", false),
+    ("if (a && !a && X) \{}", false),
+    ("if ((f() || ON) || X) \{}", false),
+    ("if (a) \{ if (a || X) \{} }", false),
+    ("if (a) \{} else if (a && X) \{}", false),
+    (`if (isEnabled("on", f(), i++) && a) {}`, false),
+    ("if (a && X) \{}", true),
+    ("if (X && OFF) \{}", true),
+    ("if (OFF && X || X) \{}", true),
+    ("if (a) \{ if (a && X) \{} }", true),
+    ("while (await X) \{}", true),
+  )
+  entries = report(:javascript, [code.replace("X", `isEnabled("on", f())`)])
+  expect entries.map(entry => entry.ends_with(warning)) == [warns]
+}

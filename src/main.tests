@@ -158,6 +158,20 @@ test "no suggestion is made whose literals would be changed by printing" with sc
   })
 }
 
+test "a dropped call is warned of last, and not where nothing is suggested" with scenarios {
+  with_tool(() => {
+    write_file("on.csv", "flag,production\non,on")
+    write_file(
+      "a.js",
+      "if (isEnabled('on', f()) && g('\t')) \{}\nif (g('\t') || isEnabled('on', f())) \{}",
+    )
+    printed = run_command("on.csv a.js").stdout
+    lines = printed.lines()
+    expect lines[0].starts_with("a.js:1: simplify by hand: ") and lines[0].ends_with("')")
+    expect lines[1].ends_with(" (keep its calls and effects) (drops a call inside a flag test)")
+  })
+}
+
 test "any other literal is suggested exactly" with scenarios {
   with_tool(() => {
     write_file("a.js", `if (a && a && s == "é  \t // b") go()`)

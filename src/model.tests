@@ -15,6 +15,7 @@ type Report {
   dead: Set<Int> = Set(),
   replacements: Map<Int, Condition> = Map(),
   values: Map<Int, Bool> = Map(),
+  warned: Set<Int> = Set(),
 }
 
 // A line that's only partly called dead counts as dead, since each has just one statement.
@@ -23,7 +24,8 @@ fn line_of(position: Str) -> Int { position.cut(':').0.to_int() else panic("expe
 fn read_report(entries: [Text]) -> Report {
   var report = Report {}
   for entry in entries {
-    (place, some(rest)) = entry[1..].cut_text(": ") else panic("expected a place")
+    finding = entry.trim_suffix(" (drops a call inside a flag test)")
+    (place, some(rest)) = finding[1..].cut_text(": ") else panic("expected a place")
     (kind, some(detail)) = rest.cut_text(": ") else panic("expected a kind")
     (first, last) = place.cut('-')
     line = line_of(first)
@@ -32,6 +34,7 @@ fn read_report(entries: [Text]) -> Report {
       continue
     }
 
+    if finding != entry { report.warned.add(line) }
     if kind != "simplify" { report.values[line] = kind == "always true" }
     replacement = detail.cut_text("==>").1
       else detail.cut_text("effects: ").1?.strip_suffix(")")
@@ -55,14 +58,16 @@ type Outcome = finished | returned | thrown | stopped | skipped | escaped | aban
 
 fn Run.takes(edit self, arm: Arm, report: Report) -> Bool {
   @reached.add(arm.line)
-  var other = copy @state
-  value = @state.evaluate(arm.condition)
-  if report.values.get(arm.line) == not value { @wrong.add(arm.line) }
   if report.replacements.get(arm.line) is some(replacement) {
-    other_value = other.evaluate(replacement)
-    if other_value != value or other != @state { @wrong.add(arm.line) }
+    // A warning excuses the calls inside tests of flags, and nothing else.
+    var original = State { ..@state, skips_calls_in_tests: report.warned.has(arm.line) }
+    var other = copy original
+    agrees = original.evaluate(arm.condition) == other.evaluate(replacement)
+    if not agrees or other != original { @wrong.add(arm.line) }
   }
 
+  value = @state.evaluate(arm.condition)
+  if report.values.get(arm.line) == not value { @wrong.add(arm.line) }
   value
 }
 

@@ -11,6 +11,8 @@ pub table Atom | text: Str                       | level: Int {
   beta         | `isEnabled("beta")`             | 4
   personal     | `flags.isEnabled("beta", user)` | 4
   on_for_user  | `flags.isEnabled("on", user)`   | 4
+  on_for_next  | `isEnabled("on", next())`       | 4
+  off_loaded   | `load().isEnabled("off")`       | 4
   a            | "a"                             | 4
   b            | "s.b"                           | 4
   call         | "next()"                        | 4
@@ -123,6 +125,7 @@ pub data State {
   n: Int,
   answers: Int,
   calls: Int = 0,
+  skips_calls_in_tests: Bool = false,
 }
 
 pub const input_count = 256
@@ -163,6 +166,10 @@ pub fn State.evaluate(edit self, condition: Condition) -> Bool {
     }
     :atom(:on | :on_for_user | :yes) => true
     :atom(:off | :no) => false
+    :atom(:on_for_next | :off_loaded) => {
+      if not @skips_calls_in_tests { _ = @call() }
+      condition is :atom(:on_for_next)
+    }
     :atom(:gamma) => @gamma
     :atom(:delta) => @delta
     :atom(:beta | :personal) => @has_beta
