@@ -8,14 +8,13 @@ SPEC.md is a brief, so these are decisions that the owner may want to change.
 - **Which languages are "brace-delimited"?** C, C++, C#, Go, Java, JavaScript, TypeScript and Rust.
 - **How long does what a block implies stay true?** Code inside a block can change what its condition tested, so a fact is dropped as soon as something may have changed it. Missing dead code is better than calling live code dead.
 - **Can a flag in rollout change its answer inside a block?** Yes, after any statement or call, since that may change the user, whether or not the test names one. So a repeated test of such a flag is only reported if nothing runs in between. A team whose user never changes would want more findings, which would need an option.
-- **May a suggestion drop a call in a settled test's arguments?** Yes. `isEnabled("on", nextUser())` goes as a whole, so whoever pastes the suggestion has to keep such a call if it matters, and gets no warning. Keeping every such test would be safe, but then `isEnabled("on", user.getId()) && a` would no longer become `a`.
 - **Should a dead range be safe to delete as it stands?** It isn't: it only says that the code doesn't run. Its lines may hold a live block's brace or `else`, or a `var` that live code uses. The alternative is to print a patch.
 - **When is a flag ready for retirement?** When it's settled. A flag that's in rollout is never offered, even if no code names it.
 
 ## Rules that must always hold
 1. A flag is settled only when it's fully on everywhere or fully off everywhere, and only a settled flag is offered for retirement.
 2. A suggested condition agrees with the original for every value of the remaining terms, wherever the enclosing conditions hold.
-3. A suggested condition makes the same calls as the original, in the same order, apart from tests of flags and the calls in a settled test's receiver and arguments.
+3. A suggested condition makes the same calls as the original, in the same order, apart from tests of flags and the calls in a settled test's receiver and arguments. No finding drops one of those inner calls that could have run without saying so on its line.
 4. Code that can still run is never reported as dead.
 5. A flag that isn't in the register is reported, and is never taken to be on or off.
 6. A source file that can't be read or parsed is reported, and fails the run.
@@ -27,6 +26,7 @@ SPEC.md is a brief, so these are decisions that the owner may want to change.
 - A suggestion never reorders operands, and judges each only by those before it, so it isn't always the shortest.
 - No replacement is printed for a condition with a literal that can't be shown exactly, such as one with a raw tab, a line break or bytes that aren't UTF-8. It's reported as "simplify by hand".
 - A test of a settled flag is dropped along with its receiver, its arguments and any `await`. If those assign, count, wait or jump, it stays, as in `isEnabled("off", n++) && false`. Other calls that would have run are kept, as in `save() && false`.
+- For the warning about a dropped call, a constructor, a macro, a tagged template, another flag's test and a call in a callback all count as calls. So does what can't be told from one, such as `Some(a)` or C's `(T)(a)`. `sizeof(a)`, `nameof(a)` and the like don't.
 - What a block implies about an operand lasts only until the next statement or call has run. For a steady flag, it lasts until the code names the flag, or its test's receiver or arguments, but doesn't reach into callbacks or open-ended loops. Operands are compared by their text, apart from how a flag's name is quoted, so `x == 1` says nothing about `x != 1`.
 - The code after a branch is dead if a decided condition makes that branch always return, throw, break, continue or `goto`. The range stops at a label, a directive or a hoisted declaration. It isn't reported if it's unclear where the branch begins or ends, as just after a directive. In C and C++, `throw(e)` isn't taken for a jump, since in C it's a call.
 - A test is only simplified if its receiver is a chain of names, private names, tuple fields, calls, indexes and non-null `!`s. After another, such as `(a || b).`, `new Flags().` or `get<T>().`, it just counts as a use or as an unknown flag.
@@ -36,7 +36,7 @@ SPEC.md is a brief, so these are decisions that the owner may want to change.
 - A C or C++ block with a label, a `#define` or an `#undef` in it is never dead. Both sides of an `#if` are checked, and a branch that an `#if` cuts across is left alone.
 - Inside dead code, only unknown flags are reported.
 - A comparison with `true` or `false` counts as a test of the flag only if the flag is in the register, since another may be undefined.
-- A search for a very large condition's value gives up after a fixed amount of work, which can only hide a finding.
+- A search for a very large condition's value gives up after a fixed amount of work, which can only hide a finding, or warn of a call that could never have run.
 - A settled flag's name is also searched for as a whole word, even in comments, and listed as "named at".
 - In a folder, files with other extensions, hidden folders, `node_modules` and links are skipped. A folder with no source file is an error.
 - A file is refused if its brackets, strings or comments aren't closed, if it's UTF-16, or if it nests about 1,000 deep. The other files are still checked, and no flag is then called unused.

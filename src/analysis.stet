@@ -2,7 +2,10 @@
 import ./conditions { ConditionReader }
 import ./flag_tests { FlagTest }
 import ./jumps { can_be_jumped_into, is_reachable_after_exit }
-import ./logic { Formula, all_hold, can_replace, decide, holds, negate, simplify }
+import ./logic {
+  Formula, all_hold, can_replace, decide, holds, may_run_inner_call, negate, runs_inner_call,
+  simplify,
+}
 import ./notation { acts_as }
 import ./operands { Memory }
 import ./preprocessor { changes_macros }
@@ -14,9 +17,10 @@ import ./tokens { Source, Span }
 pub data Finding { span: Span, kind: FindingKind }
 
 // `remainder` is what's left of a decided condition that still has to run for its effects.
+// `drops_call` says that a call which may have run went with a settled test.
 pub type FindingKind =
-  | decided(value: Bool, remainder: Text?)
-  | simpler(Text)
+  | decided(value: Bool, remainder: Text?, drops_call: Bool)
+  | simpler(text: Text, drops_call: Bool)
   | dead(Cause)
   | unknown_flag(Text)
 
@@ -126,22 +130,33 @@ spec fn always_equals(formula: Formula, value: Bool, facts: [Formula]) -> Bool {
 // Words the verdict. A reader may put its text, or else its value, in place of the condition.
 fn advise(
   verdict: Verdict,
-  original: ProofOnly<Formula>,
+  original: Formula,
   facts: [Formula],
   reader: ConditionReader,
 ) -> FindingKind {
   proved require verdict.is_right(original, facts)
   claim match result {
-    :simpler(text) => acts_as(text, original, facts, reader.operands, reader.source)
-    :decided(value, some(text)) => always_equals(original, value, facts)
+    :simpler(text, _) => acts_as(text, original, facts, reader.operands, reader.source)
+    :decided(value, some(text), _) => always_equals(original, value, facts)
       and acts_as(text, original, facts, reader.operands, reader.source)
-    :decided(value, none) => can_replace(:constant(value), original, facts)
+    :decided(value, none, _) => can_replace(:constant(value), original, facts)
     :dead(_) | :unknown_flag(_) => false
   }
 
-  if verdict.formula is :constant(value) { return :decided(value, none) }
+  claim every world: Set<Int> {
+    if all_hold(facts, world) and runs_inner_call(original, world) {
+      result is :decided(_, _, true) | :simpler(_, true)
+    }
+  }
+
+  drops_call = may_run_inner_call(original, facts)
+  if verdict.formula is :constant(value) { return :decided(value, none, drops_call) }
   text = reader.write(verdict.formula)
-  if verdict.value is some(value) { :decided(value, text) } else { :simpler(text) }
+  if verdict.value is some(value) {
+    :decided(value, text, drops_call)
+  } else {
+    :simpler(text, drops_call)
+  }
 }
 
 fn Walker.judge(edit self, arm: Arm, edit memory: Memory) -> Verdict {
@@ -161,7 +176,7 @@ fn Walker.judge(edit self, arm: Arm, edit memory: Memory) -> Verdict {
   if @reader.settled_count > settled_before or formula != original {
     @findings.push(Finding {
       span: arm.condition,
-      kind: advise(verdict, proof_only(original), @facts, @reader),
+      kind: advise(verdict, original, @facts, @reader),
     })
   }
 

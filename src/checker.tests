@@ -897,7 +897,7 @@ table calls_of(language: Language) -> Str {
   :csharp     => `F(); a?.F(); F<T>(a); f!(a); new T(); new(a); new T { A = 1 }; new a.T<U> {}; $"{F()}"; @default(a)`
   :go         => `f(); a.f(b); f[T](a); func() {}(); T{A: f()}; sizeof(a)`
   :java       => `f(); a.<T>f(b); new T(); new T<>(); () -> f()`
-  :javascript => "f(); a.if(b); f?.(); f!(); f<T>(); (f)(); fs[0](); new T; this.#f(); t`a`; t`$\{a}`; `$\{f()}`; \{ a: f() }; sizeof(a)"
+  :javascript => "f(); async(a); a.if(b); f?.(); f!(); f<T>(); (f)(); fs[0](); new T; this.#f(); t`a`; t`$\{a}`; `$\{f()}`; \{ a: f() }; sizeof(a)"
   :rust       => `f(); a.0.f(); f::<T>(); (a.f)(); m!(a); m![a]; m!{a}; default(); T::new()`
 }
 

@@ -2,7 +2,9 @@
 import ./flag_tests { FlagTest }
 import ./logic { Formula, Term, holds, negate }
 import ./notation { Binding, Operand }
-import ./operands { Memory, Remembered, TestIndex, has_plain_effect, is_pure, is_pure_test }
+import ./operands {
+  Memory, Remembered, TestIndex, has_inner_call, has_plain_effect, is_pure, is_pure_test,
+}
 import ./register { Register }
 import ./tokens { Source, Span }
 
@@ -116,7 +118,9 @@ fn ConditionReader.flag_term(edit self, test: FlagTest, edit memory: Memory) -> 
   // Only a settled flag is replaced, and any other is left as an unknown term.
   claim if @register.settled_value(test.name) is some(value) {
     (every world: Set<Int> { holds(result, world) == value })
-      and (result == :constant(value)) != has_plain_effect(@source, test.span)
+      and (result is :constant(_) | :constant_with_call(_)) != has_plain_effect(@source, test.span)
+      and not (result is :constant(_) and has_inner_call(@source, test))
+      and (result is not :constant_with_call(_) or has_inner_call(@source, test))
   } else {
     result is :term(_)
   }
@@ -125,7 +129,13 @@ fn ConditionReader.flag_term(edit self, test: FlagTest, edit memory: Memory) -> 
   if @register.settled_value(test.name) is some(value) {
     if not only_asks { memory.forget_after(@source, @tests, test.span) }
     @settled_count += 1
-    if not has_plain_effect(@source, test.span) { return :constant(value) }
+    if not has_plain_effect(@source, test.span) {
+      return if has_inner_call(@source, test) {
+        :constant_with_call(value)
+      } else {
+        :constant(value)
+      }
+    }
 
     // The test has to stay for what it does, as in `isEnabled("on", user = next)`.
     kept = @opaque_term(test.span, edit memory)

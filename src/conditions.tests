@@ -70,6 +70,7 @@ test "an operand that's repeated has the same value, unless something ran in bet
 test "a call that would have run is kept" {
   expect simplified("save() && OFF || a") == "(save() && false) || a"
   expect simplified("OFF && save() || a") == "a"
+  expect simplified("a.operator==(b) && OFF", :c) == "a.operator==(b) && false"
 }
 
 test "comments and line breaks are dropped, except for line breaks between statements" {

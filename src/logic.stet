@@ -7,6 +7,7 @@ pub data Term { id: Int, has_effect: Bool }
 
 pub type Formula =
   | constant(Bool)
+  | constant_with_call(Bool)  // a settled test whose receiver or arguments make a call
   | term(Term)
   | negation(Formula)
   | both(Formula, Formula)
@@ -14,7 +15,7 @@ pub type Formula =
 
 pub spec fn holds(formula: Formula, world: Set<Int>) -> Bool {
   match formula {
-    :constant(value) => value
+    :constant(value) | :constant_with_call(value) => value
     :term(term) => world.has(term.id)
     :negation(inner) => not holds(inner, world)
     :both(left, right) => holds(left, world) and holds(right, world)
@@ -48,7 +49,7 @@ fn assign(formula: Formula, id: Int, value: Bool) -> Formula {
   }
 
   match formula {
-    :constant(_) => formula
+    :constant(own) | :constant_with_call(own) => :constant(own)
     :term(term) => if term.id == id { :constant(value) } else { formula }
     :negation(inner) => negate(assign(inner, id, value))
     :both(left, right) => {
@@ -68,7 +69,7 @@ fn assign(formula: Formula, id: Int, value: Bool) -> Formula {
 
 pub fn Formula.node_count(self) -> Int {
   match self {
-    :constant(_) | :term(_) => 1
+    :constant(_) | :constant_with_call(_) | :term(_) => 1
     :negation(inner) => 1 + inner.node_count()
     :both(left, right) | :either(left, right) => 1 + left.node_count() + right.node_count()
   }
@@ -76,7 +77,7 @@ pub fn Formula.node_count(self) -> Int {
 
 pub fn Formula.has_term(self, wanted: fn(Term) -> Bool) -> Bool {
   match self {
-    :constant(_) => false
+    :constant(_) | :constant_with_call(_) => false
     :term(term) => wanted(term)
     :negation(inner) => inner.has_term(wanted)
     :both(left, right) | :either(left, right) => left.has_term(wanted) or right.has_term(wanted)
@@ -85,7 +86,7 @@ pub fn Formula.has_term(self, wanted: fn(Term) -> Bool) -> Bool {
 
 fn Formula.add_ids(self, edit ids: Set<Int>) {
   match self {
-    :constant(_) => {}
+    :constant(_) | :constant_with_call(_) => {}
     :term(term) => ids.add(term.id)
     :negation(inner) => inner.add_ids(edit ids)
     :both(left, right) | :either(left, right) => {
@@ -98,7 +99,7 @@ fn Formula.add_ids(self, edit ids: Set<Int>) {
 // Finds a term that has only one possible value if the formula is to equal `goal`.
 fn Formula.forced_id(self, goal: Bool) -> Int? {
   match self {
-    :constant(_) => none
+    :constant(_) | :constant_with_call(_) => none
     :term(term) => term.id
     :negation(inner) => inner.forced_id(not goal)
     :both(left, right) if goal => left.forced_id(goal) else right.forced_id(goal)
@@ -109,7 +110,7 @@ fn Formula.forced_id(self, goal: Bool) -> Int? {
 
 fn Formula.first_id(self) -> Int? {
   match self {
-    :constant(_) => none
+    :constant(_) | :constant_with_call(_) => none
     :term(term) => term.id
     :negation(inner) => inner.first_id()
     :both(left, right) | :either(left, right) => left.first_id() else right.first_id()
@@ -185,7 +186,7 @@ pub fn Formula.has_effect(self) -> Bool {
   }
 
   match self {
-    :constant(_) => false
+    :constant(_) | :constant_with_call(_) => false
     :term(term) => term.has_effect
     :negation(inner) => inner.has_effect()
     :both(left, right) | :either(left, right) => left.has_effect() or right.has_effect()
@@ -195,7 +196,7 @@ pub fn Formula.has_effect(self) -> Bool {
 // Lists the terms with effects that a short-circuit evaluation runs, in order.
 pub spec fn effects(formula: Formula, world: Set<Int>) -> [Int] {
   match formula {
-    :constant(_) => []
+    :constant(_) | :constant_with_call(_) => []
     :term(term) => if term.has_effect { [term.id] } else { [] }
     :negation(inner) => effects(inner, world)
     :both(left, right) => effects(left, world)
@@ -203,6 +204,47 @@ pub spec fn effects(formula: Formula, world: Set<Int>) -> [Int] {
     :either(left, right) => effects(left, world)
       + if holds(left, world) { [] } else { effects(right, world) }
   }
+}
+
+// Says whether a short-circuit evaluation comes to a settled test that makes a call.
+pub spec fn runs_inner_call(formula: Formula, world: Set<Int>) -> Bool {
+  match formula {
+    :constant(_) | :term(_) => false
+    :constant_with_call(_) => true
+    :negation(inner) => runs_inner_call(inner, world)
+    :both(left, right) =>
+      runs_inner_call(left, world) or (holds(left, world) and runs_inner_call(right, world))
+    :either(left, right) =>
+      runs_inner_call(left, world) or (not holds(left, world) and runs_inner_call(right, world))
+  }
+}
+
+// Returns the condition under which such a test is evaluated, or none if there's no such test.
+fn inner_call_condition(formula: Formula) -> Formula? {
+  claim every world: Set<Int> {
+    runs_inner_call(formula, world) == (result is some(condition) and holds(condition, world))
+  }
+
+  match formula {
+    :constant(_) | :term(_) => none
+    :constant_with_call(_) => Formula.constant(true)
+    :negation(inner) => inner_call_condition(inner)
+    :both(left, right) | :either(left, right) => {
+      in_left = inner_call_condition(left)
+      in_right = inner_call_condition(right) else return in_left
+      goes_on: Formula = if formula is :both(_, _) { left } else { :negation(left) }
+      Formula.either(in_left else :constant(false), :both(goes_on, in_right))
+    }
+  }
+}
+
+// Says whether simplifying, which drops those tests, may lose a call that would have run.
+pub fn may_run_inner_call(formula: Formula, facts: [Formula]) -> Bool {
+  claim every world: Set<Int> {
+    if all_hold(facts, world) and runs_inner_call(formula, world) { result }
+  }
+
+  inner_call_condition(formula) is some(condition) and decide(condition, facts) != false
 }
 
 // Says that `simpler` can stand in for `original` wherever the facts hold.
@@ -223,6 +265,7 @@ pub fn simplify(formula: Formula, edit facts: List<Formula>) -> Formula {
 
   simpler: Formula = match formula {
     :constant(_) | :term(_) => formula
+    :constant_with_call(value) => :constant(value)
     :negation(inner) => negate(simplify(inner, edit facts))
     :both(left, right) => simplify_both(left, right, edit facts)
     :either(left, right) => simplify_either(left, right, edit facts)

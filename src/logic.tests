@@ -80,7 +80,7 @@ fn simplified(formula: Formula, facts: [Formula] = []) -> Formula {
 
 fn Formula.has_constant(self) -> Bool {
   match self {
-    :constant(_) => true
+    :constant(_) | :constant_with_call(_) => true
     :term(_) => false
     :negation(inner) => inner.has_constant()
     :both(left, right) | :either(left, right) => left.has_constant() or right.has_constant()

@@ -122,7 +122,7 @@ spec fn Reading.has_added(self, before: Reading, formula: Formula, parent: Paren
 // Says whether the formula needs no parentheses. For clarity, `&&` gets them inside `||` too.
 fn stands_bare(formula: Formula, parent: Parent, operands: [Operand]) -> Bool {
   match formula {
-    :constant(_) | :negation(_) => true
+    :constant(_) | :constant_with_call(_) | :negation(_) => true
     :term(term) => match operands.get(term.id)?.binding {
       some(:tight) => true
       some(:comparison) => parent is not :negation
@@ -143,7 +143,7 @@ fn lay_out_bare(formula: Formula, parent: Parent, operands: [Operand], edit piec
   }
 
   match formula {
-    :constant(value) => pieces.push(:constant(value))
+    :constant(value) | :constant_with_call(value) => pieces.push(:constant(value))
     :term(term) => pieces.push(:operand(term))
     :negation(inner) => {
       pieces.push(:bang)

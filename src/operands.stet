@@ -2,6 +2,7 @@
 //
 // The logic assumes that terms with the same id are equal. So an operand shares an id with an
 // earlier one only while nothing that ran between them could have changed it.
+import ./calls { has_call }
 import ./flag_tests { FlagTest }
 import ./tokens { Source, Span }
 
@@ -53,7 +54,7 @@ pub fn is_pure(source: Source, span: Span) -> Bool {
     if not is_harmless { return false }
   }
 
-  true
+  not has_call(source, span)
 }
 
 // Cuts a test into its receiver with the function's name, and its arguments after the flag's name.
@@ -71,6 +72,11 @@ pub fn is_pure_test(source: Source, test: FlagTest) -> Bool {
   (callee, arguments) = parts_of(source, test)
   source.split(callee, "#").all(names => is_pure(source, names))
     and source.split(arguments, ",").all(argument => is_pure(source, argument))
+}
+
+pub fn has_inner_call(source: Source, test: FlagTest) -> Bool {
+  (callee, arguments) = parts_of(source, test)
+  has_call(source, callee) or has_call(source, arguments)
 }
 
 // A file's flag tests, each under the index of its first token.

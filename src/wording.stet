@@ -52,17 +52,30 @@ fn prints_exactly(source: Source, span: Span) -> Bool {
   true
 }
 
+fn call_warning(drops_call: Bool) -> Str {
+  claim result.is_empty() != drops_call
+
+  if drops_call { " (drops a call inside a flag test)" } else { "" }
+}
+
 pub fn describe(source: Source, finding: Finding) -> Text {
   // A suggestion is given whole, or else not at all.
-  claim if finding.kind is :simpler(text) and prints_exactly(source, finding.span) {
-    result.ends_with("  ==>  {text}")
+  claim if finding.kind is :simpler(text, drops_call) and prints_exactly(source, finding.span) {
+    result.ends_with("  ==>  {text}{call_warning(drops_call)}")
   }
 
-  claim if finding.kind is :decided(_, some(text)) and prints_exactly(source, finding.span) {
-    result.ends_with(" (keep its calls and effects: {text})")
+  claim if finding.kind is :decided(_, some(text), drops_call)
+      and prints_exactly(source, finding.span) {
+    result.ends_with(" (keep its calls and effects: {text}){call_warning(drops_call)}")
   }
 
-  claim if finding.kind is :decided(value, _) {
+  // A line that gives a value or a suggestion says so if it drops a call.
+  claim if finding.kind is :decided(_, _, true)
+      or (finding.kind is :simpler(_, true) and prints_exactly(source, finding.span)) {
+    result.ends_with(" (drops a call inside a flag test)")
+  }
+
+  claim if finding.kind is :decided(value, _, _) {
     source.tokens.get(finding.span.start) is some(token)
       and result.starts_with("{token.line}: always {value}: ")
   }
@@ -74,7 +87,7 @@ pub fn describe(source: Source, finding: Finding) -> Text {
 
   line = source.tokens[finding.span.start].line
   match finding.kind {
-    :decided(value, remainder) => {
+    :decided(value, remainder, drops_call) => {
       warning = match remainder {
         none => ""
         some(text) if prints_exactly(source, finding.span) =>
@@ -82,11 +95,11 @@ pub fn describe(source: Source, finding: Finding) -> Text {
         some(_) => " (keep its calls and effects)"
       }
 
-      "{line}: always {value}: {source.excerpt(finding.span)}{warning}"
+      "{line}: always {value}: {source.excerpt(finding.span)}{warning}{call_warning(drops_call)}"
     }
-    :simpler(text) if prints_exactly(source, finding.span) =>
-      "{line}: simplify: {source.excerpt(finding.span)}  ==>  {text}"
-    :simpler(_) => "{line}: simplify by hand: {source.excerpt(finding.span)}"
+    :simpler(text, drops_call) if prints_exactly(source, finding.span) =>
+      "{line}: simplify: {source.excerpt(finding.span)}  ==>  {text}{call_warning(drops_call)}"
+    :simpler(_, _) => "{line}: simplify by hand: {source.excerpt(finding.span)}"
     :dead(cause) => "{dead_range(source, finding.span)}: dead code: {explain(source, cause)}"
     :unknown_flag(name) => "{line}: unknown flag: \"{name}\" isn't in the register"
   }
