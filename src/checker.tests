@@ -946,3 +946,10 @@ test "a call that stays, or that could never have run, needs no warning" {
   entries = report(:javascript, [code.replace("X", `isEnabled("on", f())`)])
   expect entries.map(entry => entry.ends_with(warning)) == [warns]
 }
+
+test "a steady flag can be switched late in a loop's body without braces" {
+  expect report(:javascript, [
+    `if (STAGED) { for (x of xs) try { if (!STAGED) live(); f() }`,
+    `catch (e) { disable("staged") } }`,
+  ]).is_empty()
+}
