@@ -953,3 +953,35 @@ test "a steady flag can be switched late in a loop's body without braces" {
     `catch (e) { disable("staged") } }`,
   ]).is_empty()
 }
+
+test "leaving out a body's braces never makes more code dead" {
+  language = each(Language.c, Language.csharp, Language.java, Language.javascript)
+  header = if language is :csharp {
+    each("foreach (var x in xs)", "lock (x)")
+  } else {
+    "for (i = 0; i < n; i++)"
+  }
+
+  body = each(
+    enclosures_of(language) + [
+      "for (;;) \{\nBODY\n}",
+      "while (a) \{\nBODY\n}",
+      "later = () => \{\nBODY\n};",
+      "do \{\nBODY\n} while (disable(\"staged\"));",
+      "try \{\nBODY\n}\ncatch (E) \{ disable(\"staged\"); }",
+    ]
+  ).replace("BODY", `if (!STAGED) a(); else b();`)
+
+  if report(language, ["if (STAGED) \{", header, "\{", body, "} }"]).is_empty() {
+    expect report(language, ["if (STAGED) \{", header, body, "}"]).is_empty()
+  }
+}
+
+test "what's known of a steady flag reaches through several headers that run in place" {
+  inner = each("foreach (var y in x)", "lock (x)", "switch (x)", "try")
+  expect dead_ranges(:csharp, [
+    "if (STAGED) \{ foreach (var x in xs) {inner} \{ if (!STAGED)",
+    "a();",
+    "} }",
+  ]) == "2"
+}
