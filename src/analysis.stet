@@ -85,12 +85,12 @@ fn Flow.merge(self, other: Flow) -> Flow {
   }
 }
 
-// Says whether the statement runs its braces there and then. A function may be called much later,
-// and an open-ended loop may be waiting for a flag to change.
-fn runs_in_place(source: Source, statement: Statement) -> Bool {
-  start = statement.span.start
+// Says whether the code's first keyword runs its body there and then. A function may be called much
+// later, and an open-ended loop may be waiting for a flag to change.
+fn begins_in_place(source: Source, span: Span) -> Bool {
+  start = span.start
   if source.reads(start, "for") {
-    header = if source.reads(start + 1, "(") { source.inside(start + 1) } else { statement.span }
+    header = if source.reads(start + 1, "(") { source.inside(start + 1) } else { span }
     clauses = source.split(header, ";")
     return not source.reads(start + 1, "await")
       and (source.has_outer(header, ["in", "of", ":", "range"])
@@ -98,7 +98,26 @@ fn runs_in_place(source: Source, statement: Statement) -> Bool {
   }
 
   source.reads_any(start, ["\{", "switch", "try", "foreach", "using", "lock", "synchronized"])
-    and not source.has_outer(statement.span, ["=>"])
+    and not source.has_outer(span, ["=>"])
+}
+
+// Says whether the statement runs its braces there and then. Several headers may come before them,
+// as in `for (…) while (…) {`.
+fn runs_in_place(source: Source, statement: Statement) -> Bool {
+  var rest = statement.span
+  while begins_in_place(source, rest) {
+    open = rest.start + 1
+    has_header = source.language.has_parenthesized_conditions
+      and source.kind(rest.start) == :word
+      and source.reads(open, "(")
+    if not has_header or source.reads(source.after(open), "\{") { return true }
+
+    // The rest of this body is read as the next statement, so what it changes isn't known yet.
+    if source.reads_any(rest.end, ["catch", "finally"]) { return false }
+    rest.start = source.after(open)
+  }
+
+  false
 }
 
 fn Walker.report_dead(edit self, span: Span, cause: Cause) {
