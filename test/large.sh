@@ -32,6 +32,14 @@ expect wide.js 1 1
 { repeat 990 'if (isEnabled("staged")) { a(%d)\n'; echo 'if (!isEnabled("staged")) b()'; repeat 990 '} // %d\n'; } > deep.js
 expect deep.js 1 1
 
+{ echo 'if (isEnabled(L"off"))'; repeat 50000 'do // %d\n'; echo 'a();'; repeat 50000 'while (x == %d);\n'; } > bare.cpp
+expect bare.cpp 1 1
+grep -q '^bare.cpp:2-100002: dead code' out
+
+{ printf 'if ('; repeat 2000 'x == %d && flags[f()].isEnabled("off") || '; echo 'false) a()'; } > calls.js
+expect calls.js 1 1
+grep -q ' (drops a call inside a flag test)$' out
+
 # Each of these is tried as a JSX element.
 { repeat 50000 'x = <any>y; if (isEnabled("off")) { z = <T>f(%d) }\n'; } > casts.ts
 expect casts.ts 1 50000
