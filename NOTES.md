@@ -1,15 +1,7 @@
 # Notes
 
 ## Open questions about the spec
-SPEC.md is a brief, so these are decisions that the owner may want to change.
-
-- **What does the register look like?** A CSV file with a row for each flag and a column for each environment.
-- **What does a test of a flag look like?** A call such as `isEnabled("name")`. Options name a team's own calls and prefixes.
-- **Which languages are "brace-delimited"?** C, C++, C#, Go, Java, JavaScript, TypeScript and Rust.
-- **How long does what a block implies stay true?** Code inside a block can change what its condition tested, so a fact is dropped as soon as something may have changed it. Missing dead code is better than calling live code dead.
-- **Can a flag in rollout change its answer inside a block?** Yes, after any statement or call, since that may change the user, whether or not the test names one. So a repeated test of such a flag is only reported if nothing runs in between. A team whose user never changes would want more findings, which would need an option.
-- **Should a dead range be safe to delete as it stands?** It isn't: it only says that the code doesn't run. Its lines may hold a live block's brace or `else`, or a `var` that live code uses. The alternative is to print a patch.
-- **When is a flag ready for retirement?** When it's settled. A flag that's in rollout is never offered, even if no code names it.
+None.
 
 ## Rules that must always hold
 1. A flag is settled only when it's fully on everywhere or fully off everywhere, and only a settled flag is offered for retirement.
@@ -22,17 +14,19 @@ SPEC.md is a brief, so these are decisions that the owner may want to change.
 8. A flag gets the same findings in each kind of string that README.md lists as in plain quotes.
 
 ## Other rules
+- A flag in rollout is never offered for retirement, even if no code names it.
+- A flag in rollout may change its answer after any statement or call, whether or not its test names a user. So a repeated test of one is only reported if nothing runs in between.
 - Conditions are reported even if they test no flag, as `if (false)` or a repeat of an enclosing condition is.
 - A suggestion never reorders operands, and judges each only by those before it, so it isn't always the shortest.
 - No replacement is printed for a condition with a literal that can't be shown exactly, such as one with a raw tab, a line break or bytes that aren't UTF-8. It's reported as "simplify by hand".
 - A test of a settled flag is dropped along with its receiver, its arguments and any `await`. If those assign, count, wait or jump, it stays, as in `isEnabled("off", n++) && false`. Other calls that would have run are kept, as in `save() && false`.
 - For the warning about a dropped call, a constructor, a macro, a tagged template, another flag's test and a call in a callback all count as calls. So does what can't be told from one, such as `Some(a)` or C's `(T)(a)`. `sizeof(a)`, `nameof(a)` and the like don't.
-- What a block implies about an operand lasts only until the next statement or call has run. For a steady flag, it lasts until the code names the flag, or its test's receiver or arguments, but doesn't reach into callbacks or open-ended loops. Operands are compared by their text, apart from how a flag's name is quoted, so `x == 1` says nothing about `x != 1`.
+- What a block implies about an operand lasts only until the next statement or call has run, since missing dead code is better than calling live code dead. For a steady flag, it lasts until the code names the flag, or its test's receiver or arguments, but doesn't reach into callbacks or open-ended loops. Operands are compared by their text, apart from how a flag's name is quoted, so `x == 1` says nothing about `x != 1`.
 - The code after a branch is dead if a decided condition makes that branch always return, throw, break, continue or `goto`. The range stops at a label, a directive or a hoisted declaration. It isn't reported if it's unclear where the branch begins or ends, as just after a directive. In C and C++, `throw(e)` isn't taken for a jump, since in C it's a call.
 - A test is only simplified if its receiver is a chain of names, private names, tuple fields, calls, indexes and non-null `!`s. After another, such as `(a || b).`, `new Flags().` or `get<T>().`, it just counts as a use or as an unknown flag.
 - A qualified `--call` or `--prefix` such as `flags.` also matches `flags!.`, but not `flags?.`.
 - A name in C#'s or Java's `"""…"""`, or in Rust's byte or C strings, doesn't make a call a test.
-- A dead body without braces is covered whole, with any `else` of an `if` inside it. The range stops early only where the body may have ended: at a directive, after what may be a C macro, as in `EACH(x) if (…)`, at an unclear line break in JavaScript, as after `await` or `>`, or after braces that may be a block's, as in `[&]{…}();`.
+- A dead body without braces is covered whole, with any `else` of an `if` inside it. The range stops early only where the body may have ended: at a directive, after what may be a C macro, as in `EACH(x) if (…)`, at an unclear line break in JavaScript, as after `await` or `>`, or after braces that may be a block's, as in `[&]{…}();`. In JavaScript, a `while` after a `do` without braces in the same block gets no range.
 - A C or C++ block with a label, a `#define` or an `#undef` in it is never dead. Both sides of an `#if` are checked, and a branch that an `#if` cuts across is left alone.
 - Inside dead code, only unknown flags are reported.
 - A comparison with `true` or `false` counts as a test of the flag only if the flag is in the register, since another may be undefined.
