@@ -1,7 +1,8 @@
 # Notes
 
 ## Open questions about the spec
-None.
+- Is `const { OLD } = require("./flags")` an import? It's taken for a declaration, so a bare `OLD` is left alone there, and in each file that has no `OLD` of its own.
+- Do a Java interface's fields count as `static final` without those words, and do the properties of an object inside an `as const` one count? Neither is taken for a constant.
 
 ## Rules that must always hold
 1. A flag is settled only when it's fully on everywhere or fully off everywhere, and only a settled flag is offered for retirement.
@@ -12,6 +13,9 @@ None.
 6. A source file that can't be read or parsed is reported, and fails the run.
 7. The checker changes no file.
 8. A flag gets the same findings in each kind of string that README.md lists as in plain quotes.
+9. A name is never followed where its own file may change it or give it another meaning.
+10. A followed constant gets the same findings as its string would, whatever the order of the files.
+11. Without `--follow`, no constant or variable is followed.
 
 ## Other rules
 - A flag in rollout is never offered for retirement, even if no code names it.
@@ -35,3 +39,14 @@ None.
 - In a folder, files with other extensions, hidden folders, `node_modules` and links are skipped. A folder with no source file is an error.
 - A file is refused if its brackets, strings or comments aren't closed, if it's UTF-16, or if it nests about 1,000 deep. The other files are still checked, and no flag is then called unused.
 - A register is refused if it lacks its header, repeats a flag, or has a missing or unreadable state. Names are case-sensitive, and percentages are never rounded.
+- A test of an unclear flag has no effect, like any test of a flag, but says nothing about another test, even one that's spelled the same.
+- `this`, `self`, `Self`, `super` and `crate` name no constant's owner. A Rust `impl` counts as its type's class, and `mod.rs` is named by its folder.
+- A qualified constant isn't followed if the test's file declares its first word or its owner as a variable or an alias, or as a class or an object that lacks it.
+- A property isn't a constant if a spread or a computed key comes after it, or if its file or the test's changes the object. An `#undef` counts as a declaration that isn't a constant.
+- A member of a C or C++ `enum` without `class` does match a bare name, which is then left alone.
+- A declaration in a block outside functions, such as an `if`'s, counts as a local variable.
+- With `--follow`, code also names a steady flag if it has the name of any constant that holds it.
+- A followed or unclear constant that also matches a `--prefix` isn't a second test.
+- A variable that's declared in the header of an `if`, a `for` or a `switch` is followed to the end of that statement. In Go, C and C++, it stops at the next `case`. A C or C++ variable isn't followed if a `goto` may skip its declaration, or if a macro in its file names it.
+- In C, C++, C# and Java, a variable's type has to be inferred, a Boolean or a built-in integer, since `std::optional<bool>` is true even when it holds false.
+- JavaScript's `with` and `eval` stop the variables of their block, and the constants in their file, from being followed.
