@@ -50,7 +50,7 @@ fn begins_exit(source: Source, at: Int) -> Bool {
     or (source.language is not :go | :rust and source.is_keyword(at, ["throw"]))
 }
 
-fn begins_case(source: Source, at: Int) -> Bool {
+pub fn begins_case(source: Source, at: Int) -> Bool {
   source.language is not :rust
     and (source.is_keyword(at, ["case"])
       or (source.is_keyword(at, ["default"]) and source.reads_any(at + 1, [":", "->"])))
@@ -70,7 +70,7 @@ pub fn closes_header(source: Source, at: Int) -> Bool {
 }
 
 // Says whether the line break before `at` may end a statement.
-fn may_end_line(source: Source, at: Int) -> Bool {
+pub fn may_end_line(source: Source, at: Int) -> Bool {
   last = at - 1
   if source.kind(last) == :symbol and not source.reads_any(last, ["++", "--", ">", ">>", "!"]) {
     return false
