@@ -43,6 +43,7 @@ fn ends_with_direct_value(source: Source, target: Span) -> Bool {
 
 pub fn initializers(source: Source, clause: Clause) -> List<Initializer> {
   if source.language is :go { return go_initializers(source, clause) }
+  if source.kind(clause.span.end) == :directive { return [] }  // The value may go on after it.
   var found = List<Initializer>(), rest = clause.span, head = clause.span
   while not rest.is_empty() {
     var depth = 0

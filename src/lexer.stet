@@ -39,7 +39,7 @@ type Lexer {
   unclosed_tags: Set<Int> = Set(),  // Trying these again would take exponential time.
 }
 
-fn is_word_byte(byte: u8) -> Bool { word_bytes.has(byte) or byte >= 128 }
+pub fn is_word_byte(byte: u8) -> Bool { word_bytes.has(byte) or byte >= 128 }
 
 fn Lexer.sees(self, text: [u8]) -> Bool { @bytes[@at..].starts_with(text) }
 

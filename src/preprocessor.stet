@@ -1,4 +1,5 @@
 // Deals with `#if`, whose conditions aren't evaluated: every branch of one is checked.
+import ./lexer { is_word_byte, tokenize }
 import ./tokens { Source, Span }
 
 type Directive = begin | alternative | end
@@ -89,4 +90,22 @@ pub fn hide_repeated_brackets(edit source: Source) {
       }
     }
   }
+}
+
+// A `#define` or an `#undef`. `value` is the string that it stands for, if it's just that.
+pub data Macro { name: Text, value: Text?, body_words: List<Text> }
+
+pub fn macro_at(source: Source, at: Int) -> Macro? {
+  text = try directive_text(source, at)
+  words = text
+    .split_where(byte => not is_word_byte(byte))
+    .filter(word => not word.is_empty())
+    .map(word => word.utf8_lossy())
+  ["define" | "undef", name, ..] = words else return none
+  var macro = Macro { name, value: none, body_words: words[2..] }
+
+  // A body with a stray bracket or quote isn't one string.
+  line = tokenize(text, source.language) catch _ { return macro }
+  if line.tokens.size == 3 and line.is_string(2) { macro.value = line.unquoted(2).utf8_lossy() }
+  macro
 }

@@ -118,6 +118,9 @@ pub fn Source.unquoted(self, at: Int) -> [u8] {
   quoted[margin..quoted.size - margin]
 }
 
+// The name that a word or a string holds.
+pub fn Source.name(self, at: Int) -> Text { @unquoted(at).utf8_lossy() }
+
 // Writes the span without its comments, and on one line. Line breaks are kept only beside
 // directives and inside braces, where they may end statements.
 pub fn Source.excerpt(self, span: Span) -> Text {
