@@ -23,6 +23,7 @@ pub type FindingKind =
   | simpler(text: Text, drops_call: Bool)
   | dead(Cause)
   | unknown_flag(Text)
+  | unclear_flag(argument: Span, names: List<Text>)
 
 // `keyword` is the token of the `if` or `while` that's responsible.
 pub type Cause = condition(keyword: Int, value: Bool) | early_exit(keyword: Int)
@@ -159,7 +160,7 @@ fn advise(
     :decided(value, some(text), _) => always_equals(original, value, facts)
       and acts_as(text, original, facts, reader.operands, reader.source)
     :decided(value, none, _) => can_replace(:constant(value), original, facts)
-    :dead(_) | :unknown_flag(_) => false
+    :dead(_) | :unknown_flag(_) | :unclear_flag(_, _) => false
   }
 
   claim every world: Set<Int> {

@@ -1,5 +1,8 @@
 // Checks source files against a register, and words what it finds.
 import ./analysis { Finding, analyze }
+import ./bindings { Names }
+import ./constants { Constants }
+import ./declarations { Declarations }
 import ./flag_tests { FlagTest, Syntax, find_flag_tests }
 import ./language { Language }
 import ./lexer
@@ -33,11 +36,10 @@ spec fn report_unknown_flags(
   tests: [FlagTest],
 ) -> Bool {
   every test in tests {
-    register.flags.has(test.name)
-      or (source.tokens.get(test.span.start) is some(token)
-        and entries.has(
-          "{file_name}:{token.line}: unknown flag: \"{test.name}\" isn't in the register"
-        ))
+    if test.flag is :one(name) and not register.flags.has(name) {
+      source.tokens.get(test.span.start) is some(token)
+        and entries.has("{file_name}:{token.line}: unknown flag: \"{name}\" isn't in the register")
+    }
   }
 }
 
@@ -54,16 +56,27 @@ fn list_entries(
   var findings = analyze(source, register, tests)
   for index, test in tests {
     invariant every done in tests[..index] {
-      register.flags.has(done.name)
-        or findings.has(Finding { span: done.span, kind: :unknown_flag(done.name) })
+      if done.flag is :one(name) and not register.flags.has(name) {
+        findings.has(Finding { span: done.span, kind: :unknown_flag(name) })
+      }
     }
 
-    if register.flags.has(test.name) { continue }
-    findings.push(Finding { span: test.span, kind: :unknown_flag(test.name) })
+    match test.flag {
+      :one(name) if register.flags.has(name) => {}
+      :one(name) => findings.push(Finding { span: test.span, kind: :unknown_flag(name) })
+      :unclear(names) =>
+        findings.push(Finding { span: test.span, kind: :unclear_flag(test.name_span, names) })
+    }
   }
 
   findings.sort_by_int(finding => finding.span.start)
   findings.map(finding => "{file_name}:{describe(source, finding)}")
+}
+
+fn find_tests(file_name: Str, source: Source, syntax: Syntax) -> List<FlagTest> {
+  if not syntax.follows_names { return find_flag_tests(source, syntax) }
+  constants = Constants(source.language, Declarations.of(Names(source), file_name))
+  find_flag_tests(source, syntax, constants)
 }
 
 // Returns the report's entries for one file, in the file's order.
@@ -76,13 +89,13 @@ pub fn Checker.check(edit self, file_name: Str, bytes: [u8], language: Language)
         @register,
         file_name,
         tokenized,
-        find_flag_tests(tokenized, @syntax),
+        find_tests(file_name, tokenized, @syntax),
       )
   }
 
   @retirements.note_names(file_name, bytes, @syntax.prefixes)
   source = lexer.tokenize(bytes, language)
-  tests = find_flag_tests(source, @syntax)
+  tests = find_tests(file_name, source, @syntax)
   @retirements.note_tests(file_name, source, tests)
   entries = list_entries(@register, file_name, source, tests)
   @finding_count += entries.size

@@ -104,19 +104,19 @@ fn ConditionReader.pure_term(
   test: read FlagTest?,
   edit memory: Memory,
 ) -> Formula {
-  if memory.recall(@source, span, test?.name_at) is some(id) {
+  if memory.recall(@source, span, test?.name_span.start) is some(id) {
     return :term(Term { id, has_effect: false })
   }
 
   id = @add_operand(span)
-  is_steady = test is some(flag) and @register.is_steady(flag.name)
-  memory.remember(Remembered { id, span, is_steady })
+  is_steady = test?.flag is some(:one(name)) and @register.is_steady(name)
+  if test?.flag is not some(:unclear(_)) { memory.remember(Remembered { id, span, is_steady }) }
   :term(Term { id, has_effect: false })
 }
 
 fn ConditionReader.flag_term(edit self, test: FlagTest, edit memory: Memory) -> Formula {
   // Only a settled flag is replaced, and any other is left as an unknown term.
-  claim if @register.settled_value(test.name) is some(value) {
+  claim if test.flag is :one(name) and @register.settled_value(name) is some(value) {
     (every world: Set<Int> { holds(result, world) == value })
       and (result is :constant(_) | :constant_with_call(_)) != has_plain_effect(@source, test.span)
       and not (result is :constant(_) and has_inner_call(@source, test))
@@ -126,7 +126,7 @@ fn ConditionReader.flag_term(edit self, test: FlagTest, edit memory: Memory) -> 
   }
 
   only_asks = is_pure_test(@source, test)
-  if @register.settled_value(test.name) is some(value) {
+  if test.settled_value(@register) is some(value) {
     if not only_asks { memory.forget_after(@source, @tests, test.span) }
     @settled_count += 1
     if not has_plain_effect(@source, test.span) {
@@ -162,7 +162,7 @@ fn ConditionReader.read_operand(edit self, span: Span, edit memory: Memory) -> F
   if @source.reads(span.start, "await")
       and @test_at(span.start + 1) is some(awaited)
       and awaited.span.end == span.end
-      and @register.settled_value(awaited.name) is not none
+      and awaited.settled_value(@register) is not none
       and not has_plain_effect(@source, awaited.span) {
     memory.forget_after(@source, @tests, span)  // Other code may run during the wait.
     return @flag_term(awaited, edit memory)
@@ -174,7 +174,8 @@ fn ConditionReader.read_operand(edit self, span: Span, edit memory: Memory) -> F
 
     // A flag that isn't in the register may well be neither true nor false, but undefined.
     if @source.reads_any(operator, ["==", "===", "!=", "!=="])
-        and @register.flags.has(test.name)
+        and test.flag is :one(name)
+        and @register.flags.has(name)
         and truth_value(@source, Span { start: operator + 1, end: span.end }) is some(value) {
       asks_if_on = value == @source.text(operator).starts_with("=")
       flag = @flag_term(test, edit memory)

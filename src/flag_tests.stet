@@ -1,23 +1,37 @@
 // Finds the places where source code asks for a flag's value.
+import ./constants { Constants }
 import ./lexer { word_bytes }
+import ./outline { last_word }
+import ./register { Register }
 import ./statements { closes_header }
 import ./tokens { Source, Span }
 
 // A call or a prefix may be qualified, as `flags.isOn` and `Flags::` are.
-pub data Syntax { calls: List<Text> = default_calls, prefixes: List<Text> = [] }
+pub data Syntax {
+  calls: List<Text> = default_calls,
+  prefixes: List<Text> = [],
+  follows_names: Bool = false,
+}
 
 pub const default_calls: List<Text> = [
   "isEnabled", "IsEnabled", "is_enabled", "isFeatureEnabled", "IsFeatureEnabled",
   "is_feature_enabled",
 ]
 
+// A test's flag is unclear if the constants that its argument matches disagree.
+pub type Naming = one(Text) | unclear(List<Text>)
+
 // The span includes any receiver and arguments, as in `app.flags.isEnabled("beta", user)`.
-// `name_at` is the token that holds the name.
-pub data FlagTest { name: Text, name_at: Int, span: Span }
+// `name_span` is the token that holds the name, or the constant that stands for it.
+pub data FlagTest { flag: Naming, name_span: Span, span: Span }
+
+pub fn FlagTest.settled_value(self, register: Register) -> Bool? {
+  if @flag is :one(name) { register.settled_value(name) } else { none }
+}
 
 // After a `?.`, the test may not be made, and then it's neither true nor false.
 pub fn FlagTest.is_optional(self, source: Source) -> Bool {
-  for at in @span.start..@name_at {
+  for at in @span.start..@name_span.start {
     if source.reads(at, "?.") { return true }
   }
 
@@ -102,6 +116,10 @@ fn receiver_start(source: Source, word_at: Int) -> Int {
   start
 }
 
+fn is_call_at(source: Source, at: Int, calls: [Pattern]) -> Bool {
+  calls.any(call => call.word == source.text(at) and call.qualifies(source, at))
+}
+
 fn read_call(source: Source, at: Int, calls: [Pattern]) -> FlagTest? {
   claim if result is some(test) { is_test_at(test, source, at) }
 
@@ -110,14 +128,36 @@ fn read_call(source: Source, at: Int, calls: [Pattern]) -> FlagTest? {
     and source.is_string(open + 1)
     and source.reads_any(open + 2, [")", ","])
 
-  if not has_literal_argument { return none }
-  if not calls.any(call => call.word == source.text(at) and call.qualifies(source, at)) {
-    return none
+  if not (has_literal_argument and is_call_at(source, at, calls)) { return none }
+  FlagTest {
+    flag: :one(source.name(open + 1)),
+    name_span: Span { start: open + 1, end: open + 2 },
+    span: Span { start: receiver_start(source, at), end: source.after(open) },
+  }
+}
+
+fn read_call_with_constant(
+  source: Source,
+  at: Int,
+  calls: [Pattern],
+  constants: Constants,
+) -> FlagTest? {
+  open = if source.reads(at + 1, "?.") { at + 2 } else { at + 1 }
+  if not (source.reads(open, "(") and is_call_at(source, at, calls)) { return none }
+  first = if source.reads(open + 1, "::") and source.reads(open + 3, "::") {
+    open + 2
+  } else {
+    open + 1
   }
 
+  words = Span { start: first, end: last_word(source, first) + 1 }
+  if source.kind(first) != :word or not source.reads_any(words.end, [")", ","]) { return none }
+
+  // Here a dot reads an object's field, and never a constant.
+  if source.language is :c | :rust and source.has_outer(words, ["."]) { return none }
   FlagTest {
-    name: source.unquoted(open + 1).utf8_lossy(),
-    name_at: open + 1,
+    flag: try constants.follow(source, words),
+    name_span: Span { start: open + 1, end: words.end },
     span: Span { start: receiver_start(source, at), end: source.after(open) },
   }
 }
@@ -130,8 +170,8 @@ fn read_prefixed_name(source: Source, at: Int, prefix: Pattern) -> FlagTest? {
   }
 
   FlagTest {
-    name: name.utf8_lossy(),
-    name_at: at,
+    flag: :one(name.utf8_lossy()),
+    name_span: Span { start: at, end: at + 1 },
     span: Span { start: receiver_start(source, at), end: at + 1 },
   }
 }
@@ -159,10 +199,14 @@ spec fn is_one_word(text: [u8]) -> Bool {
 // Says whether it's the test that the call at this token makes.
 spec fn is_test_at(test: FlagTest, source: Source, at: Int) -> Bool {
   open = arguments_at(source, at)
-  test.name == source.unquoted(open + 1).utf8_lossy() and test.span.end == source.after(open)
+  test.flag == :one(source.unquoted(open + 1).utf8_lossy()) and test.span.end == source.after(open)
 }
 
-pub fn find_flag_tests(source: Source, syntax: Syntax) -> List<FlagTest> {
+pub fn find_flag_tests(
+  source: Source,
+  syntax: Syntax,
+  constants: read Constants? = none,
+) -> List<FlagTest> {
   // No such call is missed, wherever it stands.
   claim every at in 0..source.tokens.size {
     if begins_plain_call(source, syntax, at) {
@@ -172,7 +216,7 @@ pub fn find_flag_tests(source: Source, syntax: Syntax) -> List<FlagTest> {
 
   calls = syntax.calls.map(call => pattern_of(call))
   prefixes = syntax.prefixes.map(prefix => pattern_of(prefix))
-  var tests = List<FlagTest>()
+  var tests = List<FlagTest>(), last_name_end = 0
   for at, token in source.tokens {
     invariant every done in 0..at {
       if begins_plain_call(source, syntax, done) {
@@ -182,15 +226,23 @@ pub fn find_flag_tests(source: Source, syntax: Syntax) -> List<FlagTest> {
 
     if token.kind is not :word { continue }
     var found = read_call(source, at, calls)
+    if found is none and constants is some(known) {
+      found = read_call_with_constant(source, at, calls, known)
+    }
+
     for prefix in prefixes {
       invariant if begins_plain_call(source, syntax, at) {
         found is some(test) and is_test_at(test, source, at)
       }
 
-      if found is none { found = read_prefixed_name(source, at, prefix) }
+      // A constant such as `FLAG_OLD` stands for its string, and isn't a second test.
+      if found is none and at >= last_name_end { found = read_prefixed_name(source, at, prefix) }
     }
 
-    if found is some(test) { tests.push(test) }
+    if found is some(test) {
+      last_name_end = test.name_span.end
+      tests.push(test)
+    }
   }
 
   tests

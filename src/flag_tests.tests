@@ -5,7 +5,8 @@ fn found(code: Str, syntax: Syntax = Syntax {}) -> Text {
   var descriptions = List<Text>()
   for test in find_flag_tests(source, syntax) {
     text = source.bytes[source.tokens[test.span.start].start..source.tokens[test.span.end - 1].end]
-    descriptions.push("{test.name}: {text.utf8_lossy()}")
+    :one(name) = test.flag else panic("no constant is followed")
+    descriptions.push("{name}: {text.utf8_lossy()}")
   }
 
   descriptions.join("; ")

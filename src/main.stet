@@ -19,6 +19,7 @@ data Options {
   calls: List<Call>,       // a function that tests a flag, in place of isEnabled and the like
   prefixes: List<Prefix>,  // what comes before a flag's name in code, such as flags. or FLAG_
   language: Language?,     // the language of a named file whose extension isn't known
+  follow: Bool,            // see through constants that name flags
 }
 
 type Sources = List<cli.File> where it.size > 0
@@ -219,6 +220,7 @@ fn main() -> u8 {
       options.calls.map(call => Text(call))
     },
     prefixes: options.prefixes.map(prefix => Text(prefix)),
+    follows_names: options.follow,
   }
 
   var checker = Checker(flags, syntax)

@@ -60,10 +60,10 @@ pub fn is_pure(source: Source, span: Span) -> Bool {
 // Cuts a test into its receiver with the function's name, and its arguments after the flag's name.
 fn parts_of(source: Source, test: FlagTest) -> (Span, Span) {
   last = test.span.end - 1
-  if last == test.name_at { return (test.span, Span { start: last, end: last }) }
+  if last == test.name_span.start { return (test.span, Span { start: last, end: last }) }
   (
     Span { start: test.span.start, end: source.tokens[last].partner },
-    Span { start: test.name_at + 1, end: last },
+    Span { start: test.name_span.end, end: last },
   )
 }
 

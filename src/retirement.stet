@@ -47,7 +47,8 @@ pub fn Retirements.note_names(edit self, file_name: Str, bytes: [u8], prefixes: 
 
 pub fn Retirements.note_tests(edit self, file_name: Str, source: Source, tests: [FlagTest]) {
   for test in tests {
-    edit uses = @uses.get(test.name) else continue
+    :one(name) = test.flag else continue
+    edit uses = @uses.get(name) else continue
     uses.tested.add(Place { file_name, line: source.tokens[test.span.start].line })
   }
 }

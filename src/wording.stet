@@ -102,5 +102,9 @@ pub fn describe(source: Source, finding: Finding) -> Text {
     :simpler(_, _) => "{line}: simplify by hand: {source.excerpt(finding.span)}"
     :dead(cause) => "{dead_range(source, finding.span)}: dead code: {explain(source, cause)}"
     :unknown_flag(name) => "{line}: unknown flag: \"{name}\" isn't in the register"
+    :unclear_flag(argument, names) => {
+      choices = names.join(`" or "`)
+      "{line}: unclear flag: {source.excerpt(argument)} may be \"{choices}\""
+    }
   }
 }
