@@ -1,7 +1,7 @@
 // Checks source files against a register, and words what it finds.
 import ./analysis { Finding, analyze }
 import ./bindings { Names }
-import ./constants { Constants }
+import ./constants { Catalog, Constants }
 import ./declarations { Declarations }
 import ./flag_tests { FlagTest, Syntax, find_flag_tests }
 import ./language { Language }
@@ -15,6 +15,7 @@ pub type Checker {
   pub readonly register: Register,
   pub readonly syntax: Syntax,
   retirements: Retirements,
+  pub readonly catalog: Catalog = Catalog(),  // what all the files declare, if that's known
   pub readonly finding_count: Size = 0,
 }
   claim every method {
@@ -73,11 +74,29 @@ fn list_entries(
   findings.map(finding => "{file_name}:{describe(source, finding)}")
 }
 
-fn find_tests(file_name: Str, source: Source, syntax: Syntax) -> List<FlagTest> {
+fn find_tests(file_name: Str, source: Source, syntax: Syntax, catalog: Catalog) -> List<FlagTest> {
   if not syntax.follows_names { return find_flag_tests(source, syntax) }
-  constants = Constants(source.language, Declarations.of(Names(source), file_name))
+  constants = Constants(source.language, Declarations.of(Names(source), file_name), catalog)
   find_flag_tests(source, syntax, constants)
 }
+
+// Adds what the file declares to the catalog, and fails if the file can't be checked.
+pub fn Checker.survey(
+  self,
+  file_name: Str,
+  bytes: [u8],
+  language: Language,
+  edit catalog: Catalog,
+) {
+  source = lexer.tokenize(bytes, language)
+
+  // Only the analysis can tell whether a condition is nested too deeply.
+  _ = analyze(source, @register, find_flag_tests(source, @syntax))
+  catalog.add(language, Declarations.of(Names(source), file_name))
+}
+
+// Lets each file use the others' constants. Every file has to have been surveyed.
+pub fn Checker.share(edit self, take catalog: Catalog) { @catalog = catalog }
 
 // Returns the report's entries for one file, in the file's order.
 pub fn Checker.check(edit self, file_name: Str, bytes: [u8], language: Language) -> List<Text> {
@@ -89,13 +108,13 @@ pub fn Checker.check(edit self, file_name: Str, bytes: [u8], language: Language)
         @register,
         file_name,
         tokenized,
-        find_tests(file_name, tokenized, @syntax),
+        find_tests(file_name, tokenized, @syntax, @catalog),
       )
   }
 
   @retirements.note_names(file_name, bytes, @syntax.prefixes)
   source = lexer.tokenize(bytes, language)
-  tests = find_tests(file_name, source, @syntax)
+  tests = find_tests(file_name, source, @syntax, @catalog)
   @retirements.note_tests(file_name, source, tests)
   entries = list_entries(@register, file_name, source, tests)
   @finding_count += entries.size

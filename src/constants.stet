@@ -37,13 +37,13 @@ pub fn Catalog.add(edit self, language: Language, declarations: Declarations) {
   }
 }
 
-// The constants that one file can use.
-pub type Constants { file: Declarations, own: Catalog }
+// The constants that one file can use. `shared` has those of all the files, or of none.
+pub type Constants { file: Declarations, own: Catalog, shared: read Catalog }
 
-pub fn Constants.new(language: Language, take file: Declarations) -> Constants {
+pub fn Constants.new(language: Language, take file: Declarations, shared: Catalog) -> Constants {
   var own = Catalog()
   own.add(language, file)
-  Constants { file, own }
+  Constants { file, own, shared }
 }
 
 // Says whether the file may mean something else by the words before the last.
@@ -70,5 +70,10 @@ pub fn Constants.follow(self, source: Source, argument: Span) -> Naming? {
     return none
   }
 
-  (try @own.matches.get(spelling)).naming()
+  ignores_others = spelling.owner is none and @own.matches.has(spelling)
+  if not ignores_others and @shared.matches.get(spelling) is some(matches) {
+    return matches.naming()
+  }
+
+  if @own.matches.get(spelling) is some(matches) { matches.naming() } else { none }
 }

@@ -1,5 +1,6 @@
 // Tests `--follow` by the reports of whole files.
 import ./checker { Checker }
+import ./constants { Catalog }
 import ./flag_tests { Syntax }
 import ./language { Language, language_of }
 import ./name_samples { binding_samples, reading_samples }
@@ -10,6 +11,9 @@ const flags = "flag,staging,production\non,on,on\noff,off,off\nbeta,on,10%\nstag
 // Each file is a name and its code.
 fn report(files: [(Str, Str)], prefixes: List<Text> = []) -> List<Text> {
   var checker = Checker(register.parse(flags), Syntax { prefixes, follows_names: true })
+  var catalog = Catalog()
+  for (name, code) in files { checker.survey(name, code, language_for(name), edit catalog) }
+  checker.share(catalog)
   files.flat_map(((name, code)) => checker.check(name, code, language_for(name)))
 }
 
@@ -75,4 +79,102 @@ test "a constant that has the prefix isn't a second test" {
     [("a.c", "#define FLAG_A \"on\"\nif (isEnabled(FLAG_A) && FLAG_beta) \{}")],
     ["FLAG_"],
   ) == ["a.c:2: simplify: isEnabled(FLAG_A) && FLAG_beta  ==>  FLAG_beta"]
+}
+
+// Says whether a file's test is followed to the flag "a" in another file.
+fn reaches(language: Language, code: Str, other: Str) -> Bool {
+  name = file_for(language)
+  other_name = "k/{name}"
+  entries = report([(name, code), (other_name, other)])
+  expect entries == report([(other_name, other), (name, code)])
+  expect entries.all(entry => entry.ends_with(`unknown flag: "a" isn't in the register`))
+  not entries.is_empty()
+}
+
+test "another file's constant isn't followed where this one may mean something else" {
+  for code in [
+    `let K = f()`,
+    `const K = { ...b } as const`,
+    `class K extends B { f() {} }`,
+    `import * as K from "b"`,
+    `g(K => b)`,
+    `K.X = b`,
+    `g(() => { K[b] = c })`,
+    `delete K.X`,
+    `Object.assign(K, b)`,
+    `with (b) c()`,
+  ] {
+    expect not reaches(:javascript, "{code}; isEnabled(K.X)", `const K = { X: "a" } as const`)
+  }
+
+  for code in ["#define X b", "#define k b", "namespace k = b;", "struct k : B \{};"] {
+    expect not reaches(
+      :c,
+      "{code}\nbool c = isEnabled(k::X);",
+      `namespace k { constexpr auto X = "a"; }`,
+    )
+  }
+
+  for code in ["#undef X", "enum \{ X };", "extern T X;", "void f() \{\n#define X b\n}"] {
+    expect not reaches(:c, "{code}\nbool c = isEnabled(X);", `#define X "a"`)
+  }
+
+  expect not reaches(:javascript, `isEnabled(this.K.X)`, `const K = { X: "a" } as const`)
+  expect not reaches(
+    :java,
+    `enum E { X; T t = isEnabled(X); }`,
+    `class K { static final T X = "a"; }`,
+  )
+  expect not reaches(:rust, `enum E { X } use E::*; fn f() { is_enabled(X) }`, `const X: T = "a";`)
+}
+
+test "ordinary code around a constant doesn't hide it" {
+  (language, code, other) = each(
+    (
+      Language.c,
+      `namespace k { int b; } void f() { isEnabled(k::X); }`,
+      `namespace k { constexpr auto X = "a"; }`,
+    ),
+    (
+      Language.c,
+      `class K; void f(K* k) { isEnabled(K::X); }`,
+      `class K { public: K(); static constexpr T X = "a"; };`,
+    ),
+    (
+      Language.csharp,
+      `partial class K { bool B => IsEnabled(K.X); }`,
+      `namespace N; partial class K { const T X = "a"; }`,
+    ),
+    (
+      Language.go,
+      `package m; import "b/k"; func f() { k.Y = 1; IsEnabled(k.X) }`,
+      `package k; const X = "a"`,
+    ),
+    (
+      Language.java,
+      `import static b.K.X; enum E { X } class B { T t = isEnabled(X); }`,
+      `class K { static final T X = "a"; }`,
+    ),
+    (
+      Language.java,
+      `class K { void f() {} private K() { isEnabled(K.X); } static final T X = "a"; }`,
+      "",
+    ),
+    (
+      Language.javascript,
+      `function f(k: K, X) { isEnabled(K.X, Object.values(K)) }`,
+      `enum K { X = "a" }`,
+    ),
+    (Language.rust, `mod a; fn a() { is_enabled(self::a::X); }`, `pub(crate) const X: T = "a";`),
+    (Language.rust, `struct K; impl K { const X: T = "a"; fn f() { is_enabled(K::X); } }`, ""),
+  )
+  expect reaches(language, code, other)
+}
+
+test "a file's own match only outranks the others if it's bare" {
+  own = `class K { static final T X = "b"; T t = isEnabled(X), u = isEnabled(K.X); }`
+  unknown = `a.java:1: unknown flag: "b" isn't in the register`
+  expect report([("a.java", own), ("b.java", `class K { static final T X = "a"; }`)])
+    == [unknown, `a.java:1: unclear flag: K.X may be "a" or "b"`]
+  expect report([("a.java", own), ("b.java", `class K { static T X = "a"; }`)]) == [unknown]
 }

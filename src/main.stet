@@ -6,6 +6,7 @@ import io
 import printf
 import system
 import ./checker { Checker }
+import ./constants { Catalog }
 import ./flag_tests { Syntax, default_calls, ends_in_name }
 import ./language { Language, language_of }
 import ./lexer { InvalidSource }
@@ -48,7 +49,18 @@ fn Problems.report(edit self, message: Str) {
   Log.line("staleflags: {system.unquoted_line(message)}")
 }
 
-type SourceFile { name: Text, path: Path, language: Language }
+type SourceFile { name: Text, path: Path, language: Language, contents: Contents = :unread }
+
+// A file is only read once, since it may be a pipe, or be changed during the run.
+type Contents = unread | kept(List<u8>) | unreadable(io.Error)
+
+fn SourceFile.bytes(self) -> List<u8> {
+  match @contents {
+    :unread => io.read(@path)
+    :kept(bytes) => bytes
+    :unreadable(error) => fail error
+  }
+}
 
 fn read_register(file: cli.File, edit problems: Problems) -> Register? {
   register.parse(io.read_text(file.path())) catch e {
@@ -133,6 +145,23 @@ fn list_sources(options: Options, edit problems: Problems) -> List<SourceFile> {
   files
 }
 
+fn read_ahead(edit files: [SourceFile]) {
+  for edit file in files {
+    file.contents = Contents.kept(io.read(file.path)) catch e { :unreadable(e) }
+  }
+}
+
+// Returns none if a file can't be checked, which is reported when its turn comes.
+fn survey(files: [SourceFile], checker: Checker) -> Catalog? {
+  var catalog = Catalog()
+  for file in files {
+    :kept(bytes) = file.contents else return none
+    checker.survey(file.name, bytes, file.language, edit catalog) catch _ { return none }
+  }
+
+  catalog
+}
+
 // Source code may hold characters that a terminal would act on. An entry's later lines are
 // indented, so that they can't pass for entries.
 fn shown(entry: Str) -> Text {
@@ -162,7 +191,7 @@ fn check_file(file: SourceFile, edit checker: Checker, edit problems: Problems) 
   claim (any Checker.check returned entries { print_entries(entries) called })
     or Problems.report called
 
-  entries = checker.check(file.name, io.read(file.path), file.language) catch e {
+  entries = checker.check(file.name, file.bytes(), file.language) catch e {
     return problems.report(match e {
       InvalidSource(invalid) => "{file.name}:{invalid.line}: not checked: {invalid.reason}"
       TooDeep(_) => "{file.name}: not checked: it's nested too deeply"
@@ -224,7 +253,13 @@ fn main() -> u8 {
   }
 
   var checker = Checker(flags, syntax)
-  for index, file in list_sources(options, edit problems) {
+  var sources = list_sources(options, edit problems)
+  if options.follow {
+    read_ahead(edit sources)
+    if problems.count == 0 and survey(sources, checker) is some(catalog) { checker.share(catalog) }
+  }
+
+  for index, file in sources {
     invariant check_file.calls.size == index
     invariant problems.count == Problems.report.calls.size
     invariant checker.finding_count > 0

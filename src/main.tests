@@ -230,3 +230,277 @@ test "a slip in an option never lets a misspelt flag pass" with scenarios {
     }
   })
 }
+
+test "if a source can't be checked, only a file's own constants are followed" with scenarios {
+  with_tool(() => {
+    write_file("a.js", "const OWN = 'own'; isEnabled(OWN); isEnabled(OTHER)")
+    write_file("b.js", "const OTHER = 'other'")
+    write_file("bad.go", "\{")
+    write_file("deep.js", "if ({"(a && ".repeat(600)}b{")".repeat(600)}) c()")
+    own = unknown("a.js:1", "own")
+    expect run_command("flags.csv a.js b.js --follow").stdout == own + unknown("a.js:1", "other")
+
+    command = "flags.csv a.js b.js {each("no.js", "bad.go", "deep.js", "flags.csv")}"
+    result = run_command("{command} --follow")
+    expect result
+      == CommandResult { exit_code: 2, stdout: own, stderr: run_command(command).stderr }
+  })
+}
+
+test "constants, enum members and properties are followed" with scenarios {
+  scenarios.run(main, autostart: false, () => {
+    write_file("r.csv", "flag,dev,prod\nnew-cart,on,on\nlegacy-tax,off,off\nexpress-pay,on,25%\n")
+    write_file(
+      "cart.js",
+      `
+        import { NEW_CART, Flag, KEYS } from "./keys";
+        if (flags.isEnabled(Flag.LegacyTax)) {
+          addTax();
+        }
+        if (flags.isEnabled(NEW_CART, user.getId()) && ok) show();
+        if (flags.isEnabled(Flag.ExpressPay)) pay();
+        if (!flags.isEnabled(KEYS.cart) || flags.isEnabled(KEYS.express)) wait();
+        `,
+    )
+    write_file(
+      "keys.ts",
+      `
+        export const NEW_CART: string = "new-cart";
+        export enum Flag {
+          LegacyTax = "legacy-tax",
+          ExpressPay = "expres-pay",
+        }
+        export const KEYS = { cart: 'new-cart', express: 'express-pay' } as const;
+        export const TITLE = "Your cart";
+        `,
+    )
+
+    result = run_command("r.csv cart.js keys.ts --follow")
+    expect result.exit_code == 1 and result.stderr == ""
+    expect result.stdout.trim_suffix("\n") == `
+      cart.js:2: always false: flags.isEnabled(Flag.LegacyTax)
+      cart.js:3: dead code: the condition on line 2 is always false
+      cart.js:5: simplify: flags.isEnabled(NEW_CART, user.getId()) && ok  ==>  ok (drops a call inside a flag test)
+      cart.js:6: unknown flag: "expres-pay" isn't in the register
+      cart.js:7: simplify: !flags.isEnabled(KEYS.cart) || flags.isEnabled(KEYS.express)  ==>  flags.isEnabled(KEYS.express)
+      r.csv:2: retire: "new-cart" is on everywhere
+          tested at cart.js:5
+          tested at cart.js:7
+          named at keys.ts:1
+          named at keys.ts:6
+      r.csv:3: retire: "legacy-tax" is off everywhere
+          tested at cart.js:2
+          named at keys.ts:3
+      `
+
+    plain = run_command("r.csv cart.js keys.ts")
+    expect plain.exit_code == 1
+    expect plain.stdout.trim_suffix("\n") == `
+      r.csv:2: retire: "new-cart" is on everywhere
+          named at keys.ts:1
+          named at keys.ts:6
+      r.csv:3: retire: "legacy-tax" is off everywhere
+          named at keys.ts:3
+      `
+  })
+}
+
+test "each language's constants serve its own files" with scenarios {
+  scenarios.run(main, autostart: false, () => {
+    write_file("r.csv", "flag,dev,prod\nlegacy-tax,off,off\n")
+    write_file(
+      "Tax.java",
+      `
+        class Tax { void f() {
+          if (client.isEnabled(Flags.TAX) || ok) a();
+          if (client.isEnabled(Other.TAX) || ok) b();
+          if (client.isEnabled(TAX_FLAG) || ok) c();
+        } }
+        `,
+    )
+    write_file("Flags.java", `class Flags { public static final String TAX = "legacy-tax"; }`)
+    write_file(
+      "a.cs",
+      `
+        static class Keys { public const string Tax = @"legacy-tax"; }
+        class A { void F() {
+          if (IsEnabled(Keys.Tax) || ok) B();
+        } }
+        `,
+    )
+    write_file(
+      "main.go",
+      `
+        package main
+        func f() {
+          if client.IsEnabled(toggles.Tax) || ok { a() }
+        }
+        `,
+    )
+    write_file(
+      "names.go",
+      `
+        package toggles
+        const (
+          Tax = "legacy-tax"
+        )
+        `,
+    )
+    write_file(
+      "main.rs",
+      `
+        fn f() {
+            if is_enabled(crate::flags::TAX) || ok { a(); }
+        }
+        `,
+    )
+    write_file("flags.rs", `pub const TAX: &str = "legacy-tax";`)
+    write_file(
+      "b.cpp",
+      `
+        namespace keys { constexpr auto kTax = "legacy-tax"; }
+        void f() {
+          if (is_enabled(TAX_FLAG) || ok) a();
+          if (is_enabled(keys::kTax) || ok) b();
+        }
+        `,
+    )
+    write_file("b.h", `#define TAX_FLAG "legacy-tax"`)
+
+    result = run_command(
+      "r.csv Tax.java Flags.java a.cs main.go names.go main.rs flags.rs b.cpp b.h --follow"
+    )
+    expect result.exit_code == 1 and result.stderr == ""
+    expect result.stdout.trim_suffix("\n") == `
+      Tax.java:2: simplify: client.isEnabled(Flags.TAX) || ok  ==>  ok
+      a.cs:3: simplify: IsEnabled(Keys.Tax) || ok  ==>  ok
+      main.go:3: simplify: client.IsEnabled(toggles.Tax) || ok  ==>  ok
+      main.rs:2: simplify: is_enabled(crate::flags::TAX) || ok  ==>  ok
+      b.cpp:3: simplify: is_enabled(TAX_FLAG) || ok  ==>  ok
+      b.cpp:4: simplify: is_enabled(keys::kTax) || ok  ==>  ok
+      r.csv:2: retire: "legacy-tax" is off everywhere
+          tested at Tax.java:2
+          tested at a.cs:3
+          tested at main.go:3
+          tested at main.rs:2
+          tested at b.cpp:3
+          tested at b.cpp:4
+          named at Flags.java:1
+          named at a.cs:1
+          named at names.go:3
+          named at flags.rs:1
+          named at b.cpp:1
+          named at b.h:1
+      `
+  })
+}
+
+test "constants that disagree make a flag unclear" with scenarios {
+  scenarios.run(main, autostart: false, () => {
+    write_file("r.csv", "flag,dev,prod\nnew-cart,on,on\nlegacy-tax,off,off\nexpress-pay,on,25%\n")
+    write_file(
+      "a.js",
+      `
+        export const FLAG = "new-cart";
+        if (isEnabled(FLAG) && ok) a();
+        `,
+    )
+    write_file("b.js", `export const FLAG = "legacy-tax";`)
+    write_file(
+      "c.js",
+      `
+        import { FLAG } from "./b";
+        if (isEnabled(FLAG) && ok) c();
+        `,
+    )
+
+    result = run_command("r.csv a.js b.js c.js --follow")
+    expect result.exit_code == 1 and result.stderr == ""
+    expect result.stdout.trim_suffix("\n") == `
+      a.js:2: simplify: isEnabled(FLAG) && ok  ==>  ok
+      c.js:2: unclear flag: FLAG may be "legacy-tax" or "new-cart"
+      r.csv:2: retire: "new-cart" is on everywhere
+          tested at a.js:2
+          named at a.js:1
+      r.csv:3: retire: "legacy-tax" is off everywhere
+          named at b.js:1
+      `
+  })
+}
+
+test "a name with another meaning is left alone" with scenarios {
+  scenarios.run(main, autostart: false, () => {
+    write_file("r.csv", "flag,dev,prod\nlegacy-tax,off,off\n")
+    write_file(
+      "a.js",
+      `
+        export const TAX = "legacy-tax";
+        export const PICKED = "legacy-tax";
+        `,
+    )
+    write_file(
+      "b.js",
+      `
+        export let PICKED = choose();
+        function f(TAX) {
+          if (isEnabled(TAX) || ok) b();
+        }
+        `,
+    )
+    write_file(
+      "c.js",
+      `
+        import { TAX } from "./a";
+        import { PICKED } from "./b";
+        if (isEnabled(PICKED) || ok) c();
+        if (isEnabled(TAX) || ok) d();
+        if (isEnabled(TAX + suffix) || ok) e();
+        `,
+    )
+    write_file(
+      "d.js",
+      `
+        import { OTHER as TAX } from "./other";
+        if (isEnabled(TAX) || ok) g();
+        `,
+    )
+
+    result = run_command("r.csv a.js b.js c.js d.js --follow")
+    expect result.exit_code == 1 and result.stderr == ""
+    expect result.stdout.trim_suffix("\n") == `
+      c.js:4: simplify: isEnabled(TAX) || ok  ==>  ok
+      r.csv:2: retire: "legacy-tax" is off everywhere
+          tested at c.js:4
+          named at a.js:1
+          named at a.js:2
+      `
+  })
+}
+
+test "a damaged file keeps constants to their own files" with scenarios {
+  scenarios.run(main, autostart: false, () => {
+    write_file("r.csv", "flag,dev,prod\nlegacy-tax,off,off\n")
+    write_file(
+      "a.js",
+      `
+        import { TAX } from "./b";
+        const OWN = "legacy-tax";
+        if (isEnabled(OWN) || ok) a();
+        if (isEnabled(TAX) || ok) b();
+        `,
+    )
+    write_file("b.js", `export const TAX = "legacy-tax";`)
+    write_file("broken.js", `function f() {`)
+
+    result = run_command("r.csv a.js b.js broken.js --follow")
+    expect result.exit_code == 2 and result.stderr.contains("broken.js")
+    expect result.stdout.trim_suffix("\n") == `
+      a.js:3: simplify: isEnabled(OWN) || ok  ==>  ok
+      r.csv:2: retire: "legacy-tax" is off everywhere
+          tested at a.js:3
+          named at a.js:2
+          named at b.js:1
+          it may also be used in what couldn't be checked
+      `
+  })
+}
