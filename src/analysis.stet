@@ -1,6 +1,7 @@
 // Walks a file's statements, and simplifies each condition by what's known where it stands.
 import ./conditions { ConditionReader }
 import ./flag_tests { FlagTest }
+import ./follow { Followed }
 import ./jumps { can_be_jumped_into, is_reachable_after_exit }
 import ./logic {
   Formula, all_hold, can_replace, decide, holds, may_run_inner_call, negate, runs_inner_call,
@@ -373,8 +374,13 @@ fn Walker.walk_block(edit self, block: Block, take memory: Memory) -> Flow {
   flow
 }
 
-pub fn analyze(source: Source, register: Register, tests: [FlagTest]) -> List<Finding> {
-  var walker = Walker { source, reader: ConditionReader(source, register, tests) }
+pub fn analyze(
+  source: Source,
+  register: Register,
+  tests: [FlagTest],
+  followed: Followed,
+) -> List<Finding> {
+  var walker = Walker { source, reader: ConditionReader(source, register, tests, followed) }
   _ = walker.walk_block(parse_block(source, source.whole()), Memory())
   take walker.findings
 }

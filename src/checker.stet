@@ -1,9 +1,10 @@
 // Checks source files against a register, and words what it finds.
 import ./analysis { Finding, analyze }
 import ./bindings { Names }
-import ./constants { Catalog, Constants }
+import ./constants { Catalog }
 import ./declarations { Declarations }
 import ./flag_tests { FlagTest, Syntax, find_flag_tests }
+import ./follow { Followed, find_tests }
 import ./language { Language }
 import ./lexer
 import ./register { Register }
@@ -49,12 +50,13 @@ fn list_entries(
   file_name: Str,
   source: Source,
   tests: [FlagTest],
+  followed: Followed,
 ) -> List<Text> {
   claim if succeeds {
     report_unknown_flags(result, register, file_name, source, tests)
   }
 
-  var findings = analyze(source, register, tests)
+  var findings = analyze(source, register, tests, followed)
   for index, test in tests {
     invariant every done in tests[..index] {
       if done.flag is :one(name) and not register.flags.has(name) {
@@ -74,12 +76,6 @@ fn list_entries(
   findings.map(finding => "{file_name}:{describe(source, finding)}")
 }
 
-fn find_tests(file_name: Str, source: Source, syntax: Syntax, catalog: Catalog) -> List<FlagTest> {
-  if not syntax.follows_names { return find_flag_tests(source, syntax) }
-  constants = Constants(source.language, Declarations.of(Names(source), file_name), catalog)
-  find_flag_tests(source, syntax, constants)
-}
-
 // Adds what the file declares to the catalog, and fails if the file can't be checked.
 pub fn Checker.survey(
   self,
@@ -91,7 +87,7 @@ pub fn Checker.survey(
   source = lexer.tokenize(bytes, language)
 
   // Only the analysis can tell whether a condition is nested too deeply.
-  _ = analyze(source, @register, find_flag_tests(source, @syntax))
+  _ = analyze(source, @register, find_flag_tests(source, @syntax), Followed {})
   catalog.add(language, Declarations.of(Names(source), file_name))
 }
 
@@ -108,15 +104,15 @@ pub fn Checker.check(edit self, file_name: Str, bytes: [u8], language: Language)
         @register,
         file_name,
         tokenized,
-        find_tests(file_name, tokenized, @syntax, @catalog),
+        find_tests(file_name, tokenized, @syntax, @catalog).0,
       )
   }
 
   @retirements.note_names(file_name, bytes, @syntax.prefixes)
   source = lexer.tokenize(bytes, language)
-  tests = find_tests(file_name, source, @syntax, @catalog)
+  (tests, followed) = find_tests(file_name, source, @syntax, @catalog)
   @retirements.note_tests(file_name, source, tests)
-  entries = list_entries(@register, file_name, source, tests)
+  entries = list_entries(@register, file_name, source, tests, followed)
   @finding_count += entries.size
   entries
 }

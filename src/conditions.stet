@@ -1,5 +1,6 @@
 // Turns a condition's tokens into a formula, and a formula back into source code.
 import ./flag_tests { FlagTest }
+import ./follow { Followed }
 import ./logic { Formula, Term, holds, negate }
 import ./notation { Binding, Operand }
 import ./operands {
@@ -21,13 +22,21 @@ pub fn ConditionReader.new(
   source: Source,
   register: Register,
   tests: [FlagTest],
+  followed: Followed = Followed {},
 ) -> ConditionReader {
-  ConditionReader { source, register, tests: Map.of(tests, test => (test.span.start, test)) }
+  ConditionReader {
+    source,
+    register,
+    tests: TestIndex {
+      by_start: Map.of(tests, test => (test.span.start, test)),
+      aliases: followed.aliases,
+    },
+  }
 }
 
 // Finds the test that begins at this token. An optional one is read as any other code is.
 fn ConditionReader.test_at(self, start: Int) -> FlagTest? {
-  test = try @tests.get(start)
+  test = try @tests.by_start.get(start)
   if test.is_optional(@source) { none } else { test }
 }
 
@@ -104,7 +113,7 @@ fn ConditionReader.pure_term(
   test: read FlagTest?,
   edit memory: Memory,
 ) -> Formula {
-  if memory.recall(@source, span, test?.name_span.start) is some(id) {
+  if memory.recall(@source, @tests, span, test) is some(id) {
     return :term(Term { id, has_effect: false })
   }
 

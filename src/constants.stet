@@ -17,7 +17,10 @@ fn Matches.naming(self) -> Naming? {
 }
 
 // The declarations of some files, under each spelling that matches them.
-pub type Catalog { matches: Map<Spelling, Matches> = Map() }
+pub type Catalog {
+  matches: Map<Spelling, Matches> = Map(),
+  aliases: Map<(Language, Text), Set<Text>> = Map(),  // the names of each string's constants
+}
 
 pub fn Catalog.new() -> Catalog { Catalog {} }
 
@@ -34,6 +37,9 @@ pub fn Catalog.add(edit self, language: Language, declarations: Declarations) {
     }
 
     if member.owner is not none { @add_match(spelling, member.value) }
+    if member.value is some(string) {
+      @aliases.get_or_insert((language, string), Set()).add(member.name)
+    }
   }
 }
 
@@ -76,4 +82,12 @@ pub fn Constants.follow(self, source: Source, argument: Span) -> Naming? {
   }
 
   if @own.matches.get(spelling) is some(matches) { matches.naming() } else { none }
+}
+
+// The names of all the constants that hold the flag's name, whether or not they'd be followed.
+pub fn Constants.aliases(self, language: Language, flag: Str) -> Set<Text> {
+  var aliases = Set<Text>()
+  if @own.aliases.get((language, Text(flag))) is some(names) { aliases.add_all(names) }
+  if @shared.aliases.get((language, Text(flag))) is some(names) { aliases.add_all(names) }
+  aliases
 }

@@ -1,12 +1,13 @@
 // Tests `--follow` by the reports of whole files.
+import random
 import ./checker { Checker }
-import ./constants { Catalog }
-import ./flag_tests { Syntax }
 import ./language { Language, language_of }
+import ./model_programs { random_program }
 import ./name_samples { binding_samples, reading_samples }
 import ./register
 
-const flags = "flag,staging,production\non,on,on\noff,off,off\nbeta,on,10%\nstaged,on,off"
+const flags =
+  "flag,staging,production\non,on,on\noff,off,off\nbeta,on,10%\ngamma,on,off\ndelta,off,on"
 
 // Each file is a name and its code.
 fn report(files: [(Str, Str)], prefixes: List<Text> = []) -> List<Text> {
@@ -177,4 +178,64 @@ test "a file's own match only outranks the others if it's bare" {
   expect report([("a.java", own), ("b.java", `class K { static final T X = "a"; }`)])
     == [unknown, `a.java:1: unclear flag: K.X may be "a" or "b"`]
   expect report([("a.java", own), ("b.java", `class K { static T X = "a"; }`)]) == [unknown]
+}
+
+test "a steady flag can be switched by its string or by any of its constants" {
+  spellings = [`"gamma"`, "X", "K.Y"]
+  (outer, inner) = (each(spellings), each(spellings))
+  (switched, is_gamma) =
+    each((`"gamma"`, true), ("X", true), ("K.Y", true), ("this.Y", true), ("K.Z", false))
+  code = "if (isEnabled({outer})) \{ disable({switched}); if (!isEnabled({inner})) a() }"
+  keys = `const X = "gamma"; enum K { Y = "gamma", Z = "delta" }`
+  expect report([("a.js", code), ("b.ts", keys)]).size == if is_gamma { 0 } else { 2 }
+}
+
+// Declares the constant NAME in a file k, and says how to qualify it.
+table constant_in(language: Language) -> (Str, Str) {
+  :c          => (`namespace k { constexpr auto NAME = "FLAG"; }`, "k::")
+  :csharp     => (`partial class K { const string NAME = "FLAG"; }`, "K.")
+  :go         => (`package k; const NAME = "FLAG";`, "k.")
+  :java       => (`class K { static final String NAME = "FLAG"; }`, "org.K.")
+  :javascript => (`namespace K { export const NAME = "FLAG" }`, "K.")
+  :rust       => (`mod k { const NAME: &str = "FLAG"; }`, "crate::k::")
+}
+
+test "a random program gets the same findings with constants, in any order of files" (
+  seed: u32,
+  language: Language,
+) {
+  var rng = random.new(seed), files = List<(Text, Text)>(), spellings = List<(Text, Text)>()
+  plain = random_program(seed, language, has_only_flags: rng.below(2) == 0).lines.join("\n")
+  (declaration, qualifier) = constant_in(language)
+  var code = copy plain
+  for flag in ["on", "off", "beta", "gamma", "delta"] {
+    (name, quoted) = ("X_{flag}", "\"{flag}\"")
+    files.push(
+      ("{flag}/{file_for(language)}", declaration.replace("NAME", name).replace("FLAG", flag))
+    )
+    choices = ["{qualifier}{name}", name, quoted]
+    for choice in choices { spellings.push((choice, quoted)) }
+    var rewritten = ""
+    for index, piece in code.split_text(quoted).list() {
+      rewritten += if index == 0 { Text(piece) } else { "{choices[rng.below(3)]}{piece}" }
+    }
+
+    code = rewritten
+  }
+
+  name = file_for(language)
+  files.push((name, code))
+  rng.shuffle(edit files)
+  var found = report(files.map(file => (file.0[..], file.1[..])))
+    .map(entry => without_columns(entry))
+    .join("\n")
+  for (spelling, quoted) in spellings { found = found.replace(spelling, quoted) }
+  expect found == report([(name, plain)]).map(entry => without_columns(entry)).join("\n")
+}
+
+// A constant isn't as wide as its string.
+fn without_columns(entry: Str) -> Text {
+  (place, some(finding)) =
+    entry[entry.find_or_end(':') + 1..].cut_text(": ") else panic("expected a place")
+  "{place.split('-').map(position => position.cut(':').0).join("-")}: {finding}"
 }

@@ -79,8 +79,9 @@ pub fn has_inner_call(source: Source, test: FlagTest) -> Bool {
   has_call(source, callee) or has_call(source, arguments)
 }
 
-// A file's flag tests, each under the index of its first token.
-pub type TestIndex = Map<Int, FlagTest>
+// A file's flag tests, each under the index of its first token, and the constants that can stand
+// for each one's flag.
+pub data TestIndex { by_start: Map<Int, FlagTest>, aliases: Map<Text, Set<Text>> }
 
 // `is_steady` marks a test of a flag whose answer depends only on the environment.
 pub data Remembered { id: Int, span: Span, is_steady: Bool }
@@ -93,11 +94,13 @@ pub fn Memory.new() -> Memory { Memory {} }
 pub fn Memory.remember(edit self, operand: Remembered) { @operands.push(operand) }
 
 // A backslash or a brace is an escape in only some kinds of string.
+fn may_have_escape(name: [u8]) -> Bool { name.any(byte => byte is '\\' | '{' | '}') }
+
 fn name_the_same_flag(source: Source, first: Int, second: Int) -> Bool {
   source.is_string(first)
     and source.is_string(second)
     and source.unquoted(first) == source.unquoted(second)
-    and not source.unquoted(first).any(byte => byte is '\\' | '{' | '}')
+    and not may_have_escape(source.unquoted(first))
 }
 
 // If the first span is a test of a flag, `name_at` is its name, which may be quoted differently.
@@ -112,24 +115,61 @@ fn read_the_same(source: Source, first: Span, second: Span, name_at: Int?) -> Bo
   true
 }
 
-pub fn Memory.recall(self, source: Source, span: Span, name_at: Int?) -> Int? {
-  @operands.first_where(operand => read_the_same(source, span, operand.span, name_at))?.id
+fn has_constant(source: Source, test: FlagTest) -> Bool {
+  test.name_span.end < test.span.end and not source.is_string(test.name_span.start)
+}
+
+fn before_name(test: FlagTest) -> Span { Span { ..test.span, end: test.name_span.start } }
+
+fn after_name(test: FlagTest) -> Span { Span { ..test.span, start: test.name_span.end } }
+
+// Says whether the span is a test that would read as this one does, with strings for their
+// constants.
+fn asks_the_same(source: Source, tests: TestIndex, test: FlagTest, span: Span) -> Bool {
+  other = tests.by_start.get(span.start) else return false
+  other.span == span
+    and (has_constant(source, test) or has_constant(source, other))
+    and test.flag == other.flag
+    and test.flag is :one(name)
+    and not may_have_escape(name)
+    and read_the_same(source, before_name(test), before_name(other), none)
+    and read_the_same(source, after_name(test), after_name(other), none)
+}
+
+// `test` is the test of a flag that the span makes, if it's just that.
+pub fn Memory.recall(
+  self,
+  source: Source,
+  tests: TestIndex,
+  span: Span,
+  test: read FlagTest?,
+) -> Int? {
+  @operands.first_where(operand => {
+    read_the_same(source, span, operand.span, test?.name_span.start)
+      or (test is some(asked) and asks_the_same(source, tests, asked, operand.span))
+  })?.id
 }
 
 // Says whether the code names the test's flag, receiver or arguments, other than to test a flag.
 fn may_disturb(source: Source, tests: TestIndex, code: Span, test: Span) -> Bool {
+  asked = tests.by_start[test.start]
+  :one(flag) = asked.flag else panic("an unclear flag isn't remembered")
   var names = List<[u8]>()
   for at in test.start..test.end {
-    if source.tokens[at].kind is :word | :string | :marked_string {
+    if has_constant(source, asked) and asked.name_span.start <= at < asked.name_span.end {
+      names.push(flag.bytes)
+    } else if source.tokens[at].kind is :word | :string | :marked_string {
       names.push(source.unquoted(at))
     }
   }
 
+  aliases: read Set<Text>? = tests.aliases.get(flag)
   var at = code.start
   while at < code.end {
-    if tests.get(at) is some(other) and is_pure_test(source, other) {
+    if tests.by_start.get(at) is some(other) and is_pure_test(source, other) {
       at = other.span.end
-    } else if names.has(source.unquoted(at)) {
+    } else if names.has(source.unquoted(at))
+        or (aliases is some(words) and words.has(source.name(at))) {
       return true
     } else {
       at += 1

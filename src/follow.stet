@@ -1,0 +1,30 @@
+// Finds a file's flag tests, along with what `--follow` adds to them.
+import ./bindings { Names }
+import ./constants { Catalog, Constants }
+import ./declarations { Declarations }
+import ./flag_tests { FlagTest, Syntax, find_flag_tests }
+import ./tokens { Source }
+
+pub data Followed {
+  aliases: Map<Text, Set<Text>> = Map(),  // the names of each tested flag's constants
+}
+
+pub fn find_tests(
+  file_name: Str,
+  source: Source,
+  syntax: Syntax,
+  catalog: Catalog,
+) -> (List<FlagTest>, Followed) {
+  if not syntax.follows_names { return (find_flag_tests(source, syntax), Followed {}) }
+  names = Names(source)
+  constants = Constants(source.language, Declarations.of(names, file_name), catalog)
+  tests = find_flag_tests(source, syntax, constants)
+  var followed = Followed {}
+  for test in tests {
+    if test.flag is :one(flag) and not followed.aliases.has(flag) {
+      followed.aliases[flag] = constants.aliases(source.language, flag)
+    }
+  }
+
+  (tests, followed)
+}
