@@ -181,3 +181,42 @@ pub fn reading_samples(language: Language) -> List<Text> {
       `
   })
 }
+
+// These may change a variable X, though not a constant.
+pub fn reference_samples(language: Language) -> List<Text> {
+  samples(match language {
+    :c => `
+      p = &X;
+      p = &(X);
+      bool& a = X;
+      T a = X;
+      bool a, &b = X;
+      auto&& a = b ? X : c;
+      T a{X};
+      T a = { .b = X };
+      g(a, X);
+      g<T>((X));
+      std::cin >> X;
+      (a ? X : b) = c;
+      g([&]() -> bool& { return X; });
+      `
+    :csharp => `
+      G(ref X);
+      G(out @X);
+      ref bool a = ref (X);
+      p = &X;
+      X.Toggle();
+      `
+    :go => `
+      g(&X)
+      p := &(X)
+      `
+    :java | :javascript => ""
+    :rust => `
+      g(&mut X);
+      g(&X);
+      let ref a = X;
+      set!(X);
+      `
+  })
+}

@@ -4,15 +4,20 @@ import ./outline { Outline, angle_step }
 import ./statements { closes_header }
 import ./tokens { Source, Span }
 
-const words_before_values: [Str] = [
-  "async", "await", "case", "const", "delete", "do", "else", "let", "move", "return", "var",
-  "yield",
-]
+fn precedes_value(source: Source, at: Int) -> Bool {
+  source.is_keyword(at, ["case", "const", "do", "else", "return"]) or match source.language {
+    :c | :java => false
+    :csharp => source.is_keyword(at, ["await", "out", "ref", "var"])
+    :go => source.is_keyword(at, ["var"])
+    :javascript => source.is_keyword(at, ["async", "await", "delete", "let", "var", "yield"])
+    :rust => source.is_keyword(at, ["async", "break", "if", "let", "move", "mut", "while"])
+  }
+}
 
 // Says whether a bracket after this token would make a call or an index.
 pub fn ends_value(source: Source, at: Int) -> Bool {
   match source.kind(at) {
-    some(:word) => not source.is_keyword(at, words_before_values)
+    some(:word) => not precedes_value(source, at)
     some(:close) => not source.reads(at, "}") and not closes_header(source, at)
     some(:number | :string | :marked_string) => true
     else => false
