@@ -104,13 +104,13 @@ pub fn Checker.check(edit self, file_name: Str, bytes: [u8], language: Language)
         @register,
         file_name,
         tokenized,
-        find_tests(file_name, tokenized, @syntax, @catalog).0,
+        find_tests(file_name, tokenized, @syntax, @catalog, @register).0,
       )
   }
 
   @retirements.note_names(file_name, bytes, @syntax.prefixes)
   source = lexer.tokenize(bytes, language)
-  (tests, followed) = find_tests(file_name, source, @syntax, @catalog)
+  (tests, followed) = find_tests(file_name, source, @syntax, @catalog, @register)
   @retirements.note_tests(file_name, source, tests)
   entries = list_entries(@register, file_name, source, tests, followed)
   @finding_count += entries.size

@@ -14,6 +14,7 @@ pub type ConditionReader {
   pub readonly source: read Source,
   register: read Register,
   pub readonly tests: TestIndex,
+  settled_reads: Map<Int, Bool>,
   pub readonly operands: List<Operand> = [],
   pub readonly settled_count: Int = 0,  // how many tests have been replaced by their values
 }
@@ -31,6 +32,7 @@ pub fn ConditionReader.new(
       by_start: Map.of(tests, test => (test.span.start, test)),
       aliases: followed.aliases,
     },
+    settled_reads: followed.reads,
   }
 }
 
@@ -166,8 +168,26 @@ fn truth_value(source: Source, span: Span) -> Bool? {
   source.reads(span.start, "true")
 }
 
+// Reads `== true` or the like, and says which value of what's before it makes it true.
+fn compared_value(source: Source, span: Span) -> Bool? {
+  if not source.reads_any(span.start, ["==", "===", "!=", "!=="]) { return none }
+  value = try truth_value(source, Span { ..span, start: span.start + 1 })
+  value == source.text(span.start).starts_with("=")
+}
+
+fn ConditionReader.variable_value(self, span: Span) -> Bool? {
+  value = try @settled_reads.get(span.start)
+  rest = Span { ..span, start: span.start + 1 }
+  if rest.is_empty() { value } else { value == try compared_value(@source, rest) }
+}
+
 fn ConditionReader.read_operand(edit self, span: Span, edit memory: Memory) -> Formula {
   if truth_value(@source, span) is some(value) { return :constant(value) }
+  if @variable_value(span) is some(value) {
+    @settled_count += 1
+    return :constant(value)
+  }
+
   if @source.reads(span.start, "await")
       and @test_at(span.start + 1) is some(awaited)
       and awaited.span.end == span.end
@@ -182,11 +202,9 @@ fn ConditionReader.read_operand(edit self, span: Span, edit memory: Memory) -> F
     if operator == span.end { return @flag_term(test, edit memory) }
 
     // A flag that isn't in the register may well be neither true nor false, but undefined.
-    if @source.reads_any(operator, ["==", "===", "!=", "!=="])
-        and test.flag is :one(name)
+    if test.flag is :one(name)
         and @register.flags.has(name)
-        and truth_value(@source, Span { start: operator + 1, end: span.end }) is some(value) {
-      asks_if_on = value == @source.text(operator).starts_with("=")
+        and compared_value(@source, Span { start: operator, end: span.end }) is some(asks_if_on) {
       flag = @flag_term(test, edit memory)
       return if asks_if_on { flag } else { negate(flag) }
     }

@@ -3,10 +3,13 @@ import ./bindings { Names }
 import ./constants { Catalog, Constants }
 import ./declarations { Declarations }
 import ./flag_tests { FlagTest, Syntax, find_flag_tests }
+import ./register { Register }
 import ./tokens { Source }
+import ./variables { find_settled_reads }
 
 pub data Followed {
   aliases: Map<Text, Set<Text>> = Map(),  // the names of each tested flag's constants
+  reads: Map<Int, Bool> = Map(),          // the value of each token that reads a variable
 }
 
 pub fn find_tests(
@@ -14,12 +17,13 @@ pub fn find_tests(
   source: Source,
   syntax: Syntax,
   catalog: Catalog,
+  register: Register,
 ) -> (List<FlagTest>, Followed) {
   if not syntax.follows_names { return (find_flag_tests(source, syntax), Followed {}) }
   names = Names(source)
   constants = Constants(source.language, Declarations.of(names, file_name), catalog)
   tests = find_flag_tests(source, syntax, constants)
-  var followed = Followed {}
+  var followed = Followed { reads: find_settled_reads(names, register, tests) }
   for test in tests {
     if test.flag is :one(flag) and not followed.aliases.has(flag) {
       followed.aliases[flag] = constants.aliases(source.language, flag)

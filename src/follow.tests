@@ -3,7 +3,7 @@ import random
 import ./checker { Checker }
 import ./language { Language, language_of }
 import ./model_programs { random_program }
-import ./name_samples { binding_samples, reading_samples }
+import ./name_samples { binding_samples, reading_samples, reference_samples }
 import ./register
 
 const flags =
@@ -238,4 +238,113 @@ fn without_columns(entry: Str) -> Text {
   (place, some(finding)) =
     entry[entry.find_or_end(':') + 1..].cut_text(": ") else panic("expected a place")
   "{place.split('-').map(position => position.cut(':').0).join("-")}: {finding}"
+}
+
+// Puts the statements in a function, after a variable X that has the value.
+fn after_variable(language: Language, body: Str, value: Str = `isEnabled("on")`) -> Text {
+  code = match language {
+    :c => `void f() { bool X = VALUE; BODY }`
+    :csharp => `class K { void F() { var X = VALUE; BODY } }`
+    :go => `func f() { X := VALUE; BODY }`
+    :java => `class K { void f() { boolean X = VALUE; BODY } }`
+    :javascript => `function f() { let X = VALUE; BODY }`
+    :rust => `fn f() { let mut X = VALUE; BODY }`
+  }
+
+  code.replace("VALUE", value).replace("BODY", "\n{body}\n")
+}
+
+test "a variable is followed unless its block may declare its name again or change it" {
+  (language, body) = (each(Language.all), each("\{\nCODE\n}\nif (X) \{}", "if (X) \{}\nCODE"))
+  for code in reading_samples(language) {
+    expect findings(language, after_variable(language, body.replace("CODE", code)))
+      == [if language.has_parenthesized_conditions { "always true: X" } else { "always true: (X)" }]
+  }
+
+  for code in binding_samples(language) + reference_samples(language) {
+    expect findings(language, after_variable(language, body.replace("CODE", code))) == []
+  }
+}
+
+test "a variable's whole value has to be a settled test" {
+  for value in [
+    `!isEnabled("off")`,
+    `!(await f().isEnabled("off", g()))`,
+    `!!isEnabled("on", n++)`,
+  ] {
+    expect findings(:javascript, after_variable(:javascript, "while (X !== false) \{}", value))
+      == ["always true: X !== false"]
+  }
+
+  for value in [
+    `isEnabled("gamma")`,
+    `isEnabled?.("on")`,
+    `a?.b.isEnabled("on")`,
+    `new A().isEnabled("on")`,
+    `a || isEnabled("on")`,
+    "isEnabled('on')\n&& a",
+    "isEnabled('on')\ninstanceof A",
+    `() => isEnabled("off")`,
+    `[isEnabled("off")]`,
+    "true",
+  ] {
+    expect findings(:javascript, after_variable(:javascript, "if (X) \{}", value)) == []
+  }
+
+  expect report([("a.js", "const a = 1, X = flags.off\nif (X) \{}")], ["flags."])
+    == ["a.js:2: always false: X"]
+}
+
+// Only the conditions with `yes` are to be simplified.
+test "a variable is followed just where it has its value" {
+  (language, code) = each(
+    (Language.javascript, `g(() => { if (X && no); }); const X = ON; g(() => { if (X && yes); })`),
+    (Language.javascript, `{ const X = ON; if (X && yes); } if (X && no);`),
+    (Language.javascript, `if (a) { let X = ON; if (X && no); }`),
+    (Language.javascript, `function f() { var X = ON; if (X && no); }`),
+    (Language.javascript, `function f(X = ON) { if (X && no); }`),
+    (Language.javascript, `function f() { const Y = ON, X = Y; if (X && no); }`),
+    (Language.javascript, `function f() { let X = ON; eval(a); if (X && no); }`),
+    (Language.javascript, `const X = ON; if (a.X && no); if (X.a && no); if (X() && no);`),
+    (Language.go, `func f() { if X := ON; X && yes {} else if yes && X {}; if X && no {} }`),
+    (Language.go, `func f() { var (a, X = 1, ON); if X && yes {} }`),
+    (Language.go, `func f() { switch { case a: X := ON; if X && yes {}; case b: if X && no {} } }`),
+    (Language.go, `func f() { X, err := ON; if X && no {} }`),
+    (Language.go, `var X = ON; func f() { if X && no {} }; func g() { X = ON; if X && no {} }`),
+    (Language.c, `void f() { if (bool X{ON}; X && yes) {} if (X && no); }`),
+    (Language.c, `void f() { g([](bool X = ON) { if (X && no); }); }`),
+    (Language.c, `void f() { std::optional<bool> X = ON; if (X && no); }`),
+    (Language.c, `void f() { struct A { bool X = ON; void g() { if (X && no); } }; }`),
+    (Language.c, `void f() { bool X = ON; if (bool& a = X) { a = 0; } if (X && no); }`),
+    (Language.c, `void f() { bool X = ON; { using a::X; if (X && no); } }`),
+    (Language.c, `void f() { bool X = ON; if (a) goto b; b: if (X && yes); }`),
+    (Language.c, `void f() { if (a) goto b; bool X = ON; b: if (X && no); }`),
+    (Language.c, `void f() { switch (a) { case 1: bool X = ON; case 2: if (X && no); } }`),
+    (Language.c, "#define A() X = 0\nvoid f() \{ bool X = ON; A(); if (X && no); }"),
+    (Language.c, "void f() \{\n#if A\nbool X = ON; if (X && yes);\n#endif\nif (X && no); }"),
+    (Language.csharp, `class A { bool X = ON; void F() { if (X && no); } }`),
+    (Language.java, `class A { void f() { g(new B() { boolean X = ON; { if (X && no); } }); } }`),
+    (Language.java, `class A { T X; void f() { var X = ON; new A() { { if (X && no); } }; } }`),
+    (Language.rust, `fn f() { let X: bool = ON; X.then(g); if X && yes {} }`),
+    (Language.rust, `fn f() { let mut X = ON; X.clone_from(a); if X && no {} }`),
+    (Language.rust, `fn f() { let mut X = ON; match X { ref mut a => g(a) }; if X && no {} }`),
+    (Language.rust, `fn f() { #[cfg(a)] let X = ON; if X && no {} }`),
+  )
+  found = findings(language, code.replace("ON", `isEnabled("on")`))
+  expect found.size == code.count("yes") and found.all(finding => finding.contains("yes"))
+}
+
+test "a random program gets the same findings with a variable as with its test" (
+  seed: u32,
+  language: Language,
+) {
+  test = `isEnabled("off")`
+  plain = random_program(seed, language, has_only_flags: seed % 2 == 0).lines.join("\n")
+  name = file_for(language)
+  reports = [plain.replace(test, "X").replace(".X", ".{test}"), plain].map(body => {
+    code = after_variable(language, body, `!isEnabled("on", next())`)
+    report([(name, code)]).map(entry => without_columns(entry).replace(test, "X"))
+  })
+
+  expect reports[0] == reports[1]
 }

@@ -2,7 +2,7 @@
 import ./statements { Statement }
 import ./tokens { Source, Span }
 
-fn is_named_label(source: Source, at: Int) -> Bool {
+pub fn is_named_label(source: Source, at: Int) -> Bool {
   source.kind(at) == :word
     and source.reads(at + 1, ":")
     and not source.reads(at, "default")

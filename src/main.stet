@@ -20,7 +20,7 @@ data Options {
   calls: List<Call>,       // a function that tests a flag, in place of isEnabled and the like
   prefixes: List<Prefix>,  // what comes before a flag's name in code, such as flags. or FLAG_
   language: Language?,     // the language of a named file whose extension isn't known
-  follow: Bool,            // see through constants that name flags
+  follow: Bool,            // follow flags through constants and variables
 }
 
 type Sources = List<cli.File> where it.size > 0

@@ -504,3 +504,120 @@ test "a damaged file keeps constants to their own files" with scenarios {
       `
   })
 }
+
+test "a variable that holds a settled test is followed" with scenarios {
+  scenarios.run(main, autostart: false, () => {
+    write_file("r.csv", "flag,dev,prod\nnew-cart,on,on\nlegacy-tax,off,off\nexpress-pay,on,25%\n")
+    write_file(
+      "a.ts",
+      `
+        const TAX = "legacy-tax";
+        async function f(user) {
+          const fresh = await flags.isEnabled("new-cart", user.getId());
+          let untaxed = !flags.isEnabled(TAX);
+          const fast = flags.isEnabled("express-pay");
+          if (!fresh) {
+            showOld();
+          }
+          items.forEach(item => {
+            if (untaxed && fast) send(item);
+          });
+          if (fresh) {
+            return render(fresh);
+          }
+          fallBack();
+        }
+        function g(fresh) {
+          if (fresh && ok) h();
+        }
+        `,
+    )
+    write_file(
+      "b.go",
+      `
+        package main
+        func f() {
+          taxed := client.IsEnabled("legacy-tax")
+          if taxed || ok { a() }
+        }
+        `,
+    )
+
+    result = run_command("r.csv a.ts b.go --follow")
+    expect result.exit_code == 1 and result.stderr == ""
+    expect result.stdout.trim_suffix("\n") == `
+      a.ts:6: always false: !fresh
+      a.ts:7: dead code: the condition on line 6 is always false
+      a.ts:10: simplify: untaxed && fast  ==>  fast
+      a.ts:12: always true: fresh
+      a.ts:15: dead code: the branch on line 12 always jumps away before it
+      b.go:4: simplify: taxed || ok  ==>  ok
+      r.csv:2: retire: "new-cart" is on everywhere
+          tested at a.ts:3
+      r.csv:3: retire: "legacy-tax" is off everywhere
+          tested at a.ts:4
+          tested at b.go:3
+          named at a.ts:1
+      `
+  })
+}
+
+test "a variable that may change or be hidden is left alone" with scenarios {
+  scenarios.run(main, autostart: false, () => {
+    write_file("r.csv", "flag,dev,prod\nnew-cart,on,on\n")
+    write_file(
+      "a.js",
+      `
+        function f() {
+          let on = isEnabled("new-cart");
+          for (const item of items) {
+            if (on && item.ok) a();
+            on = false;
+          }
+        }
+        function g() {
+          const on = isEnabled("new-cart");
+          states.forEach(on => {
+            if (on && ok) b();
+          });
+          const maybe = flags?.isEnabled("new-cart");
+          if (maybe && ok) c();
+        }
+        `,
+    )
+    write_file(
+      "b.cpp",
+      `
+        void f() {
+          bool on = isEnabled("new-cart");
+          adjust(on);
+          if (on && ok) a();
+          bool kept = isEnabled("new-cart");
+          if (ok && kept) b();
+        }
+        `,
+    )
+    write_file(
+      "C.java",
+      `
+        class C {
+          boolean on = isEnabled("new-cart");
+          void f() { if (on && ok) a(); }
+        }
+        `,
+    )
+
+    result = run_command("r.csv a.js b.cpp C.java --follow")
+    expect result.exit_code == 1 and result.stderr == ""
+    expect result.stdout.trim_suffix("\n") == `
+      b.cpp:6: simplify: ok && kept  ==>  ok
+      r.csv:2: retire: "new-cart" is on everywhere
+          tested at a.js:2
+          tested at a.js:9
+          tested at a.js:13
+          tested at b.cpp:2
+          tested at b.cpp:5
+          tested at C.java:2
+      `
+  })
+}

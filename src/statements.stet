@@ -371,6 +371,12 @@ fn parse_statement(
   Statement { span: Span { start: span.start, end }, form: value, is_standalone, is_cut }
 }
 
+// Returns where the statement at the start of the span ends, if that's certain.
+pub fn statement_end(source: Source, span: Span) -> Int? {
+  statement = parse_statement(source, span, is_standalone: true)
+  if statement.is_cut { none } else { statement.span.end }
+}
+
 // After a JavaScript `do` without braces, `while (a) {…}` may be that loop's end and then a block.
 fn find_bare_do(source: Source, span: Span) -> Int? {
   if source.language is not :javascript { return none }
