@@ -1,5 +1,5 @@
 // Finds the words that may declare a name or assign to it. Where that's unclear, they're counted.
-import ./outline { Clause, Outline, angle_step }
+import ./outline { Clause, Outline }
 import ./patterns { ends_value, find_pattern_names }
 import ./statements { closes_header }
 import ./tokens { Source, Span }
@@ -61,10 +61,11 @@ pub fn changes_object(source: Source, outline: Outline, at: Int) -> Bool {
 fn is_annotation(source: Source, at: Int, clause: Clause) -> Bool {
   match source.language {
     :javascript if source.reads(at - 1, "type") => at > clause.span.start
-    :javascript if source.reads(at - 1, ":") and source.reads(at - 2, ")") => source.reads_any(
-      source.tokens[at - 2].partner - 1,
-      ["=", "(", ",", "async"],
-    ) and not source.has_outer(Span { start: clause.span.start, end: at }, ["?"])
+    :javascript if source.reads(at - 1, ":") and source.reads(at - 2, ")") => {
+      var before = source.tokens[at - 2].partner - 1
+      if source.reads(before, "async") { before -= 1 }
+      source.reads_any(before, ["(", ","]) or source.reads_any(before - 2, ["const", "let", "var"])
+    }
     :javascript => source.reads(at - 1, ":")
       and ((source.reads(at - 3, ",") and source.reads(clause.open, "("))
         or source.reads_any(at - 3, [
@@ -155,23 +156,6 @@ fn is_go_declaration(source: Source, at: Int, clause: Clause) -> Bool {
   keyword < at and source.reads_any(keyword, ["const", "func", "import", "type", "var"])
 }
 
-fn is_rust_type_parameter(source: Source, at: Int, clause: Clause) -> Bool {
-  if not (source.reads_any(at - 1, ["<", ","]) and source.reads_any(at + 1, [":", ",", ">"])) {
-    return false
-  }
-
-  if clause.container is none or clause.lists_enum() { return false }
-  var depth = 0
-  for open in reverse clause.span.start..at {
-    depth += angle_step(source, open)
-    if depth > 0 {
-      return source.reads(open - 1, "impl") or source.reads_any(open - 2, ["fn", "trait"])
-    }
-  }
-
-  false
-}
-
 fn is_declared(source: Source, at: Int, clause: Clause) -> Bool {
   if source.is_member_access(at + 1) { return false }
   if clause.lists_enum() and source.reads_any(at - 1, ["\{", ",", "]"]) { return true }
@@ -183,9 +167,7 @@ fn is_declared(source: Source, at: Int, clause: Clause) -> Bool {
       or (source.reads(at - 1, "*") and source.reads(at - 2, "function"))
     :rust => source.reads_any(at - 1, [
       "#", "const", "enum", "fn", "struct", "trait", "type", "union",
-    ])
-      or (source.reads_any(at - 1, ["static", "mut", "ref"]) and source.reads(at + 1, ":"))
-      or is_rust_type_parameter(source, at, clause)
+    ]) or (source.reads_any(at - 1, ["static", "mut", "ref"]) and source.reads(at + 1, ":"))
   }
 }
 
@@ -197,7 +179,6 @@ fn continues_list(source: Source, at: Int, clause: Clause) -> Bool {
     :c | :csharp | :java =>
       source.reads(clause.span.end, ";") and not source.reads_any(at + 1, [">", ">>"])
     :go => source.reads_any(go_keyword(source, clause), ["const", "var"])
-      and not source.has_outer(Span { start: clause.span.start, end: at }, ["="])
     :javascript | :rust => false
   }
 }
@@ -207,8 +188,14 @@ pub fn Names.new(source: Source) -> Names {
   in_patterns = find_pattern_names(source, outline)
   var bindings = Set<Int>(), declaring_clauses = Set<Int>()
   for at in 0..source.tokens.size {
-    if not is_bare_word(source, at) { continue }
     clause = outline.clause_at(at)
+
+    // In Go, only values come after this.
+    if source.language is :go and source.reads(at, "=") {
+      _ = declaring_clauses.swap_remove(clause.span.start)
+    }
+
+    if not is_bare_word(source, at) { continue }
     is_bound = in_patterns.has(at)
       or (declaring_clauses.has(clause.span.start) and continues_list(source, at, clause))
       or ((is_declared(source, at, clause)

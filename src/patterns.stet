@@ -178,6 +178,16 @@ fn add_names(source: Source, pattern: Span, edit names: Set<Int>) {
   }
 }
 
+// The span begins at the `<` of a Rust item.
+fn add_type_parameters(source: Source, span: Span, edit names: Set<Int>) {
+  var depth = 0
+  for at in span.start..span.end {
+    depth += angle_step(source, at)
+    if depth <= 0 { return }
+    if depth == 1 and source.reads_any(at, ["<", ","]) { names.add(at + 1) }
+  }
+}
+
 pub fn begins_import(source: Source, at: Int) -> Bool {
   match source.language {
     :javascript => (source.is_keyword(at, ["import"]) and not source.reads_any(at + 1, ["(", "."]))
@@ -195,6 +205,11 @@ pub fn find_pattern_names(source: Source, outline: Outline) -> Set<Int> {
     clause = outline.clause_at(at).span
     if pattern_beside(source, at, clause) is some(pattern) {
       add_names(source, pattern, edit names)
+    }
+
+    if source.language is :rust
+        and (source.reads(at - 1, "impl") or source.reads_any(at - 2, ["fn", "trait"])) {
+      add_type_parameters(source, Span { ..clause, start: at }, edit names)
     }
 
     if source.language is :javascript | :rust and begins_import(source, at) {

@@ -4,10 +4,10 @@ set -eu
 
 repeat() { awk -v count="$1" -v text="$2" 'BEGIN { for (i = 0; i < count; i++) printf text, i }'; }
 
-# Checks a file, and compares the exit code and the number of dead ranges.
+# Checks a file with any option, and compares the exit code and the number of dead ranges.
 expect() {
   code=0
-  timeout 60 "$PROGRAM" flags.csv "$1" > out 2> err || code=$?
+  timeout 60 "$PROGRAM" flags.csv "$1" ${4-} > out 2> err || code=$?
   dead=$(grep -c ': dead code: ' out || true)
   if [ "$code $dead" != "$2 $3" ]; then
     echo "$1: expected exit code $2 and $3 dead ranges, but got $code and $dead: $(cat err)"
@@ -51,3 +51,20 @@ repeat 100000 'if (x == %d) ' > too-deep.js
 echo 'a()' >> too-deep.js
 expect too-deep.js 2 0
 grep -q 'nested too deeply' err
+expect too-deep.js 2 0 --follow
+
+repeat 50000 'function f%d() { const x = isEnabled("off"); if (x) a() }\n' > variables.js
+expect variables.js 1 50000 --follow
+
+{ repeat 50000 'class A%d { const string X = "off"; void F() { if (IsEnabled(X)) A(); } }\n'; } > constants.cs
+expect constants.cs 1 50000 --follow
+
+# Each of these has one very long clause.
+{ printf 'f('; repeat 50000 '(a): T => %d,\n'; echo ')'; } > arrows.ts
+expect arrows.ts 1 0 --follow
+
+{ printf 'var '; repeat 50000 'a%d, '; echo 'b int'; } > names.go
+expect names.go 1 0 --follow
+
+{ printf 'fn f<'; repeat 50000 'A%d, '; echo 'B>() {}'; } > types.rs
+expect types.rs 1 0 --follow
