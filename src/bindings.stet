@@ -158,7 +158,11 @@ fn is_go_declaration(source: Source, at: Int, clause: Clause) -> Bool {
 
 fn is_declared(source: Source, at: Int, clause: Clause) -> Bool {
   if source.is_member_access(at + 1) { return false }
-  if clause.lists_enum() and source.reads_any(at - 1, ["\{", ",", "]"]) { return true }
+  if clause.lists_enum()
+      and (source.reads_any(at - 1, ["\{", ",", "]", ")"]) or source.reads(at - 2, "@")) {
+    return true
+  }
+
   match source.language {
     :c | :csharp | :java => is_typed_declaration(source, at, clause)
     :go => is_go_declaration(source, at, clause)

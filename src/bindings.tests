@@ -59,3 +59,10 @@ test "an alias or a type parameter is declared" {
   )
   expect binds(language, code)
 }
+
+test "a name may be another language's keyword" {
+  source = tokenize("func(in, of T) \{}", :go)
+  expect Names(source).bindings.has_all(Set.of([2, 4]))
+}
+
+expect binds(:java, each(`enum E { @A X }`, `enum E { B, @A(1) X }`))

@@ -166,6 +166,7 @@ pub fn reading_samples(language: Language) -> List<Text> {
       a[X] = this.X = this.#X = X
       g((a = X) => X)
       g(X).a = b
+      a ? this.#g(X) : b
       for (const a of g(X)) {}
       g(<A X={X}>{X}</A>)
       `

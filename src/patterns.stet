@@ -38,6 +38,7 @@ fn opens_javascript_parameters(source: Source, open: Int) -> Bool {
   is_call = source.kind(open - 1) == :word
     and not source.reads_any(open - 1, ["async", "function"])
     and (source.reads_any(open - 2, ["await", "case", "new"])
+      or (source.reads(open - 2, "#") and source.is_member_access(open - 3))
       or (source.kind(open - 2) == :symbol
         and not source.reads_any(open - 2, [",", ";", "*", "#", ">", ">>"])))
 
@@ -156,13 +157,16 @@ pub fn go_list_start(source: Source, operator: Int, clause: Span) -> Int {
 // Leaves out keys, types and default values, as in `{ key: name = value }: Type`.
 fn add_names(source: Source, pattern: Span, edit names: Set<Int>) {
   for item in source.split(pattern, ",") {
-    var target = up_to(source, item, [":", "=", "in"])
+    var target = up_to(source, item, [":", "="])
     if source.reads(pattern.start - 1, "\{") and source.reads(target.end, ":") {
       target = up_to(source, Span { start: target.end + 1, end: item.end }, ["="])
     }
 
     var at = target.start
-    while at < target.end and not (source.reads(at, "of") and at + 1 < target.end) {
+    while at < target.end
+        and not (source.language is :javascript
+          and source.reads_any(at, ["in", "of"])
+          and target.start < at < target.end - 1) {
       if source.kind(at) == :word {
         is_type = source.is_member_access(at + 1)
           or source.reads_any(at + 1, ["<", ">", ">>"])
