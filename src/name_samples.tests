@@ -50,6 +50,7 @@ pub fn binding_samples(language: Language) -> List<Text> {
       var (\na T\nX []T\n)
       const X = 1
       a, X := f()
+      switch {\ncase\na:\nX, b := f()\n}
       X, a.b = f()
       if X, ok := f(); ok {}
       if a {} else if X := f(); a {}

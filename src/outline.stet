@@ -35,7 +35,12 @@ fn ends_before(source: Source, start: Int, at: Int) -> Bool {
     return begins_case(source, start) or (source.language is :c | :go and last == start + 1)
   }
 
-  if source.language is :go { return source.starts_line(at) and may_end_line(source, at) }
+  if source.language is :go {
+    return source.starts_line(at)
+      and may_end_line(source, at)
+      and not source.reads_any(last, ["case", "const", "for", "if", "switch", "var"])
+  }
+
   if source.language is :javascript {
     may_end = (source.starts_line(at) and may_end_line(source, at))
       or (source.reads(last, "}") and source.kind(at) == :word)
@@ -144,6 +149,8 @@ fn container_after(source: Source, header: Span) -> Container? {
       if source.reads(last, ")")
         and not closes_header(source, last)
         and source.has_outer(header, ["new"]) => Container { kind: :closed }
+    // It may follow an `@`.
+    :java if source.reads(last - 1, "interface") => Container { kind: :closed, name_at: last }
     :java => named_container(source, header, ["class", "enum", "interface", "record"])
     :javascript if source.is_keyword(last, ["class"]) => Container { kind: :closed }
     :javascript => named_container(source, header, ["class", "enum", "module", "namespace"])

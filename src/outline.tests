@@ -26,6 +26,7 @@ test "a member knows what it's a member of" {
     (Language.csharp, `record struct A(int a) : B(a) { X }`, "closed A"),
     (Language.csharp, `partial class A<T> where T : class { X }`, "open A"),
     (Language.java, `class A { void f() { g(new B<C>() { X }); } }`, "closed"),
+    (Language.java, `@interface A { X }`, "closed A"),
     (Language.java, `enum A { B {}, C(1) { X }; }`, "closed"),
     (Language.java, `@B(C.class) record A(int a) { X }`, "closed A"),
     (Language.javascript, "class A\nextends B\n\{ X }", "closed A"),
