@@ -48,5 +48,5 @@
 - With `--follow`, code also names a steady flag if it has the name of any constant that holds it.
 - A followed or unclear constant that also matches a `--prefix` isn't a second test.
 - A variable that's declared in the header of an `if`, a `for` or a `switch` is followed to the end of that statement. In Go, C and C++, it stops at the next `case`. A C or C++ variable isn't followed if a `goto` may skip its declaration, or if a macro in its file names it.
-- In C, C++, C# and Java, a variable's type has to be inferred, a Boolean or a built-in integer, since `std::optional<bool>` is true even when it holds false.
+- In C, C++ and C#, a variable's type has to be inferred, a Boolean or a built-in integer, since `std::optional<bool>` is true even when it holds false.
 - JavaScript's `with` and `eval` stop the variables of their block, and the constants in their file, from being followed.

@@ -61,6 +61,7 @@ pub fn changes_object(source: Source, outline: Outline, at: Int) -> Bool {
 fn is_annotation(source: Source, at: Int, clause: Clause) -> Bool {
   match source.language {
     :javascript if source.reads(at - 1, "type") => at > clause.span.start
+    :javascript if source.reads_any(at - 1, ["|", "&", "typeof"]) => true
     :javascript if source.reads(at - 1, ":") and source.reads(at - 2, ")") => {
       var before = source.tokens[at - 2].partner - 1
       if source.reads(before, "async") { before -= 1 }

@@ -22,6 +22,7 @@ test "a type that's used isn't declared" {
     :javascript,
     each(
       `const a: X = X.A`,
+      `let a: null | X = null`,
       `function f(a: X, b: Map<T, X>, c: X = X.A, d: { a: X }): X {}`,
       `const f = (): X => a`,
       `class A { a: X = b }`,

@@ -38,7 +38,9 @@ fn ends_with_direct_value(source: Source, target: Span) -> Bool {
   last = target.end - 1
   source.language is :c
     and source.reads_any(last, [")", "}"])
-    and source.reads_any(source.tokens[last].partner - 2, ["*", "auto", "bool", "string_view"])
+    and source.reads_any(source.tokens[last].partner - 2, [
+      "*", "auto", "bool", "const", "string_view",
+    ])
 }
 
 pub fn initializers(source: Source, clause: Clause) -> List<Initializer> {

@@ -91,6 +91,7 @@ pub fn binding_samples(language: Language) -> List<Text> {
       g(a ? b() : X => c)
       g({ a, b: X => c })
       g({ for(X) {} })
+      g(a ? (X): T => b : c)
       g(async (a, X = 1) => a)
       g(({ a: X }: T): U => a)
       g(a ? function (X?: T): U {} : b)
@@ -134,6 +135,9 @@ pub fn reading_samples(language: Language) -> List<Text> {
       g(!X, X ? a : b);
       std::cout << X;
       (void)X;
+      g([this, X] {});
+      a = b ? X : c;
+      a &= X;
       if (a) return X;
       `
     :csharp => `
@@ -168,6 +172,7 @@ pub fn reading_samples(language: Language) -> List<Text> {
       g((a = X) => X)
       g(X).a = b
       a ? this.#g(X) : b
+      a ? (<A b={X} />) : c
       for (const a of g(X)) {}
       g(<A X={X}>{X}</A>)
       `
@@ -199,6 +204,7 @@ pub fn reference_samples(language: Language) -> List<Text> {
       g(a, X);
       g<T>((X));
       std::cin >> X;
+      g([&X] {});
       (a ? X : b) = c;
       g([&]() -> bool& { return X; });
       `

@@ -24,7 +24,7 @@ pub fn ends_value(source: Source, at: Int) -> Bool {
   }
 }
 
-fn opens_javascript_parameters(source: Source, open: Int) -> Bool {
+fn opens_javascript_parameters(source: Source, open: Int, clause: Span) -> Bool {
   next = source.after(open)
   if source.reads(next, "\{") {
     is_method_named_for =
@@ -34,7 +34,15 @@ fn opens_javascript_parameters(source: Source, open: Int) -> Bool {
       or not closes_header(source, next - 1)
   }
 
-  // A return type follows, unless it's a call, as in `a ? f(b) : c`.
+  // A colon begins a return type, except in `a ? (b) : c` and `a ? f(b) : c`.
+  if not source.reads(next, ":") { return false }
+  if source.reads(open - 1, "?") {
+    return source.reads_any(up_to(source, Span { ..clause, start: next }, ["=>", "\{", "?"]).end, [
+      "=>",
+      "\{",
+    ])
+  }
+
   is_call = source.kind(open - 1) == :word
     and not source.reads_any(open - 1, ["async", "function"])
     and (source.reads_any(open - 2, ["await", "case", "new"])
@@ -42,7 +50,7 @@ fn opens_javascript_parameters(source: Source, open: Int) -> Bool {
       or (source.kind(open - 2) == :symbol
         and not source.reads_any(open - 2, [",", ";", "*", "#", ">", ">>"])))
 
-  source.reads(next, ":") and not is_call
+  not is_call
 }
 
 // A receiver, type parameters and results count too.
@@ -57,7 +65,7 @@ fn opens_go_parameters(source: Source, open: Int) -> Bool {
   false
 }
 
-fn opens_pattern(source: Source, open: Int) -> Bool {
+fn opens_pattern(source: Source, open: Int, clause: Span) -> Bool {
   next = source.after(open)
   if source.reads(open, "[") and source.language is :c {
     return source.reads_any(open - 1, ["auto", "const", "&", "&&"])
@@ -72,7 +80,7 @@ fn opens_pattern(source: Source, open: Int) -> Bool {
     :csharp => source.reads_any(next, ["=>", "in"]) or source.reads(open - 1, "var")
     :go => opens_go_parameters(source, open)
     :java => source.reads(next, "->")
-    :javascript => source.reads(next, "=>") or opens_javascript_parameters(source, open)
+    :javascript => source.reads(next, "=>") or opens_javascript_parameters(source, open, clause)
   }
 }
 
@@ -121,7 +129,7 @@ fn rust_pattern(source: Source, at: Int, rest: Span) -> Span? {
 // Returns the pattern that this token begins or ends.
 fn pattern_beside(source: Source, at: Int, clause: Span) -> Span? {
   if source.kind(at) == :open {
-    return if opens_pattern(source, at) { source.inside(at) } else { none }
+    return if opens_pattern(source, at, clause) { source.inside(at) } else { none }
   }
 
   rest = Span { start: at + 1, end: clause.end }

@@ -5,10 +5,10 @@ import ./patterns { begins_import, ends_value }
 import ./statements { closes_header }
 import ./tokens { Source, Span }
 
-// In C, C++, C# and Java, these hold a copy of an answer, and are true just if it is.
+// In C, C++ and C#, these hold a copy of an answer, and are true just if it is.
 pub const plain_types: [Str] = [
-  "auto", "BOOL", "bool", "Boolean", "boolean", "_Bool", "char", "int", "long", "short", "unsigned",
-  "var",
+  "auto", "BOOL", "bool", "Boolean", "_Bool", "char", "gboolean", "int", "int32_t", "long", "short",
+  "uint8_t", "uint32_t", "unsigned", "var",
 ]
 
 const reading_operators: [Str] = [
@@ -27,6 +27,20 @@ fn is_copied(source: Source, value: Span) -> Bool {
         and (source.reads(target - 1, "}") or not follows_type(source, target))))
 }
 
+// A reference to `a ? b : c` is one to b or c, so what counts is where all of that goes.
+fn with_ternary(source: Source, operand: Span) -> Span {
+  (start, end) = (operand.start, operand.end)
+  if source.reads(start - 1, "?") and source.reads(end, ":") {
+    return Span { start: start - 2, end: end + 2 }
+  }
+
+  if source.reads(start - 1, ":") and source.reads(start - 3, "?") {
+    return Span { start: start - 4, end }
+  }
+
+  operand
+}
+
 // C++ and macros can take a reference with no sign of it, so this lists what certainly doesn't.
 fn is_only_read_in_c(names: Names, span: Span) -> Bool {
   source = names.source
@@ -38,7 +52,9 @@ fn is_only_read_in_c(names: Names, span: Span) -> Bool {
     or (closes_header(source, span.end) and source.reads_any(before, ["(", ";"]))
     or (source.reads(before, "return") and not source.reads_any(open - 1, ["&", "&&"]))
     or (source.reads(before, ")") and source.reads(before - 1, "void"))
-    or is_copied(source, span)
+    or source.reads_any(before, ["&=", "|=", "^=", "+="])
+    or (source.reads(open, "[") and source.reads_any(before, ["[", ","]))
+    or is_copied(source, with_ternary(source, span))
 }
 
 const reading_macros: [Str] = [

@@ -1,5 +1,5 @@
 // Finds the variables that hold a settled flag's answer, and where each can be relied on.
-import ./bindings { Names, is_bare_word }
+import ./bindings { Names, follows_type, is_bare_word }
 import ./declarations { makes_dynamic_scope }
 import ./flag_tests { FlagTest }
 import ./initializers { Initializer, initializers }
@@ -36,12 +36,13 @@ fn declares_variables(source: Source, clause: Clause, head: Span) -> Bool {
   if head.is_empty() { return false }
   if source.language is :javascript and source.reads(head.end - 1, "const") { return true }
   clause.function is not none and clause.container is none and match source.language {
-    :c | :csharp | :java => source.has_outer(head, plain_types)
+    :c | :csharp => source.has_outer(head, plain_types)
       and source.find_outer(head, at => {
         not (source.reads_any(at, plain_types)
-          or source.reads_any(at, ["const", "constexpr", "final", "static"]))
+          or source.reads_any(at, ["?", "[", "const", "constexpr", "static"]))
       }) is none
     :go => source.reads_any(head.start, [":=", "const", "var"])
+    :java => follows_type(source, head.end)
     :javascript => source.reads(head.end - 1, "let")
     :rust => source.excerpt(head) is "const" | "let" | "let mut"
   }
