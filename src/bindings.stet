@@ -52,6 +52,10 @@ pub fn changes_object(source: Source, outline: Outline, at: Int) -> Bool {
 
   object = widened(source, outline, Span { start: at, end: at + 1 })
   if not source.reads_any(object.end, [".", "?.", "["]) { return false }
+  if source.reads(object.end + 1, "]") or is_annotation(source, at, outline.clause_at(at)) {
+    return false
+  }
+
   end = if source.reads(object.end, "[") { source.after(object.end) } else { object.end + 2 }
   property = widened(source, outline, Span { ..object, end })
   is_assigned(source, property) or source.reads(property.start - 1, "delete")

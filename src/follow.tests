@@ -163,7 +163,7 @@ test "ordinary code around a constant doesn't hide it" {
     ),
     (
       Language.javascript,
-      `function f(k: K, X) { isEnabled(K.X, Object.values(K)) }`,
+      `function f(k: K[] = [], j: K.X = a, X) { isEnabled(K.X, Object.values(K)) }`,
       `enum K { X = "a" }`,
     ),
     (Language.rust, `mod a; fn a() { is_enabled(self::a::X); }`, `pub(crate) const X: T = "a";`),
