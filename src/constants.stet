@@ -1,5 +1,5 @@
 // Decides which flag a test's argument names, if it's a constant.
-import ./declarations { Declarations }
+import ./declarations { Declaration, Declarations }
 import ./flag_tests { Naming }
 import ./language { Language }
 import ./tokens { Source, Span }
@@ -11,6 +11,18 @@ type Spelling { language: Language, owner: Text?, name: Text }
 type Matches { strings: Set<Text> = Set(), has_non_constant: Bool = false }
 
 fn Matches.naming(self) -> Naming? {
+  claim (result is none) == (@has_non_constant or @strings.is_empty())
+  claim if result is some(:one(flag)) {
+    every string: Text { @strings.has(string) == (string == flag) }
+  }
+
+  claim if result is some(:unclear(flags)) {
+    flags.size == @strings.size
+      and flags.size > 1
+      and flags.is_sorted()
+      and every string: Text { flags.has(string) == @strings.has(string) }
+  }
+
   if @has_non_constant or @strings.is_empty() { return none }
   strings = @strings.keys().sorted()
   if strings.size == 1 { :one(strings[0]) } else { :unclear(strings) }
@@ -24,12 +36,37 @@ pub type Catalog {
 
 pub fn Catalog.new() -> Catalog { Catalog {} }
 
-fn Catalog.add_match(edit self, take spelling: Spelling, value: Text?) {
+// Says whether the spelling matches a constant with this value, or for none, another declaration.
+spec fn Catalog.lists(self, spelling: Spelling, value: Text?) -> Bool {
+  @matches.get(spelling) is some(matches)
+    and if value is some(string) { matches.strings.has(string) } else { matches.has_non_constant }
+}
+
+spec fn is_match(spelling: Spelling, language: Language, member: Declaration) -> Bool {
+  spelling.language == language
+    and spelling.name == member.name
+    and if spelling.owner is none { member.is_bare } else { spelling.owner == member.owner }
+}
+
+fn Catalog.add_match(edit self, spelling: Spelling, value: Text?) {
+  claim every other: Spelling, meaning: Text? {
+    @lists(other, meaning)
+      == ((old self).lists(other, meaning) or (other == spelling and meaning == value))
+  }
+
   edit matches = @matches.get_or_insert(spelling, Matches {})
   if value is some(string) { matches.strings.add(string) } else { matches.has_non_constant = true }
 }
 
 pub fn Catalog.add(edit self, language: Language, declarations: Declarations) {
+  // It gains this file's matches and loses none, so the order of the files can't matter.
+  claim every spelling: Spelling, value: Text? {
+    @lists(spelling, value)
+      == ((old self).lists(spelling, value) or any member in declarations.members {
+        is_match(spelling, language, member) and member.value == value
+      })
+  }
+
   for member in declarations.members {
     spelling = Spelling { language, owner: member.owner, name: member.name }
     if member.is_bare {
@@ -64,13 +101,31 @@ fn Constants.hides_owner(self, first: Str, spelling: Spelling) -> Bool {
 }
 
 // The argument is a word, or several with a `.` or a `::` between them.
-pub fn Constants.follow(self, source: Source, argument: Span) -> Naming? {
-  first = source.name(argument.start)
-  spelling = Spelling {
+fn spelling_of(source: Source, argument: Span) -> Spelling {
+  Spelling {
     language: source.language,
     owner: if argument.end - argument.start > 1 { source.name(argument.end - 3) } else { none },
     name: source.name(argument.end - 1),
   }
+}
+
+pub fn Constants.follow(self, source: Source, argument: Span) -> Naming? {
+  claim if @file.locals.has(source.name(argument.start)) { result is none }
+
+  // A name is never taken for a flag while a declaration that counts says otherwise.
+  claim if result is some(:one(flag)) {
+    written = spelling_of(source, argument)
+    if written.owner is none and @own.matches.has(written) {
+      every value: Text? { @own.lists(written, value) == (value == flag) }
+    } else {
+      (@own.lists(written, flag) or @shared.lists(written, flag)) and every value: Text? {
+        if @shared.lists(written, value) { value == flag }
+      }
+    }
+  }
+
+  first = source.name(argument.start)
+  spelling = spelling_of(source, argument)
 
   if @file.has_dynamic_scope or @file.locals.has(first) or @hides_owner(first, spelling) {
     return none

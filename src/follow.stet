@@ -19,6 +19,13 @@ pub fn find_tests(
   catalog: Catalog,
   register: Register,
 ) -> (List<FlagTest>, Followed) {
+  claim if not syntax.follows_names {
+    succeeds
+      and result.0 == find_flag_tests(source, syntax)
+      and result.1.aliases.is_empty()
+      and result.1.reads.is_empty()
+  }
+
   if not syntax.follows_names { return (find_flag_tests(source, syntax), Followed {}) }
   names = Names(source)
   constants = Constants(source.language, Declarations.of(names, file_name), catalog)

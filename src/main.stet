@@ -146,13 +146,23 @@ fn list_sources(options: Options, edit problems: Problems) -> List<SourceFile> {
 }
 
 fn read_ahead(edit files: [SourceFile]) {
-  for edit file in files {
+  claim every io.read(_, _) failed _ { files.any(file => file.contents is :unreadable(_)) }
+
+  for index in 0..files.size {
+    invariant every io.read(_, _) failed _ {
+      any done in 0..index { files[done].contents is :unreadable(_) }
+    }
+
+    edit file = files[index]
     file.contents = Contents.kept(io.read(file.path)) catch e { :unreadable(e) }
   }
 }
 
 // Returns none if a file can't be checked, which is reported when its turn comes.
 fn survey(files: [SourceFile], checker: Checker) -> Catalog? {
+  claim if Checker.survey failed _ { result is none }
+  claim result is none or every file in files { file.contents is :kept(_) }
+
   var catalog = Catalog()
   for file in files {
     :kept(bytes) = file.contents else return none
@@ -160,6 +170,14 @@ fn survey(files: [SourceFile], checker: Checker) -> Catalog? {
   }
 
   catalog
+}
+
+fn share_constants(edit files: [SourceFile], edit checker: Checker, is_complete: Bool) {
+  claim every io.read(_, _) failed _ { files.any(file => file.contents is :unreadable(_)) }
+  claim before Checker.share(_, _) { is_complete and survey returned some(_) }
+
+  read_ahead(edit files)
+  if is_complete and survey(files, checker) is some(catalog) { checker.share(catalog) }
 }
 
 // Source code may hold characters that a terminal would act on. An entry's later lines are
@@ -190,6 +208,7 @@ fn check_file(file: SourceFile, edit checker: Checker, edit problems: Problems) 
   // Either the file's entries are printed, or it's reported as a problem.
   claim (any Checker.check returned entries { print_entries(entries) called })
     or Problems.report called
+  claim if file.contents is :unreadable(_) { Problems.report called }
 
   entries = checker.check(file.name, file.bytes(), file.language) catch e {
     return problems.report(match e {
@@ -219,6 +238,9 @@ fn main() -> u8 {
   claim after io.read(_, _) failed _ { Problems.report called }
   claim after Checker.check failed _ { Problems.report called }
   claim if Problems.report called { result == 2 }
+
+  // Constants are only shared once every source has been found and surveyed.
+  claim before Checker.share(_, _) { Problems.report never called and survey returned some(_) }
 
   // No listed file is passed over, and nor are the retirements.
   claim if result != 2 {
@@ -255,8 +277,7 @@ fn main() -> u8 {
   var checker = Checker(flags, syntax)
   var sources = list_sources(options, edit problems)
   if options.follow {
-    read_ahead(edit sources)
-    if problems.count == 0 and survey(sources, checker) is some(catalog) { checker.share(catalog) }
+    share_constants(edit sources, edit checker, is_complete: problems.count == 0)
   }
 
   for index, file in sources {
@@ -264,6 +285,8 @@ fn main() -> u8 {
     invariant problems.count == Problems.report.calls.size
     invariant checker.finding_count > 0
       or every print_entries(entries) returned _ { entries.is_empty() }
+    invariant (after io.read(_, _) failed _ { Problems.report called })
+      or any later in index..sources.size { sources[later].contents is :unreadable(_) }
 
     check_file(file, edit checker, edit problems)
   }

@@ -15,7 +15,24 @@ import ./tokens { Source, Span }
 // Nothing in `block` may change it, and it has its value throughout `reach`.
 type Variable { name_at: Int, value: Bool, block: Span, reach: Span }
 
-fn settled_answer(source: Source, answers: Map<Span, Bool>, whole: Span) -> Bool? {
+fn settled_answers(source: Source, register: Register, tests: [FlagTest]) -> Map<Span, Bool> {
+  claim every span, answer in result {
+    any test in tests {
+      test.span == span and test.flag is :one(name) and register.settled_value(name) == answer
+    }
+  }
+
+  var answers = Map<Span, Bool>()
+  for test in tests {
+    if test.settled_value(register) is some(value) and not test.is_optional(source) {
+      answers[test.span] = value
+    }
+  }
+
+  answers
+}
+
+fn evaluate(source: Source, answers: Map<Span, Bool>, whole: Span) -> Bool? {
   var value = whole, is_negated = false
   while not value.is_empty() {
     if answers.get(value) is some(answer) { return answer != is_negated }
@@ -90,7 +107,7 @@ fn read_variable(
 ) -> Variable? {
   source = names.source
   name_at = initializer.name_at
-  value = try settled_answer(source, answers, initializer.value)
+  value = try evaluate(source, answers, initializer.value)
   if not (names.bindings.has(name_at) and declares_variables(source, clause, initializer.head)) {
     return none
   }
@@ -109,6 +126,12 @@ fn read_variable(
 
 // The places have to be in order.
 fn within(places: [Int], span: Span) -> [Int] {
+  claim if places.is_sorted() {
+    every at in places {
+      if span.start <= at < span.end { result.has(at) }
+    }
+  }
+
   rest = places[places.partition_point(at => at < span.start)..]
   rest[..rest.partition_point(at => at < span.end)]
 }
@@ -119,12 +142,12 @@ type Mentions {
   changes: List<Int> = [],  // those that may declare or change it
   receivers: List<Int> = [],
   is_field: Bool = false,
-  is_in_macro: Bool = false,
 }
 
 // Where a file has each thing that can make a variable unreliable.
 type Hazards {
   mentions: Map<Text, Mentions>,
+  macro_words: Set<Text> = Set(),
   dynamic_scopes: List<Int> = [],
   class_members: List<Int> = [],
   refs: List<Int> = [],
@@ -132,12 +155,28 @@ type Hazards {
   labels: List<Int> = [],
 }
 
+spec fn may_change(names: Names, at: Int, name: Text) -> Bool {
+  names.source.kind(at) == :word and names.source.name(at) == name and names.bindings.has(at)
+}
+
+// Says whether the changes before `end` are all listed, in order.
+spec fn Hazards.cover(self, names: Names, end: Int) -> Bool {
+  every name, mentions in @mentions {
+    mentions.changes.is_sorted()
+      and (every at in mentions.changes { at < end })
+      and every at in 0..end {
+        if may_change(names, at, name) { mentions.changes.has(at) }
+      }
+  }
+}
+
 fn Hazards.note(edit self, names: Names, at: Int) {
+  proved require @cover(names, at)
+  claim @cover(names, at + 1)
+
   source = names.source
   if source.language is :c and macro_at(source, at) is some(macro) {
-    for word in macro.body_words + [macro.name] {
-      if edit @mentions.get(word) is some(mentions) { mentions.is_in_macro = true }
-    }
+    @macro_words.extend(macro.body_words + [macro.name])
   }
 
   is_member = names.outline.clause_at(at).container is not none
@@ -161,11 +200,18 @@ fn Hazards.note(edit self, names: Names, at: Int) {
 }
 
 fn Hazards.threaten(self, names: Names, variable: Variable) -> Bool {
+  proved require @cover(names, names.source.tokens.size)
+
+  // No variable is relied on if its block declares its name again or assigns to it.
+  claim result or every at in variable.block.start..variable.block.end {
+    at == variable.name_at or not may_change(names, at, names.source.name(variable.name_at))
+  }
+
   source = names.source
   block = variable.block
   mentions = @mentions[source.name(variable.name_at)]
   within(mentions.changes, block).any(at => at != variable.name_at) or match source.language {
-    :c => mentions.is_in_macro
+    :c => @macro_words.has(source.name(variable.name_at))
       or (not within(@labels, variable.reach).is_empty()
         and names.outline.clause_at(variable.name_at).function is some(function)
         and within(@gotos, function).size > within(@gotos, variable.reach).size)
@@ -184,13 +230,8 @@ fn Hazards.threaten(self, names: Names, variable: Variable) -> Bool {
 // Returns the value of each token that reads such a variable.
 pub fn find_settled_reads(names: Names, register: Register, tests: [FlagTest]) -> Map<Int, Bool> {
   source = names.source
-  var answers = Map<Span, Bool>(), reads = Map<Int, Bool>()
-  for test in tests {
-    if test.settled_value(register) is some(value) and not test.is_optional(source) {
-      answers[test.span] = value
-    }
-  }
-
+  answers = settled_answers(source, register, tests)
+  var reads = Map<Int, Bool>()
   if answers.is_empty() { return reads }
   variables = names.outline.clauses.flat_map(clause => {
     initializers(source, clause)
@@ -201,7 +242,12 @@ pub fn find_settled_reads(names: Names, register: Register, tests: [FlagTest]) -
     mentions: Map.of(variables, variable => (source.name(variable.name_at), Mentions {})),
   }
 
-  for at in 0..source.tokens.size { hazards.note(names, at) }
+  for at in 0..source.tokens.size {
+    invariant hazards.cover(names, at)
+
+    hazards.note(names, at)
+  }
+
   for variable in variables {
     if hazards.threaten(names, variable) { continue }
     is_always_declared = source.are_compiled_together(variable.name_at, variable.block.end - 1)
