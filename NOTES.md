@@ -44,9 +44,10 @@
 - A qualified constant isn't followed if the test's file declares its first word or its owner as a variable or an alias, or as a class or an object that lacks it.
 - A property isn't a constant if a spread or a computed key comes after it, or if its file or the test's changes the object. An `#undef` counts as a declaration that isn't a constant.
 - A member of a C or C++ `enum` without `class` does match a bare name, which is then left alone.
-- A declaration in a block outside functions, such as an `if`'s, counts as a local variable.
+- A declaration in a block outside functions, such as an `if`'s or a Rust trait's, is no constant, and hides its name as a local variable does.
 - With `--follow`, code also names a steady flag if it has the name of any constant that holds it.
 - A followed or unclear constant that also matches a `--prefix` isn't a second test.
 - A variable that's declared in the header of an `if`, a `for` or a `switch` is followed to the end of that statement. In Go, C and C++, it stops at the next `case`. A C or C++ variable isn't followed if a `goto` may skip its declaration, or if a macro in its file names it.
 - In C, C++ and C#, a variable's type has to be inferred, a Boolean or a built-in integer, since `std::optional<bool>` is true even when it holds false.
+- A method call on a variable may change it if it's Rust's `let mut`, or in C# unless it's `ToString`.
 - JavaScript's `with` and `eval` stop the variables of their block, and the constants in their file, from being followed.

@@ -1,12 +1,17 @@
 #!/bin/sh
-# Checks that the built program, $PROGRAM, prints what README.md shows for example/.
+# Checks that the built program, $PROGRAM, prints what README.md shows for the examples.
 set -eu
 
 project=$(dirname "$0")/..
-cp -R "$project/example" .
-sed -n 's/^    //; /^example\//p; /^    [a-z]/p' "$project/README.md" > expected
+cp -R "$project/example" "$project/example-follow" .
+sed -n 's/^    //; /^example[a-z-]*\//p; /^    [a-z]/p' "$project/README.md" > expected
 
-code=0
-"$PROGRAM" example/flags.csv example > out || code=$?
-[ "$code" = 1 ]
+run() {
+  code=0
+  "$PROGRAM" "$@" >> out || code=$?
+  [ "$code" = 1 ]
+}
+
+run example/flags.csv example
+run example-follow/flags.csv example-follow --follow
 diff expected out

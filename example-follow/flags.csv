@@ -1,0 +1,3 @@
+flag,staging,production
+new-checkout,on,on
+gift-wrap,on,25%

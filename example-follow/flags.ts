@@ -1,0 +1,4 @@
+export enum Flags {
+  CHECKOUT = "new-checkout",
+  WRAP = "gift-warp",
+}
