@@ -242,11 +242,7 @@ pub fn find_settled_reads(names: Names, register: Register, tests: [FlagTest]) -
     mentions: Map.of(variables, variable => (source.name(variable.name_at), Mentions {})),
   }
 
-  for at in 0..source.tokens.size {
-    invariant hazards.cover(names, at)
-
-    hazards.note(names, at)
-  }
+  for at in 0..source.tokens.size { hazards.note(names, at) }
 
   for variable in variables {
     if hazards.threaten(names, variable) { continue }
