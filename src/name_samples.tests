@@ -136,6 +136,8 @@ pub fn reading_samples(language: Language) -> List<Text> {
       std::cout << X;
       (void)X;
       g([this, X] {});
+      if (g() != false ? X : !X) {}
+      a = !(b ? (c ? d : X) : e);
       a = b ? X : c;
       a &= X;
       if (a) return X;
@@ -205,6 +207,7 @@ pub fn reference_samples(language: Language) -> List<Text> {
       g<T>((X));
       std::cin >> X;
       g([&X] {});
+      g(a && b ? c() : (d ? X : e));
       (a ? X : b) = c;
       g([&]() -> bool& { return X; });
       `

@@ -3,7 +3,7 @@
 import ./bindings { Names, follows_type, widened }
 import ./patterns { begins_import, ends_value }
 import ./statements { closes_header }
-import ./tokens { Source, Span }
+import ./tokens { Kind, Source, Span }
 
 // In C, C++ and C#, these hold a copy of an answer, and are true just if it is.
 pub const plain_types: [Str] = [
@@ -28,17 +28,30 @@ fn is_copied(source: Source, value: Span) -> Bool {
 }
 
 // A reference to `a ? b : c` is one to b or c, so what counts is where all of that goes.
-fn with_ternary(source: Source, operand: Span) -> Span {
-  (start, end) = (operand.start, operand.end)
-  if source.reads(start - 1, "?") and source.reads(end, ":") {
-    return Span { start: start - 2, end: end + 2 }
+fn with_ternaries(names: Names, operand: Span) -> Span {
+  source = names.source
+  var span = operand
+  while source.reads_any(span.start - 1, ["?", ":"])
+      and (source.reads(span.end, ":") or ends_expression(source, span.end, :close)) {
+    var whole = span
+    while not ends_expression(source, whole.start - 1, :open) {
+      whole.start = source.tokens[whole.start - 1].partner
+    }
+
+    while not ends_expression(source, whole.end, :close) { whole.end = source.after(whole.end) }
+    if not source.has_outer(whole, ["?"]) { break }
+    span = widened(source, names.outline, whole)
   }
 
-  if source.reads(start - 1, ":") and source.reads(start - 3, "?") {
-    return Span { start: start - 4, end }
-  }
+  span
+}
 
-  operand
+// `bracket` is the kind that can end it on that side.
+fn ends_expression(source: Source, at: Int, bracket: Kind) -> Bool {
+  source.kind(at) is none
+    or source.kind(at) == bracket
+    or source.is_assignment(at)
+    or source.reads_any(at, [",", ";", "return"])
 }
 
 // C++ and macros can take a reference with no sign of it, so this lists what certainly doesn't.
@@ -54,7 +67,7 @@ fn is_only_read_in_c(names: Names, span: Span) -> Bool {
     or (source.reads(before, ")") and source.reads(before - 1, "void"))
     or source.reads_any(before, ["&=", "|=", "^=", "+="])
     or (source.reads(open, "[") and source.reads_any(before, ["[", ","]))
-    or is_copied(source, with_ternary(source, span))
+    or is_copied(source, span)
 }
 
 const reading_macros: [Str] = [
@@ -80,7 +93,7 @@ pub fn may_be_referenced(names: Names, at: Int) -> Bool {
   })
 
   match source.language {
-    :c => not is_only_read_in_c(names, span)
+    :c => not is_only_read_in_c(names, with_ternaries(names, span))
 
     // An extension method can take its receiver by `ref`.
     :csharp => source.reads_any(span.start - 1, ["&", "in", "out", "ref"])
