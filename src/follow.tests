@@ -341,7 +341,19 @@ test "a random program gets the same findings with a variable as with its test" 
   test = `isEnabled("off")`
   plain = random_program(seed, language, has_only_flags: seed % 2 == 0).lines.join("\n")
   name = file_for(language)
-  reports = [plain.replace(test, "X").replace(".X", ".{test}"), plain].map(body => {
+  everywhere = plain.replace(test, "X").replace(".X", ".{test}")
+  expect findings(language, after_variable(language, "if (X) \{}\n{everywhere}", test))[0]
+    .starts_with("always false")
+
+  // A comparison or a ternary is one operand, which has an effect if it has a call, but not if it
+  // has a variable.
+  var comparable = plain.lines().map(line => Text(line))
+  for index, line in everywhere.lines() {
+    rest = line.replace("n == 1", "").replace("X != true", "").replace("X != false", "")
+    if not (rest.has('=') or rest.has('?') or line.contains("!X !=")) { comparable[index] = line }
+  }
+
+  reports = [comparable.join("\n"), plain].map(body => {
     code = after_variable(language, body, `!isEnabled("on", next())`)
     report([(name, code)]).map(entry => without_columns(entry).replace(test, "X"))
   })
