@@ -61,10 +61,16 @@ type Object { brace: Int, is_frozen: Bool }
 // Reads a JavaScript value that begins as `{…}` or `f({…})` does.
 fn object_in(source: Source, value: Span) -> Object? {
   if source.language is not :javascript { return none }
-  open = if source.kind(value.start) == :word {
+  name_end = if source.kind(value.start) == :word {
     last_word(source, value.start) + 1
   } else {
     value.start
+  }
+
+  open = if source.reads(name_end, "<") {
+    try source.find_outer(value, at => source.reads(at, "("))
+  } else {
+    name_end
   }
 
   brace = if source.reads(open, "(") { open + 1 } else { open }
@@ -74,7 +80,7 @@ fn object_in(source: Source, value: Span) -> Object? {
   if is_frozen { end += 2 }
   if open < brace {
     is_frozen =
-      source.reads(end, ")") and source.excerpt(Span { ..value, end: open }) == "Object.freeze"
+      source.reads(end, ")") and source.excerpt(Span { ..value, end: name_end }) == "Object.freeze"
     end += 1
   }
 

@@ -29,6 +29,7 @@ test "constants are told from other declarations" {
     ("a.js", `const K = Object.freeze({ a: "a", ...b, c: "c" })`, "K.c=c K.a K"),
     ("a.js", `const K = { a: "a" }; let L = Object.freeze({ a: "a" })`, "K.a K L.a L"),
     ("a.ts", `const K = { a: "a" } as const; g(() => { (K as any).a = b })`, "K.a K"),
+    ("a.ts", `const K = Object.freeze<T>({ a: "a" })`, "K.a=a K"),
     ("a.ts", `class K { static readonly A = "a" }`, "K [K.]A"),
     (
       "a.js",
