@@ -1,8 +1,7 @@
 # Notes
 
 ## Open questions about the spec
-- Is `const { OLD } = require("./flags")` an import? It's taken for a declaration, so a bare `OLD` is left alone there, and in each file that has no `OLD` of its own.
-- Do a Java interface's fields count as `static final` without those words, and do the properties of an object inside an `as const` one count? Neither is taken for a constant.
+- Should `--keep` silence a name that matches but isn't in the register? The ticket gives a matching flag no entry of its own, but rule 5 reports every unknown flag, and the ticket doesn't name that rule. So it's still an unknown flag, in the report and in conditions. Otherwise `--keep 'kill-*'` would hide a misspelt kill switch, which does nothing on the day it's needed.
 
 ## Rules that must always hold
 1. A flag is settled only when it's fully on everywhere or fully off everywhere, and only a settled flag is offered for retirement.
@@ -16,10 +15,14 @@
 9. A name is never followed where its own file may change it or give it another meaning.
 10. A followed constant gets the same findings as its string would, whatever the order of the files.
 11. Without `--follow`, no constant or variable is followed.
+12. A flag in the register is permanent if its name matches a `--keep` pattern. A permanent flag is never offered for retirement, and never taken to be on or off because of its states.
+13. Without `--keep`, no flag is permanent, and every answer is as it was before that option.
 
 ## Other rules
 - A flag in rollout is never offered for retirement, even if no code names it.
 - A flag in rollout may change its answer after any statement or call, whether or not its test names a user. So a repeated test of one is only reported if nothing runs in between.
+- A permanent flag is neither settled nor steady. Conditions treat it just as they treat a flag in rollout.
+- A `--keep` pattern is taken as it's written. Its spaces and commas are part of it, since a flag's name may have them.
 - Conditions are reported even if they test no flag, as `if (false)` or a repeat of an enclosing condition is.
 - A suggestion never reorders operands, and judges each only by those before it, so it isn't always the shortest.
 - No replacement is printed for a condition with a literal that can't be shown exactly, such as one with a raw tab, a line break or bytes that aren't UTF-8. It's reported as "simplify by hand".
