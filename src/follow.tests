@@ -129,6 +129,24 @@ test "another file's constant isn't followed where this one may mean something e
   expect not reaches(:rust, `enum E { X } use E::*; fn f() { is_enabled(X) }`, `const X: T = "a";`)
 }
 
+test "a name that's taken from require is a declaration, and not an import" {
+  constant = `export const X = "a"`
+  required = `const { X } = require("k");`
+  expect reaches(:javascript, `import { X } from "k"; isEnabled(X)`, constant)
+  expect not reaches(:javascript, "{required} isEnabled(X)", constant)
+  expect report([("a.js", "isEnabled(X)"), ("b.js", required), ("k.js", constant)]) == []
+}
+
+test "an interface's plain fields and a nested object's properties aren't constants" {
+  java = `class B { T t = isEnabled(K.X); }`
+  expect reaches(:java, java, `interface K { static final T X = "a"; }`)
+  expect not reaches(:java, java, `interface K { T X = "a"; }`)
+
+  object = `const K = { X: "a", L: { X: "a" } } as const`
+  expect reaches(:javascript, "isEnabled(K.X)", object)
+  expect not reaches(:javascript, "isEnabled(K.L.X)", object)
+}
+
 test "ordinary code around a constant doesn't hide it" {
   (language, code, other) = each(
     (
