@@ -10,17 +10,18 @@ import ./constants { Catalog }
 import ./flag_tests { Syntax, default_calls, ends_in_name }
 import ./language { Language, language_of }
 import ./lexer { InvalidSource }
-import ./register { InvalidRegister, Register }
+import ./register { InvalidRegister, NamePattern, Register }
 
 // Finds dead branches, unknown flags and flags that are ready for retirement. Exits with 0 if there
 // are none, 1 if there are some, and 2 if something couldn't be checked.
 data Options {
-  register: cli.File,      // a CSV file with a header such as flag,staging,production
-  sources: Sources,        // source files, or folders to search for them
-  calls: List<Call>,       // a function that tests a flag, in place of isEnabled and the like
-  prefixes: List<Prefix>,  // what comes before a flag's name in code, such as flags. or FLAG_
-  language: Language?,     // the language of a named file whose extension isn't known
-  follow: Bool,            // follow flags through constants and variables
+  register: cli.File,       // a CSV file with a header such as flag,staging,production
+  sources: Sources,         // source files, or folders to search for them
+  calls: List<Call>,        // a function that tests a flag, in place of isEnabled and the like
+  prefixes: List<Prefix>,   // what comes before a flag's name in code, such as flags. or FLAG_
+  language: Language?,      // the language of a named file whose extension isn't known
+  follow: Bool,             // follow flags through constants and variables
+  keep: List<NamePattern>,  // a permanent flag to leave alone, or a name's start and *, as ops-*
 }
 
 type Sources = List<cli.File> where it.size > 0
@@ -38,7 +39,8 @@ Options is cli.Cli {
   sources as "SOURCE",
   calls as "--call NAME",
   prefixes as "--prefix TEXT",
-  language as "--language"
+  language as "--language",
+  keep as "--keep PATTERN"
 }
 
 // Reports what couldn't be checked, and remembers that there was something.
@@ -263,7 +265,8 @@ fn main() -> u8 {
 
   options = cli.read<Options>("staleflags") catch e { return cli.report(e) }
   var problems = Problems {}
-  flags = read_register(options.register, edit problems) else return 2
+  var flags = read_register(options.register, edit problems) else return 2
+  flags.keep(options.keep)
   syntax = Syntax {
     calls: if options.calls.is_empty() {
       default_calls

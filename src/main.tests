@@ -621,3 +621,208 @@ test "a variable that may change or be hidden is left alone" with scenarios {
       `
   })
 }
+
+test "a kill switch gets no entry, and the run passes" with scenarios {
+  scenarios.run(main, autostart: false, () => {
+    write_file("r.csv", "flag,dev,prod\nkill-payments,off,off\nexpress-pay,on,25%\n")
+    write_file(
+      "a.js",
+      `
+        function pay() {
+        if (isEnabled("kill-payments")) {
+          return refuse();
+        }
+        charge();
+        }
+        `,
+    )
+
+    expect run_command("r.csv a.js --keep kill-payments") == CommandResult {}
+  })
+}
+
+test "the rest of a condition with a permanent flag is still simplified" with scenarios {
+  scenarios.run(main, autostart: false, () => {
+    write_file(
+      "r.csv",
+      `
+        flag,dev,prod
+        kill-payments,off,off
+        new-cart,on,on
+        legacy-tax,off,0%
+        `,
+    )
+    write_file(
+      "a.js",
+      `
+        if (isEnabled("new-cart") && !isEnabled("kill-payments")) pay();
+        if (isEnabled("kill-payments") && isEnabled("legacy-tax")) {
+          refundTax();
+        }
+        `,
+    )
+
+    result = run_command("r.csv a.js --keep kill-payments")
+    expect result.exit_code == 1 and result.stderr == ""
+    expect result.stdout.trim_suffix("\n") == `
+      a.js:1: simplify: isEnabled("new-cart") && !isEnabled("kill-payments")  ==>  !isEnabled("kill-payments")
+      a.js:2: always false: isEnabled("kill-payments") && isEnabled("legacy-tax")
+      a.js:3: dead code: the condition on line 2 is always false
+      r.csv:3: retire: "new-cart" is on everywhere
+          tested at a.js:1
+      r.csv:4: retire: "legacy-tax" is off everywhere
+          tested at a.js:2
+      `
+  })
+}
+
+test "a pattern matches a whole name or its start, by case" with scenarios {
+  scenarios.run(main, autostart: false, () => {
+    write_file(
+      "r.csv",
+      `
+        flag,dev,prod
+        ops-cache,on,on
+        Ops-mail,on,on
+        devops-log,off,off
+        kill,off,off
+        kill-search,off,off
+        audit,on,100%
+        `,
+    )
+    write_file(
+      "a.go",
+      `
+        package main
+        func f() {
+          if IsEnabled("ops-cache") && IsEnabled("audit") { a() }
+          if IsEnabled("kill") || IsEnabled("kill-search") { b() }
+        }
+        `,
+    )
+
+    result = run_command("r.csv a.go --keep 'ops-*' --keep kill --keep 'audit*' --keep 'spare-*'")
+    expect result.exit_code == 1 and result.stderr == ""
+    expect result.stdout.trim_suffix("\n") == `
+      a.go:4: simplify: IsEnabled("kill") || IsEnabled("kill-search")  ==>  IsEnabled("kill")
+      r.csv:3: retire: "Ops-mail" is on everywhere
+          not used in the files that were checked
+      r.csv:4: retire: "devops-log" is off everywhere
+          not used in the files that were checked
+      r.csv:6: retire: "kill-search" is off everywhere
+          tested at a.go:4
+      `
+  })
+}
+
+test "a permanent flag may be switched between two tests of it" with scenarios {
+  scenarios.run(main, autostart: false, () => {
+    write_file("r.csv", "flag,dev,prod\nread-only,on,off\nkill-payments,off,off\n")
+    write_file(
+      "A.java",
+      `
+        class A { void f() {
+          if (!isEnabled("read-only")) {
+            prepare();
+            if (isEnabled("read-only")) abort();
+          }
+          if (isEnabled("kill-payments") || isEnabled("kill-payments")) stop();
+        } }
+        `,
+    )
+
+    result = run_command("r.csv A.java --keep '*'")
+    expect result.exit_code == 1 and result.stderr == ""
+    expect result.stdout.trim_suffix("\n") == `
+      A.java:6: simplify: isEnabled("kill-payments") || isEnabled("kill-payments")  ==>  isEnabled("kill-payments")
+      `
+  })
+}
+
+test "a pattern is matched with a flag's name, and not a constant's" with scenarios {
+  scenarios.run(main, autostart: false, () => {
+    write_file("r.csv", "flag,dev,prod\nops-cache,on,on\nnew-cart,on,on\n")
+    write_file(
+      "a.ts",
+      `
+        import { CACHE, CART } from "./keys";
+        function f() {
+          const cached = isEnabled(CACHE);
+          const fresh = isEnabled(CART);
+          if (cached && fresh) a();
+          if (!isEnabled(CACHE)) b();
+        }
+        `,
+    )
+    write_file(
+      "keys.ts",
+      `
+        export const CACHE = "ops-cache";
+        export const CART = "new-cart";
+        `,
+    )
+
+    result = run_command("r.csv a.ts keys.ts --follow --keep 'ops-*' --keep CART")
+    expect result.exit_code == 1 and result.stderr == ""
+    expect result.stdout.trim_suffix("\n") == `
+      a.ts:5: simplify: cached && fresh  ==>  cached
+      r.csv:3: retire: "new-cart" is on everywhere
+          tested at a.ts:4
+          named at keys.ts:2
+      `
+  })
+}
+
+test "a permanent flag is left alone under --prefix and --call" with scenarios {
+  scenarios.run(main, autostart: false, () => {
+    write_file("r.csv", "flag,dev,prod\nSAFE_MODE,off,off\nOLD_IO,off,off\n")
+    write_file(
+      "a.c",
+      `
+        void f(void) {
+          if (FLAG_SAFE_MODE || FLAG_OLD_IO) slow();
+          if (flag_on("SAFE_MODE")) warn();
+        }
+        `,
+    )
+
+    result = run_command("r.csv a.c --prefix FLAG_ --call flag_on --keep SAFE_MODE")
+    expect result.exit_code == 1 and result.stderr == ""
+    expect result.stdout.trim_suffix("\n") == `
+      a.c:2: simplify: FLAG_SAFE_MODE || FLAG_OLD_IO  ==>  FLAG_SAFE_MODE
+      r.csv:3: retire: "OLD_IO" is off everywhere
+          tested at a.c:2
+      `
+  })
+}
+
+test "a pattern that's blank or has an early star is refused" with scenarios {
+  with_tool(() => {
+    for value in ["", " ", "\t", "\u{3000}"] { expect_refusal("--keep", value, "can't be blank") }
+    for value in ["*-payments", "a*b", "**", "*a*", "ops-* "] {
+      expect_refusal("--keep", value, "can only have a * at its end")
+    }
+  })
+}
+
+test "a permanent flag's row in the register is still checked" with scenarios {
+  with_tool(() => {
+    write_file("r.csv", "flag,dev,prod\nkill-payments,off,armed\n")
+    write_file("a.js", `if (isEnabled("kill-payments")) stop();`)
+    expect run_command("r.csv a.js --keep kill-payments") == refusal(
+      `r.csv:2: the state for prod is "armed", but has to be on, off, partial or a percentage`
+    )
+  })
+}
+
+// The comparison isn't decided, since a flag that isn't in the register may be undefined.
+test "a pattern hides no unknown or unclear flag" with scenarios {
+  with_tool(() => {
+    write_file("r.csv", "flag,production\nkill-a,off\nkill-b,off")
+    write_file("a.js", "if (isEnabled('kill-c') == false || isEnabled('kill-c')) a(); else b()")
+    write_file("b.c", "#define X \"kill-a\"\n#define X \"kill-b\"\nif (isEnabled(X)) a();")
+    unclear = "b.c:3: unclear flag: X may be \"kill-a\" or \"kill-b\"\n"
+    expect run_command("r.csv a.js b.c --follow --keep 'kill-*' --keep kill-c --keep X")
+      == CommandResult { exit_code: 1, stdout: unknown("a.js:1", "kill-c").repeat(2) + unclear }
+  })
+}

@@ -3,17 +3,35 @@ import csv
 
 pub type State = on | off | partial
 
-pub data Flag { line: Int, states: List<State> } where states.size > 0
+// A permanent flag is meant to stay, and someone may switch it at any moment.
+pub data Flag { line: Int, states: List<State>, is_permanent: Bool = false } where states.size > 0
 
 pub data Register { flags: Map<Text, Flag> }
 
 pub data InvalidRegister { line: Int, reason: Text }
 
+// A flag's whole name, or the start of one followed by `*`.
+pub type NamePattern = Text
+  where not it.is_blank(), "can't be blank",
+    not it.trim_suffix("*").has('*'), "can only have a * at its end"
+
+fn matches(pattern: NamePattern, name: Str) -> Bool {
+  if pattern.strip_suffix("*") is some(start) { name.starts_with(start) } else { name == pattern }
+}
+
+// Makes the flags that match a pattern permanent. It adds no flag, so a misspelt one stays unknown.
+pub fn Register.keep(edit self, patterns: [NamePattern]) {
+  for name, edit flag in @flags {
+    flag.is_permanent = patterns.any(pattern => matches(pattern, name))
+  }
+}
+
 // Returns the answer that the flag gives to everyone, or none if it isn't settled.
 pub fn Flag.settled_value(self) -> Bool? {
-  claim (result == true) == every state in @states { state == :on }
-  claim (result == false) == every state in @states { state == :off }
+  claim (result == true) == (not @is_permanent and every state in @states { state == :on })
+  claim (result == false) == (not @is_permanent and every state in @states { state == :off })
 
+  if @is_permanent { return none }
   if @states.all(state => state == :on) { return true }
   if @states.all(state => state == :off) { return false }
   none
@@ -25,6 +43,7 @@ pub fn Register.settled_value(self, name: Str) -> Bool? {
   // Nobody, in any environment, gets the other answer, and nothing is assumed of an unknown flag.
   claim if result is some(value) {
     @flags.has(name)
+      and not @flags[name].is_permanent
       and every state in @flags[name].states { state != :partial and (state == :on) == value }
   }
 
@@ -32,11 +51,14 @@ pub fn Register.settled_value(self, name: Str) -> Bool? {
 }
 
 // Says whether everyone in an environment gets the same answer, so that a change of user can't
-// change it.
+// change it, and nobody is expected to switch it.
 pub fn Register.is_steady(self, name: Str) -> Bool {
-  claim result == (@flags.has(name) and every state in @flags[name].states { state != :partial })
+  claim result
+    == (@flags.has(name)
+      and not @flags[name].is_permanent
+      and every state in @flags[name].states { state != :partial })
 
-  @flags.get(name) is some(flag) and not flag.states.has(:partial)
+  @flags.get(name) is some(flag) and not flag.is_permanent and not flag.states.has(:partial)
 }
 
 // Says whether the text is digits that spell `whole`, with at most a point and zeros after them.

@@ -30,3 +30,23 @@ test "a damaged register is refused, with its line" {
 test "a spreadsheet's export is read" {
   expect parse("\u{feff}Flag,production\r\n\"a,b\",on\r\n").settled_value("a,b") == true
 }
+
+fn is_kept(name: Str, patterns: [NamePattern]) -> Bool {
+  var register = parse("flag,production\n\"{name}\",off")
+  register.keep(patterns)
+  register.flags[name].is_permanent
+}
+
+test "a pattern is a whole name, or the start of one and a star" {
+  expect is_kept("ops-é", [each("ops-é", "ops-é*", "ops-*", "o*", "*")])
+  expect not is_kept("ops-é", [each("ops-", "ops-éa", "ops-éa*", "Ops-*", "ps-*", "ops-?", " *")])
+  expect is_kept("a, b", ["c", "a, b", "d*"])
+  expect not is_kept("a", [])
+}
+
+test "a permanent flag is neither settled nor steady" {
+  var register = parse("flag,staging,production\nx,{each("on,on", "off,off", "on,off")}")
+  expect register.is_steady("x")
+  register.keep(["x"])
+  expect register.settled_value("x") is none and not register.is_steady("x")
+}
