@@ -8,8 +8,8 @@ import ./lexer { InvalidSource }
 import ./model_conditions {
   State, flags, input_count, random_condition, random_vocabulary, read_condition, Condition,
 }
-import ./model_programs { Arm, Case, Step, random_program }
-import ./register
+import ./model_programs { Arm, Case, Program, Step, random_program }
+import ./register { NamePattern, Register }
 
 type Report {
   dead: Set<Int> = Set(),
@@ -163,8 +163,11 @@ fn Run.perform_program(edit self, steps: [Step], report: Report) {
 type Trial { lines: List<Text>, report: Report, run: Run }
 
 fn trial(seed: u32, language: Language, has_only_flags: Bool) -> Trial {
-  program = random_program(seed, language, has_only_flags)
-  var checker = Checker(register.parse(flags), Syntax {})
+  try_program(random_program(seed, language, has_only_flags), language, register.parse(flags))
+}
+
+fn try_program(program: Program, language: Language, known: Register) -> Trial {
+  var checker = Checker(known, Syntax {})
   report = read_report(checker.check("", program.lines.join("\n"), language))
 
   var run = Run { state: State(0) }
@@ -209,6 +212,44 @@ test "if conditions test only steady flags, a line is called dead exactly if it 
       expect report.dead.has(index + 1) != run.reached.has(index + 1)
     }
   }
+}
+
+// Every call in a run switches beta, whatever the register says of it.
+test "switching a permanent flag makes no finding wrong" (seed: u32, language: Language) {
+  var rng = random.new(seed)
+  for states in ["on,on", "off,off", "on,off"] {
+    var known = register.parse(flags.replace("beta,on,50%", "beta,{states}"))
+    known.keep(["beta"])
+    for _ in 0..5 {
+      program = random_program(u32(rng.below(1 << 32)), language)
+      Trial { report, run, .. } = try_program(program, language, known)
+      expect run.reached.intersection(report.dead).is_empty() and run.wrong.is_empty()
+    }
+  }
+}
+
+fn whole_report(known: Register, code: Str, language: Language) -> List<Text> {
+  var checker = Checker(known, Syntax { follows_names: true })
+  checker.check("", code, language) + checker.finish("", is_complete: true)
+}
+
+test "a permanent flag gets the same report as one in rollout" (seed: u32, language: Language) {
+  var rng = random.new(seed), patterns = List<NamePattern>(), rows = List<Text>()
+  for index, row in flags.lines() {
+    name = row.cut(',').0
+    is_kept = index > 0 and rng.below(2) == 0
+    if is_kept {
+      patterns.push(if rng.below(2) == 0 { "{name}" } else { "{name[..2]}*" })
+    }
+
+    rows.push(if is_kept { "{name},on,50%" } else { Text(row) })
+  }
+
+  var known = register.parse(flags)
+  known.keep(patterns)
+  code = random_program(seed, language, has_only_flags: rng.below(2) == 0).lines.join("\n")
+  expect whole_report(known, code, language)
+    == whole_report(register.parse(rows.join("\n")), code, language)
 }
 
 // A program's conditions are small, so that they overlap. These are deeper, to mix the operators.
