@@ -10,7 +10,7 @@ import ./constants { Catalog }
 import ./flag_tests { Syntax, default_calls, ends_in_name }
 import ./language { Language, language_of }
 import ./lexer { InvalidSource }
-import ./register { InvalidRegister, NamePattern, Register }
+import ./register { InvalidRegister, NamePattern, Register, is_named_by }
 
 // Finds dead branches, unknown flags and flags that are ready for retirement. Exits with 0 if there
 // are none, 1 if there are some, and 2 if something couldn't be checked.
@@ -240,6 +240,13 @@ fn main() -> u8 {
   claim after io.read(_, _) failed _ { Problems.report called }
   claim after Checker.check failed _ { Problems.report called }
   claim if Problems.report called { result == 2 }
+
+  // The checker's permanent flags are just those that `--keep` names.
+  claim before Checker.new(known, _) {
+    any cli.read<Options> returned given {
+      every name, flag in known.flags { flag.is_permanent == is_named_by(name, given.keep) }
+    }
+  }
 
   // Constants are only shared once every source has been found and surveyed.
   claim before Checker.share(_, _) { Problems.report never called and survey returned some(_) }

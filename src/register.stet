@@ -19,8 +19,22 @@ fn matches(pattern: NamePattern, name: Str) -> Bool {
   if pattern.strip_suffix("*") is some(start) { name.starts_with(start) } else { name == pattern }
 }
 
+// Says whether a pattern is the name itself, or any start of it and then a `*`.
+pub spec fn is_named_by(name: [u8], patterns: [NamePattern]) -> Bool {
+  any pattern in patterns {
+    pattern.bytes == name or any size in 0..=name.size {
+      pattern.size == size + 1 and pattern.bytes[..size] == name[..size] and pattern[size] == '*'
+    }
+  }
+}
+
 // Makes the flags that match a pattern permanent. It adds no flag, so a misspelt one stays unknown.
 pub fn Register.keep(edit self, patterns: [NamePattern]) {
+  claim every name: Text { @flags.has(name) == (old @flags).has(name) }
+  claim every name, flag in @flags {
+    flag == Flag { ..(old @flags)[name], is_permanent: is_named_by(name, patterns) }
+  }
+
   for name, edit flag in @flags {
     flag.is_permanent = patterns.any(pattern => matches(pattern, name))
   }

@@ -78,14 +78,16 @@ spec fn retires(entry: Str, register_name: Str, name: Str, flag: Flag) -> Bool {
       and every state in flag.states { state == :off })
 }
 
-// Says whether the entries retire all the settled flags, and no others.
+// Says whether the entries retire all the settled flags, and no others, and so no permanent one.
 pub spec fn retire_just_the_settled(
   entries: [Text],
   register: Register,
   register_name: Str,
 ) -> Bool {
   (every entry in entries {
-    any name, flag in register.flags { retires(entry, register_name, name, flag) }
+    any name, flag in register.flags {
+      retires(entry, register_name, name, flag) and not flag.is_permanent
+    }
   })
     and every name, flag in register.flags {
       if flag.settled_value() is not none {
