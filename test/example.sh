@@ -13,5 +13,6 @@ run() {
 }
 
 run example/flags.csv example
+run example/flags.csv example --keep legacy-tax --keep 'new-*' --keep 'holiday-*'
 run example-follow/flags.csv example-follow --follow
 diff expected out

@@ -20,6 +20,11 @@ expect() {
 repeat 50000 'function f%d() {\n  if (isEnabled("on")) {\n    a()\n  } else {\n    b()\n  }\n}\n' > long.js
 expect long.js 1 50000
 
+# No flag is left to retire, and most of the patterns match nothing.
+set -f
+expect long.js 0 0 "$(repeat 2000 '--keep spare-%d-* ') --keep flag-* --keep on --keep off"
+set +f
+
 repeat 50000 'if(isEnabled("off")){a(%d)}b();' > one-line.js
 expect one-line.js 1 50000
 
