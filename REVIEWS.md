@@ -120,3 +120,111 @@ Got: no message, and exit 0 if no flag is settled.
   and `isEnabled("typo" as Flag)` aren't tests, so the run can pass.
 - **An index is assumed to have no effect.** `m[k] && isEnabled("old")` is "always false" with no
   warning, though in a C++ map `m[k]` inserts a key.
+
+## 2027-01-07, second review, at b43365b
+This one looked where the first didn't, and doesn't repeat its bugs. It uses the same register.
+
+Tried: putting settled tests into real code, and judging the findings by that language's own parser.
+None of these showed a wrong finding.
+- Go's library: 20,000 dead ranges, and 193,000 reads of variables with `--follow`. Of 32,000 tests,
+  11 got no finding. Some of those are bug 6, and the rest have a composite literal in the header.
+- The JDK, with many braces taken out: 32,000 dead ranges. The parser couldn't judge 21, which don't
+  come from a flag. The nine of those that were looked at come from conditions that the code repeats.
+
+Also Rust's library and some minified JavaScript as they are, about 80 small sources, file names with
+line breaks or bytes that aren't UTF-8, and a register of 100,000 flags. Nothing panicked, and none of
+23 large shapes took over 3 s. The C and C++ cases below were checked with g++, which had a small
+stand-in for Boost's type. The right answers for the other languages come from their rules.
+
+### Bugs, worst first
+**1. A suggestion drops a test that assigns through `out`, `ref` or `&`, with no warning.** In C#:
+
+    if (flags.IsEnabled("new", out variant) && variant == 2) a();
+
+Right: the test stays, as it does with `variant = 2` for its argument. NOTES.md says that a test stays
+if its arguments assign.
+Got: `==>  variant == 2`. That still compiles if `variant` had a value, and then `a()` stops running
+for those who got variant 2. `ref n` and C's `isEnabled("new", &v) && v == 2` do the same.
+
+**2. The third branch of a three-valued C++ condition is called dead.** This is the usual way to read
+a `boost::tribool`. It needs no flag and no option:
+
+    if (result) accept();
+    else if (!result) reject();
+    else read_more();
+
+Right: no finding. `!` is overloaded, and `read_more()` runs when the result is indeterminate (rule 4).
+README.md doesn't list among its assumptions that `!a` is the opposite of `a`.
+Got: `2: always true: !result`, and `3: dead code`.
+
+**3. A JavaScript method named `if` or `while` is taken for a branch.** It needs no flag and no option:
+
+    class Query {
+      if(cond) {
+        if (!cond) return this;
+        return this.add();
+      }
+    }
+
+Right: no finding, as when the method is named `when`. `query.if(false)` takes the first `return` (rule 4).
+Got: `3: always false: !cond`, and `return this;` is dead code.
+
+**4. With `--follow`, a C++ field is followed if its class has two macros before its name.**
+
+    class API DEPRECATED("x") Cart { public:
+      bool on = isEnabled("new");
+      void f() { if (on) a(); else live(); }
+    };
+    int main() { Cart c; c.on = false; c.f(); }
+
+Right: no finding, as with `class API Cart`. README.md says that fields are never followed, and
+`live()` runs (rules 4 and 9).
+Got: `3: always true: on`, and `live();` is dead code.
+
+**5. `!await` hides a settled test.** In C#, and the same in JavaScript:
+
+    if (!await flags.IsEnabled("new")) { Dead(); }
+
+Right: "always false", and `Dead();` is dead code, as with `!(await …)`. With `--follow`, a variable
+that holds `!await …` is decided too. It's the usual way to write a guard on an asynchronous test.
+Got: no finding for the line, though it's listed under "tested at".
+
+**6. A Go condition is passed over if it has the name `match`, `loop`, `async` or `unsafe`.**
+
+    if match != nil && IsEnabled("old") { dead() }
+
+Right: "always false", and `dead()` is dead code, as with `m != nil`. These are ordinary names in Go.
+Got: no finding for the line.
+
+**7. Three rare forms get a wrong answer.**
+- TypeScript's old cast hides the code up to a string that looks like its closing tag. Right: line 2
+  has an unknown flag (rule 5). Got: nothing, and exit 0 if no flag is settled. With double quotes on
+  line 3, the file is refused instead.
+
+      const s = <string>name;
+      if (isEnabled("typo")) a();
+      out += s + '</string>';
+
+- C++: `if (n<A || B> == 1 && isEnabled("old")) a();`, where `n` is a template. Right: "always false",
+  or no finding (rule 2). Got: `==>  n<A`, which doesn't compile.
+- TypeScript: line 2 is a part of the value that's returned, so it's live (rule 4). Got: `2: dead code`.
+
+      if (isEnabled("new")) return class A
+        implements B { m() { live(); } };
+
+### Known gaps that could hurt, for the owner to decide
+- **A test in rollout is assumed to have no effect, even when it's given an address.** In C,
+  `if (!err) { if (!isEnabled("beta", &err)) a(); else if (err) live(); }` calls the error's handler dead.
+- **A macro that hides a call is taken for a variable.** With `#define NEXT next()` in the same file,
+  `if (NEXT) a(); else if (NEXT) live();` calls `live();` dead, and `NEXT && isEnabled("old")` is
+  "always false" with no word of the call. A Rust macro's `$c` does the same. README.md's assumption
+  about macros doesn't mention calls.
+- **With `--follow`, three more things can change what a name holds unseen.** Each gets live code
+  called dead.
+  - A C++ operator that takes a reference, as in Unreal's `Ar << on;`, which loads into `on`.
+  - A default that the build overrides: `#ifndef FLAG`, and then `#define FLAG "old"`.
+  - A field `on` that an anonymous Java class inherits from another checked file, and that hides a
+    local variable `on`.
+- **If two prefixes overlap, the first wins.** With `--prefix FF_ --prefix FF_EXP_`, `FF_EXP_old` is
+  the unknown flag "EXP_old", and its dead branch is missed. The other order finds it.
+- **`--prefix Flags.` takes Java's `Flags.class` for an unknown flag,** so that run can never pass.
