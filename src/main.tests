@@ -826,3 +826,84 @@ test "a pattern hides no unknown or unclear flag" with scenarios {
       == CommandResult { exit_code: 1, stdout: unknown("a.js:1", "kill-c").repeat(2) + unclear }
   })
 }
+
+test "a test with an out or a ref argument stays in a suggestion" with scenarios {
+  scenarios.run(main, autostart: false, () => {
+    write_file("r.csv", "flag,dev,prod\nnew,on,on\n")
+    write_file(
+      "a.cs",
+      `
+        class A { void F() {
+          if (flags.IsEnabled("new", out variant) && variant == 2) a();
+          if (flags.IsEnabled("new", ref n))
+            b(n);
+          else
+            c();
+        } }
+        `,
+    )
+
+    result = run_command("r.csv a.cs")
+    expect result.exit_code == 1 and result.stderr == ""
+    expect result.stdout.trim_suffix("\n") == `
+      a.cs:2: simplify: flags.IsEnabled("new", out variant) && variant == 2  ==>  (flags.IsEnabled("new", out variant) || true) && variant == 2
+      a.cs:3: always true: flags.IsEnabled("new", ref n) (keep its calls and effects: flags.IsEnabled("new", ref n) || true)
+      a.cs:6: dead code: the condition on line 3 is always true
+      r.csv:2: retire: "new" is on everywhere
+          tested at a.cs:2
+          tested at a.cs:3
+      `
+  })
+}
+
+test "a test that's given an address may assign, whatever its flag" with scenarios {
+  scenarios.run(main, autostart: false, () => {
+    write_file("r.csv", "flag,dev,prod\nnew,on,on\nbeta,on,25%\n")
+    write_file(
+      "a.c",
+      `
+        void f(void) {
+          if (isEnabled("new", &v) && v == 2) a();
+          if (isEnabled("new", m & 4) && v == 2) b();
+          if (!err) { if (!isEnabled("beta", &err)) c(); else if (err) live(); }
+        }
+        `,
+    )
+
+    write_file(
+      "b.go",
+      `
+        package b
+        func f() {
+          if IsEnabled("new", &v) && v == 2 { a() }
+        }
+        `,
+    )
+
+    write_file(
+      "c.rs",
+      `
+        fn f() {
+            if is_enabled("new", &mut v) && v == 2 { a(); }
+            if is_enabled("new", &user) && v == 2 { b(); }
+        }
+        `,
+    )
+
+    result = run_command("r.csv a.c b.go c.rs")
+    expect result.exit_code == 1 and result.stderr == ""
+    expect result.stdout.trim_suffix("\n") == `
+      a.c:2: simplify: isEnabled("new", &v) && v == 2  ==>  (isEnabled("new", &v) || true) && v == 2
+      a.c:3: simplify: isEnabled("new", m & 4) && v == 2  ==>  v == 2
+      b.go:3: simplify: IsEnabled("new", &v) && v == 2  ==>  (IsEnabled("new", &v) || true) && v == 2
+      c.rs:2: simplify: is_enabled("new", &mut v) && v == 2  ==>  (is_enabled("new", &mut v) || true) && v == 2
+      c.rs:3: simplify: is_enabled("new", &user) && v == 2  ==>  v == 2
+      r.csv:2: retire: "new" is on everywhere
+          tested at a.c:2
+          tested at a.c:3
+          tested at b.go:3
+          tested at c.rs:2
+          tested at c.rs:3
+      `
+  })
+}
