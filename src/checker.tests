@@ -985,3 +985,51 @@ test "what's known of a steady flag reaches through several headers that run in 
     "} }",
   ]) == "2"
 }
+
+// Each language's arguments that count as assigning.
+table outputs_of(language: Language) -> Str {
+  :c                   => "&v; &s->v; &vs[0]; & v; &(v)"
+  :csharp              => "out v; ref v; out var v; out _; ref *p; ref @v; result: out v"
+  :go                  => "&v; &s.v; &vs[0]"
+  :java or :javascript => "v += 2"
+  :rust                => "&mut v; &mut *v; & mut self.v"
+}
+
+// What may look like one of those, but is only read.
+table inputs_of(language: Language) -> Str {
+  :c                   => `v & m; (v) & m; v && m; out; ref->v; *v; {v, &m}; [v, &m] {}`
+  :csharp              => "v & m; in v; &v; @out; @ref; outer; name: v"
+  :go                  => `v & m; v &^ m; out; ref; T{V: &v}`
+  :java or :javascript => "v & m; out; ref"
+  :rust                => "&v; &mutable; &*v; v & m; out"
+}
+
+test "an argument that hands over a variable gets the findings of one that assigns" {
+  (language, assigns) = (each(Language.all), each(true, false))
+  choices = if assigns { outputs_of(language) } else { inputs_of(language) }
+  (argument, plain) = (each(choices.split(';').list()).trim(), if assigns { "q = 2" } else { "q" })
+  flag = each(
+    `isEnabled("on", ARG)`,
+    `isEnabled("off", user, ARG, 1)`,
+    `isEnabled("on", parse(ARG))`,
+    `load(ARG).isEnabled("off")`,
+    `isEnabled("beta", ARG)`,
+    `isEnabled("staged", ARG)`,
+    `isEnabled("new", ARG)`,
+  )
+
+  code = [
+    `if (X && a) {}`,
+    `if (!X == false || X) {}`,
+    `if (X && OFF) {}`,
+    "if (!a) \{ if (X) \{} else if (a) \{\nb();\n} }",
+  ].join("\n").replace("X", flag)
+
+  expect report(language, [code.replace("ARG", argument)])
+    == report(language, [code.replace("ARG", plain)]).map(entry => entry.replace(plain, argument))
+}
+
+test "an address that's no argument has no effect" {
+  expect report(:c, [`if (&a == b && (&c == d) && OFF) {}`])
+    == ["1: always false: &a == b && (&c == d) && OFF"]
+}

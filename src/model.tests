@@ -8,7 +8,7 @@ import ./lexer { InvalidSource }
 import ./model_conditions {
   State, flags, input_count, random_condition, random_vocabulary, read_condition, Condition,
 }
-import ./model_programs { Arm, Case, Program, Step, random_program }
+import ./model_programs { Arm, Case, Program, Step, random_program, setting_in }
 import ./register { NamePattern, Register }
 
 type Report {
@@ -168,7 +168,8 @@ fn trial(seed: u32, language: Language, has_only_flags: Bool) -> Trial {
 
 fn try_program(program: Program, language: Language, known: Register) -> Trial {
   var checker = Checker(known, Syntax {})
-  report = read_report(checker.check("", program.lines.join("\n"), language))
+  entries = checker.check("", program.lines.join("\n"), language)
+  report = read_report(entries.map(entry => entry.replace(setting_in(language), setting_in(:java))))
 
   var run = Run { state: State(0) }
   for input in 0..input_count {

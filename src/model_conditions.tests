@@ -13,6 +13,9 @@ pub table Atom | text: Str                       | level: Int {
   on_for_user  | `flags.isEnabled("on", user)`   | 4
   on_for_next  | `isEnabled("on", next())`       | 4
   off_loaded   | `load().isEnabled("off")`       | 4
+  on_setting   | `isEnabled("on", a = !a)`       | 4
+  off_setting  | `isEnabled("off", a = !a)`      | 4
+  beta_setting | `isEnabled("beta", a = !a)`     | 4
   a            | "a"                             | 4
   b            | "s.b"                           | 4
   call         | "next()"                        | 4
@@ -169,6 +172,10 @@ pub fn State.evaluate(edit self, condition: Condition) -> Bool {
     :atom(:on_for_next | :off_loaded) => {
       if not @skips_calls_in_tests { _ = @call() }
       condition is :atom(:on_for_next)
+    }
+    :atom(:on_setting | :off_setting | :beta_setting) => {
+      @a = not @a
+      condition is :atom(:on_setting) or (condition is :atom(:beta_setting) and @has_beta)
     }
     :atom(:gamma) => @gamma
     :atom(:delta) => @delta

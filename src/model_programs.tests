@@ -58,10 +58,19 @@ fn Author.write_statement(edit self, code: Str) -> Int {
   @write(if @language.needs_semicolons or @one_in(2) { "{code};" } else { Text(code) })
 }
 
+// The end of a call that changes the variable a. An Atom is written as in Java.
+pub table setting_in(language: Language) -> Str {
+  :c or :go            => "&a)"
+  :csharp              => "ref a)"
+  :java or :javascript => "a = !a)"
+  :rust                => "&mut a)"
+}
+
 fn Author.condition(edit self) -> (Condition, Text) {
   depth = @rng.below(3)
   condition = random_condition(edit @rng, @vocabulary, depth)
-  (condition, if @is_terse() { condition.text() } else { "({condition.text()})" })
+  text = condition.text().replace(setting_in(:java), setting_in(@language))
+  (condition, if @is_terse() { text } else { "({text})" })
 }
 
 // Some calls end with what's a keyword elsewhere, which mustn't join them to the next line.
