@@ -1,12 +1,12 @@
 # Notes
 
 ## Open questions about the spec
-- Should `--keep` silence a name that matches but isn't in the register? The ticket gives a matching flag no entry of its own, but rule 5 reports every unknown flag, and the ticket doesn't name that rule. So it's still an unknown flag, in the report and in conditions. Otherwise `--keep 'kill-*'` would hide a misspelt kill switch, which does nothing on the day it's needed.
+- Should an address count as assigning if its argument doesn't begin with it, as in `(void *)&v` or `Options{Out: &v}`? The rule goes by how an argument begins, so these don't, and a suggestion can drop such a test. README.md lists that as a limit.
 
 ## Rules that must always hold
 1. A flag is settled only when it's fully on everywhere or fully off everywhere, and only a settled flag is offered for retirement.
 2. A suggested condition agrees with the original for every value of the remaining terms, wherever the enclosing conditions hold.
-3. A suggested condition makes the same calls as the original, in the same order, apart from tests of flags and the calls in a settled test's receiver and arguments. No finding drops one of those inner calls that could have run without saying so on its line.
+3. A suggested condition makes the same calls as the original, in the same order, apart from tests of flags and the calls in a settled test's receiver and arguments. No finding drops one of those inner calls that could have run without saying so on its line, and none drops a test that assigns.
 4. Code that can still run is never reported as dead.
 5. A flag that isn't in the register is reported, and is never taken to be on or off.
 6. A source file that can't be read or parsed is reported, and fails the run.
@@ -23,10 +23,12 @@
 - A flag in rollout may change its answer after any statement or call, whether or not its test names a user. So a repeated test of one is only reported if nothing runs in between.
 - A permanent flag is neither settled nor steady. Conditions treat it just as they treat a flag in rollout.
 - A `--keep` pattern is taken as it's written. Its spaces and commas are part of it, since a flag's name may have them.
+- A name that matches `--keep` but isn't in the register is an unknown flag in conditions too.
 - Conditions are reported even if they test no flag, as `if (false)` or a repeat of an enclosing condition is.
 - A suggestion never reorders operands, and judges each only by those before it, so it isn't always the shortest.
 - No replacement is printed for a condition with a literal that can't be shown exactly, such as one with a raw tab, a line break or bytes that aren't UTF-8. It's reported as "simplify by hand".
 - A test of a settled flag is dropped along with its receiver, its arguments and any `await`. If those assign, count, wait or jump, it stays, as in `isEnabled("off", n++) && false`. Other calls that would have run are kept, as in `save() && false`.
+- An `out`, `ref` or `&` argument also counts as assigning after a C# label, as in `result: out v`, and in any call inside a test's receiver or arguments.
 - For the warning about a dropped call, a constructor, a macro, a tagged template, another flag's test and a call in a callback all count as calls. So does what can't be told from one, such as `Some(a)` or C's `(T)(a)`. `sizeof(a)`, `nameof(a)` and the like don't.
 - What a block implies about an operand lasts only until the next statement or call has run, since missing dead code is better than calling live code dead. For a steady flag, it lasts until the code names the flag, or its test's receiver or arguments, but doesn't reach into callbacks or open-ended loops. Operands are compared by their text, apart from how a flag's name is quoted, so `x == 1` says nothing about `x != 1`.
 - The code after a branch is dead if a decided condition makes that branch always return, throw, break, continue or `goto`. The range stops at a label, a directive or a hoisted declaration. It isn't reported if it's unclear where the branch begins or ends, as just after a directive. In C and C++, `throw(e)` isn't taken for a jump, since in C it's a call.

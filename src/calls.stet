@@ -84,3 +84,28 @@ pub fn has_call(source: Source, span: Span) -> Bool {
 
   false
 }
+
+// The source can't show whether an address is written to, so every one is taken to be.
+fn begins_output_argument(source: Source, at: Int) -> Bool {
+  is_first = source.reads_any(at - 1, ["(", ","])
+  match source.language {
+    :c | :go => is_first and source.reads(at, "&")
+    :csharp => (is_first or source.reads(at - 1, ":")) and source.is_keyword(at, ["out", "ref"])
+    :rust => is_first and source.reads(at, "&") and source.reads(at + 1, "mut")
+    :java | :javascript => false
+  }
+}
+
+// Says whether a call in the span is given a variable to fill in, as in `f(out a)` or `f(&a)`.
+pub fn has_output_argument(source: Source, span: Span) -> Bool {
+  for open in span.start..span.end {
+    if source.reads(open, "(")
+        and ends_callee(source, open - 1, has_types: true)
+        and source.find_outer(source.inside(open), at => begins_output_argument(source, at))
+          is not none {
+      return true
+    }
+  }
+
+  false
+}

@@ -1005,9 +1005,8 @@ table inputs_of(language: Language) -> Str {
 }
 
 test "an argument that hands over a variable gets the findings of one that assigns" {
-  (language, assigns) = (each(Language.all), each(true, false))
-  choices = if assigns { outputs_of(language) } else { inputs_of(language) }
-  (argument, plain) = (each(choices.split(';').list()).trim(), if assigns { "q = 2" } else { "q" })
+  language = each(Language.all)
+  (argument, plain) = (each(outputs_of(language).split(';').list()).trim(), "q = 2")
   flag = each(
     `isEnabled("on", ARG)`,
     `isEnabled("off", user, ARG, 1)`,
@@ -1022,11 +1021,25 @@ test "an argument that hands over a variable gets the findings of one that assig
     `if (X && a) {}`,
     `if (!X == false || X) {}`,
     `if (X && OFF) {}`,
-    "if (!a) \{ if (X) \{} else if (a) \{\nb();\n} }",
+    "if (!a) \{ if (X) \{\n} else if (a) \{\nb();\n} }",
   ].join("\n").replace("X", flag)
 
   expect report(language, [code.replace("ARG", argument)])
     == report(language, [code.replace("ARG", plain)]).map(entry => entry.replace(plain, argument))
+}
+
+test "an argument that only looks like one goes with its test" {
+  language = each(Language.all)
+  argument = each(inputs_of(language).split(';').list()).trim()
+  flag = each(`isEnabled("on", ARG)`, `!isEnabled("off", user, ARG, 1)`).replace("ARG", argument)
+  expect report(language, ["if ({flag} && a) \{}"]).map(entry => entry.ends_with("==>  a"))
+    == [true]
+}
+
+test "a rollout test with such an argument still only asks" {
+  (language, argument) = each((Language.c, "v & m"), (Language.go, "v & m"), (Language.rust, "&v"))
+  code = "if (a) \{ if (isEnabled(\"beta\", {argument})) \{} else if (!a) \{\nb();\n} }"
+  expect dead_ranges(language, [code]) == "2"
 }
 
 test "an address that's no argument has no effect" {

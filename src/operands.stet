@@ -2,7 +2,7 @@
 //
 // The logic assumes that terms with the same id are equal. So an operand shares an id with an
 // earlier one only while nothing that ran between them could have changed it.
-import ./calls { has_call }
+import ./calls { has_call, has_output_argument }
 import ./flag_tests { FlagTest }
 import ./tokens { Source, Span }
 
@@ -22,7 +22,8 @@ fn is_effect(source: Source, at: Int) -> Bool {
   }
 }
 
-// Says whether the span has an effect other than through a call.
+// Says whether the span assigns, counts, waits or jumps. A call only counts for an argument that it
+// may fill in.
 pub fn has_plain_effect(source: Source, span: Span) -> Bool {
   var depth = 0
   for at in span.start..span.end {
@@ -31,7 +32,7 @@ pub fn has_plain_effect(source: Source, span: Span) -> Bool {
     if is_effect(source, at) and not initializes_field { return true }
   }
 
-  false
+  has_output_argument(source, span)
 }
 
 // Says whether the span only reads and compares. Anything that isn't understood may have an effect.
@@ -72,6 +73,7 @@ pub fn is_pure_test(source: Source, test: FlagTest) -> Bool {
   (callee, arguments) = parts_of(source, test)
   source.split(callee, "#").all(names => is_pure(source, names))
     and source.split(arguments, ",").all(argument => is_pure(source, argument))
+    and not has_output_argument(source, test.span)
 }
 
 pub fn has_inner_call(source: Source, test: FlagTest) -> Bool {
