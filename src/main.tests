@@ -907,3 +907,99 @@ test "a test that's given an address may assign, whatever its flag" with scenari
       `
   })
 }
+
+test "a block that changes a steady flag has no dead code, unlike one that only calls"
+    with scenarios {
+  scenarios.run(main, autostart: false, () => {
+    write_file("r.csv", "flag,dev,prod\nst,on,off\n")
+    write_file(
+      "a.c",
+      `
+        void a(void) {
+          if (!FLAG_st) {
+            other();
+            if (FLAG_st)
+              work();
+          }
+        }
+        void b(void) {
+          if (!FLAG_st) {
+            load(&FLAG_st);
+            if (FLAG_st)
+              work();
+          }
+        }
+        void c(void) {
+          if (!FLAG_st) {
+            FLAG_st++;
+            if (FLAG_st)
+              work();
+          }
+        }
+        void d(void) {
+          if (!FLAG_st) {
+            set_flag("st", 1);
+            if (FLAG_st)
+              work();
+          }
+        }
+        void e(void) {
+          if (!isEnabled("st")) {
+            FLAG_st = 1;
+            if (isEnabled("st"))
+              work();
+          }
+        }
+        `,
+    )
+
+    result = run_command("r.csv a.c --prefix FLAG_")
+    expect result.exit_code == 1 and result.stderr == ""
+    expect result.stdout.trim_suffix("\n") == `
+      a.c:4: always false: FLAG_st
+      a.c:5: dead code: the condition on line 4 is always false
+      `
+  })
+}
+
+test "a steady flag can be changed in a list, by delete or by out" with scenarios {
+  scenarios.run(main, autostart: false, () => {
+    write_file("r.csv", "flag,dev,prod\nst,on,off\n")
+    write_file(
+      "a.go",
+      `
+        package a
+        func f() {
+          if !flags.st {
+            flags.st, err = load()
+            if flags.st { live() }
+          }
+        }
+        `,
+    )
+
+    write_file(
+      "b.js",
+      `
+        if (flags.st) {
+          delete flags.st;
+          if (!flags.st) live();
+        }
+        `,
+    )
+
+    write_file(
+      "c.cs",
+      `
+        class C { void F() {
+          if (!Flags.st) {
+            TryParse(s, out Flags.st);
+            if (Flags.st) Live();
+          }
+        } }
+        `,
+    )
+
+    expect run_command("r.csv a.go b.js c.cs --prefix flags. --prefix Flags.") == CommandResult {}
+  })
+}
