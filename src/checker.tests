@@ -1046,3 +1046,72 @@ test "an address that's no argument has no effect" {
   expect report(:c, [`if (&a == b && (&c == d) && OFF) {}`])
     == ["1: always false: &a == b && (&c == d) && OFF"]
 }
+
+// Each language's ways to change X, or to let other code do so.
+table changes_of(language: Language) -> Str {
+  :c          => `X = f(); X |= 1; X++; --X; (X) = 1; ++(X); f(&X); f(a, &(X)); f((void *)&X); p = &X; in >> X; std::tie(X, a) = f(); bool& r = X; auto& r{X}; (a ? b : X) = 1; [&X] {}(); isEnabled("beta", &X); isEnabled("beta", (T *)&X)`
+  :csharp     => "X = F(); X ^= true; X++; F(out X); F(a, ref X); F(b: out X); (a, X) = F(); (X, (a, b)) = F(); ref bool r = ref X; F(&X); X! = a"
+  :go         => `X = f(); X++; X, err = f(); a, X, b = f(); (X), a = f(); f(&X); p := &X; p = T{&X}; for X, a = range m {}; select { case X, ok = <-c: }`
+  :java       => "X = f(); X &= a; X++; ++X; (X) = a"
+  :javascript => `X = f(); X ||= a; X++; --X; delete X; delete (X); [X] = f(); [a, ...X] = f(); ({ a: X } = f()); ({ a: [X, b] } = f()); (X as any) = 1; X!++; for (X of xs) {}; for (X in o) {}`
+  :rust       => "X = f(); X |= a; f(&mut X); f(&raw mut X); let r = &mut (X); (X, a) = f(); [a, X] = f()"
+}
+
+// What may look like a change of X, but only reads it.
+table reads_of(language: Language) -> Str {
+  :c          => "a = X; f(X); f(X, a); a = b & X; a = f() & X; a = b && X; a = b > X; a[X] = 1; out << X"
+  :csharp     => "a = X; F(X); F(X, out a); a = b & X; (a, b) = (X, c); a[X] = 1"
+  :go         => "a = X; f(X); f(X, &a); a, b = X, c; a = b & X; m[X], a = f()"
+  :java       => "a = X; f(X); a = b & X; a = b ? X : c"
+  :javascript => `a = X; f(X); [a, b] = [X, c]; ({ a = X } = f()); delete a[X]; for (a of X) {}`
+  :rust       => "a = X; f(X); f(&X); let mut a = X; (a, b) = (X, c)"
+}
+
+// The ways to ask for the flag "staged".
+const steady_tests: [Str] = ["STAGED", "FLAG_staged", "flags.staged"]
+
+// Says whether the second test is decided by the first, when the statement comes between them.
+fn is_decided_after(language: Language, test: Str, statement: Str) -> Bool {
+  syntax = Syntax { prefixes: ["FLAG_", "flags."] }
+  code = ["if (!{test}) \{", "{statement};", "if ({test}) \{", "live();", "} }"]
+  report(language, code, syntax).any(entry => entry.contains("dead code"))
+}
+
+test "no code is called dead after a steady flag is changed, however either is spelled" {
+  language = each(Language.all)
+  change = each(changes_of(language).split(';').list()).trim()
+
+  // It changes another name.
+  expect is_decided_after(language, "FLAG_staged", "run(\{ {change}; })")
+  for place in ["FLAG_staged", "flags.staged", "app.flags.staged", "get(a)[0].FLAG_staged"] {
+    for form in ["CODE", "if (a) \{ CODE; }", "run(\{ CODE; })"] {
+      statement = form.replace("CODE", change.replace("X", place))
+      for test in steady_tests { expect not is_decided_after(language, test, statement) }
+    }
+  }
+}
+
+test "nor after any other code names it" {
+  statement = each(
+    `set_flag("staged", 1)`,
+    `set_flag("FLAG_staged", 1)`,
+    "SET_FLAG(staged, 1)",
+    "FLAG_staged.set(1)",
+    "++(a, b).FLAG_staged",
+    "\{\n#undef FLAG_staged\n}",
+  )
+  expect not is_decided_after(:c, each(steady_tests), statement)
+}
+
+test "a steady flag keeps its answer while code only reads it, or changes another flag" {
+  language = each(Language.all)
+  reads = reads_of(language)
+    .split(';')
+    .list()
+    .flat_map(code => { steady_tests.map(test => code.replace("X", test)) })
+
+  for statement in reads
+      + ["other()", "FLAG_beta = 1", "FLAG_beta++", "flags.beta++", "unstaged++"] {
+    for test in steady_tests { expect is_decided_after(language, test, statement) }
+  }
+}
