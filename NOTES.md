@@ -31,6 +31,7 @@
 - An `out`, `ref` or `&` argument also counts as assigning after a C# label, as in `result: out v`, and in any call inside a test's receiver or arguments.
 - For the warning about a dropped call, a constructor, a macro, a tagged template, another flag's test and a call in a callback all count as calls. So does what can't be told from one, such as `Some(a)` or C's `(T)(a)`. `sizeof(a)`, `nameof(a)` and the like don't.
 - What a block implies about an operand lasts only until the next statement or call has run, since missing dead code is better than calling live code dead. For a steady flag, it lasts until the code names the flag, or its test's receiver or arguments, but doesn't reach into callbacks or open-ended loops. Operands are compared by their text, apart from how a flag's name is quoted, so `x == 1` says nothing about `x != 1`.
+- Code names a steady flag by its name, as a word or a string, with or without a `--prefix`, whichever way the flag is tested. Another test of it doesn't count, unless that's a prefixed name that may be changed: by an assignment, also in a list or a pattern, by `++`, `--`, `delete`, `out`, `ref` or C++'s `>>`, or by taking its address, a C++ reference or Rust's `&mut`. `log(FLAG_a)` only reads it.
 - The code after a branch is dead if a decided condition makes that branch always return, throw, break, continue or `goto`. The range stops at a label, a directive or a hoisted declaration. It isn't reported if it's unclear where the branch begins or ends, as just after a directive. In C and C++, `throw(e)` isn't taken for a jump, since in C it's a call.
 - A test is only simplified if its receiver is a chain of names, private names, tuple fields, calls, indexes and non-null `!`s. After another, such as `(a || b).`, `new Flags().` or `get<T>().`, it just counts as a use or as an unknown flag.
 - A qualified `--call` or `--prefix` such as `flags.` also matches `flags!.`, but not `flags?.`.

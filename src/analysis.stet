@@ -1,6 +1,6 @@
 // Walks a file's statements, and simplifies each condition by what's known where it stands.
 import ./conditions { ConditionReader }
-import ./flag_tests { FlagTest }
+import ./flag_tests { FlagTest, Syntax }
 import ./follow { Followed }
 import ./jumps { can_be_jumped_into, is_reachable_after_exit }
 import ./logic {
@@ -378,9 +378,10 @@ pub fn analyze(
   source: Source,
   register: Register,
   tests: [FlagTest],
+  syntax: Syntax,
   followed: Followed,
 ) -> List<Finding> {
-  var walker = Walker { source, reader: ConditionReader(source, register, tests, followed) }
+  var walker = Walker { source, reader: ConditionReader(source, register, tests, syntax, followed) }
   _ = walker.walk_block(parse_block(source, source.whole()), Memory())
   take walker.findings
 }

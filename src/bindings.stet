@@ -35,7 +35,7 @@ pub fn widened(source: Source, outline: Outline, take span: Span) -> Span {
   }
 }
 
-fn is_assigned(source: Source, span: Span) -> Bool {
+pub fn is_assigned(source: Source, span: Span) -> Bool {
   source.is_assignment(span.end)
     or source.reads_any(span.end, ["++", "--"])
     or (source.reads_any(span.start - 1, ["++", "--"]) and not source.is_member_access(span.end))

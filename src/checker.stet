@@ -50,13 +50,14 @@ fn list_entries(
   file_name: Str,
   source: Source,
   tests: [FlagTest],
+  syntax: Syntax,
   followed: Followed,
 ) -> List<Text> {
   claim if succeeds {
     report_unknown_flags(result, register, file_name, source, tests)
   }
 
-  var findings = analyze(source, register, tests, followed)
+  var findings = analyze(source, register, tests, syntax, followed)
   for index, test in tests {
     invariant every done in tests[..index] {
       if done.flag is :one(name) and not register.flags.has(name) {
@@ -87,7 +88,7 @@ pub fn Checker.survey(
   source = lexer.tokenize(bytes, language)
 
   // Only the analysis can tell whether a condition is nested too deeply.
-  _ = analyze(source, @register, find_flag_tests(source, @syntax), Followed {})
+  _ = analyze(source, @register, find_flag_tests(source, @syntax), @syntax, Followed {})
   catalog.add(language, Declarations.of(Names(source), file_name))
 }
 
@@ -112,7 +113,7 @@ pub fn Checker.check(edit self, file_name: Str, bytes: [u8], language: Language)
   source = lexer.tokenize(bytes, language)
   (tests, followed) = find_tests(file_name, source, @syntax, @catalog, @register)
   @retirements.note_tests(file_name, source, tests)
-  entries = list_entries(@register, file_name, source, tests, followed)
+  entries = list_entries(@register, file_name, source, tests, @syntax, followed)
   @finding_count += entries.size
   entries
 }

@@ -1,5 +1,6 @@
 // Turns a condition's tokens into a formula, and a formula back into source code.
-import ./flag_tests { FlagTest }
+import ./changes { find_changed_names }
+import ./flag_tests { FlagTest, Syntax }
 import ./follow { Followed }
 import ./logic { Formula, Term, holds, negate }
 import ./notation { Binding, Operand }
@@ -23,14 +24,19 @@ pub fn ConditionReader.new(
   source: Source,
   register: Register,
   tests: [FlagTest],
+  syntax: Syntax = Syntax {},
   followed: Followed = Followed {},
 ) -> ConditionReader {
+  // Only a steady flag is remembered while other code runs.
+  has_steady_flag = tests.any(test => test.flag is :one(name) and register.is_steady(name))
   ConditionReader {
     source,
     register,
     tests: TestIndex {
       by_start: Map.of(tests, test => (test.span.start, test)),
       aliases: followed.aliases,
+      word_starts: syntax.word_starts(),
+      changed_names: if has_steady_flag { find_changed_names(source, tests) } else { Set() },
     },
     settled_reads: followed.reads,
   }

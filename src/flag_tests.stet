@@ -48,6 +48,12 @@ fn pattern_of(text: [u8]) -> Pattern {
   Pattern { qualifier: text[..cut], word: text[cut..] }
 }
 
+// What comes before a flag's name in the same word: `FLAG_` for that prefix, and nothing for
+// `flags.`.
+pub fn Syntax.word_starts(self) -> List<List<u8>> {
+  @prefixes.map(prefix => copy pattern_of(prefix).word)
+}
+
 pub fn ends_in_name(call: [u8]) -> Bool {
   pattern_of(call).word.first() is some(byte) and not byte.is_digit()
 }

@@ -3,6 +3,7 @@
 // The logic assumes that terms with the same id are equal. So an operand shares an id with an
 // earlier one only while nothing that ran between them could have changed it.
 import ./calls { has_call, has_output_argument }
+import ./preprocessor { macro_at }
 import ./flag_tests { FlagTest }
 import ./tokens { Source, Span }
 
@@ -81,9 +82,13 @@ pub fn has_inner_call(source: Source, test: FlagTest) -> Bool {
   has_call(source, callee) or has_call(source, arguments)
 }
 
-// A file's flag tests, each under the index of its first token, and the constants that can stand
-// for each one's flag.
-pub data TestIndex { by_start: Map<Int, FlagTest>, aliases: Map<Text, Set<Text>> }
+// A file's flag tests, and the other ways in which its code can name their flags.
+pub data TestIndex {
+  by_start: Map<Int, FlagTest>,   // each test, under the index of its first token
+  aliases: Map<Text, Set<Text>>,  // the constants that can stand for each flag
+  word_starts: List<List<u8>>,    // those of the prefixes
+  changed_names: Set<Int>,        // the prefixed names that may change a flag as well as test it
+}
 
 // `is_steady` marks a test of a flag whose answer depends only on the environment.
 pub data Remembered { id: Int, span: Span, is_steady: Bool }
@@ -152,29 +157,37 @@ pub fn Memory.recall(
   })?.id
 }
 
+// The spellings of a test's flag, and the words and strings in its receiver and arguments.
+fn names_in(source: Source, tests: TestIndex, test: FlagTest, flag: Str) -> List<List<u8>> {
+  var names = tests.word_starts.map(start => concat([start, flag]))
+  names.push(copy flag.bytes)
+  for at in test.span.start..test.span.end {
+    if test.name_span.start <= at < test.name_span.end { continue }
+    if source.tokens[at].kind is :word | :string | :marked_string {
+      names.push(copy source.unquoted(at))
+    }
+  }
+
+  names
+}
+
 // Says whether the code names the test's flag, receiver or arguments, other than to test a flag.
 fn may_disturb(source: Source, tests: TestIndex, code: Span, test: Span) -> Bool {
   asked = tests.by_start[test.start]
   :one(flag) = asked.flag else panic("an unclear flag isn't remembered")
-  var names = List<[u8]>()
-  for at in test.start..test.end {
-    if has_constant(source, asked) and asked.name_span.start <= at < asked.name_span.end {
-      names.push(flag.bytes)
-    } else if source.tokens[at].kind is :word | :string | :marked_string {
-      names.push(source.unquoted(at))
-    }
-  }
-
+  names = names_in(source, tests, asked, flag)
   aliases: read Set<Text>? = tests.aliases.get(flag)
-  var at = code.start
-  while at < code.end {
-    if tests.by_start.get(at) is some(other) and is_pure_test(source, other) {
-      at = other.span.end
-    } else if names.has(source.unquoted(at))
-        or (aliases is some(words) and words.has(source.name(at))) {
+  var asking_end = code.start
+  for at in code.start..code.end {
+    if at >= asking_end and tests.by_start.get(at) is some(other) and is_pure_test(source, other) {
+      asking_end = other.span.end
+    }
+
+    if at < asking_end and not tests.changed_names.has(at) { continue }
+    if names.has(source.unquoted(at))
+        or (aliases is some(words) and words.has(source.name(at)))
+        or (macro_at(source, at) is some(macro) and names.has(macro.name.bytes)) {
       return true
-    } else {
-      at += 1
     }
   }
 

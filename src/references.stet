@@ -1,6 +1,7 @@
 // Says whether a mention of a variable may let other code change it, or give its name a new
 // meaning.
 import ./bindings { Names, follows_type, widened }
+import ./outline { Outline }
 import ./patterns { begins_import, ends_value }
 import ./statements { closes_header }
 import ./tokens { Kind, Source, Span }
@@ -28,8 +29,7 @@ fn is_copied(source: Source, value: Span) -> Bool {
 }
 
 // A reference to `a ? b : c` is one to b or c, so what counts is where all of that goes.
-fn with_ternaries(names: Names, operand: Span) -> Span {
-  source = names.source
+pub fn with_ternaries(source: Source, outline: Outline, operand: Span) -> Span {
   var span = operand
   while source.reads_any(span.start - 1, ["?", ":"])
       and (source.reads(span.end, ":") or ends_expression(source, span.end, :close)) {
@@ -40,7 +40,7 @@ fn with_ternaries(names: Names, operand: Span) -> Span {
 
     while not ends_expression(source, whole.end, :close) { whole.end = source.after(whole.end) }
     if not source.has_outer(whole, ["?"]) { break }
-    span = widened(source, names.outline, whole)
+    span = widened(source, outline, whole)
   }
 
   span
@@ -93,7 +93,7 @@ pub fn may_be_referenced(names: Names, at: Int) -> Bool {
   })
 
   match source.language {
-    :c => not is_only_read_in_c(names, with_ternaries(names, span))
+    :c => not is_only_read_in_c(names, with_ternaries(source, names.outline, span))
 
     // An extension method can take its receiver by `ref`.
     :csharp => source.reads_any(span.start - 1, ["&", "in", "out", "ref"])
