@@ -1003,3 +1003,37 @@ test "a steady flag can be changed in a list, by delete or by out" with scenario
     expect run_command("r.csv a.go b.js c.cs --prefix flags. --prefix Flags.") == CommandResult {}
   })
 }
+
+test "a wide space hides no flag and no keyword" with scenarios {
+  scenarios.run(main, autostart: false, () => {
+    write_file("r.csv", "flag,dev,prod\nnew,on,on\n")
+    write_file(
+      "a.js",
+      [
+        "function f(x) \{",
+        "  if (isEnabled(\"new\")) \{",
+        "\u{3000}if (x)",
+        "      return;",
+        "  }",
+        "  live();",
+        "}",
+        "const a =\u{3000}isEnabled(\"typo\");",
+        "const b =\u{2003}isEnabled(\"tpyo\");",
+        "if\u{3000}(!isEnabled(\"new\"))\u{3000}dead();",
+      ].join("\n"),
+    )
+
+    result = run_command("r.csv a.js")
+    expect result.exit_code == 1 and result.stderr == ""
+    expect result.stdout.trim_suffix("\n") == `
+      a.js:2: always true: isEnabled("new")
+      a.js:8: unknown flag: "typo" isn't in the register
+      a.js:9: unknown flag: "tpyo" isn't in the register
+      a.js:10: always false: !isEnabled("new")
+      a.js:10:28-10:34: dead code: the condition on line 10 is always false
+      r.csv:2: retire: "new" is on everywhere
+          tested at a.js:2
+          tested at a.js:10
+      `
+  })
+}
