@@ -8,7 +8,7 @@
 2. A suggested condition agrees with the original for every value of the remaining terms, wherever the enclosing conditions hold.
 3. A suggested condition makes the same calls as the original, in the same order, apart from tests of flags and the calls in a settled test's receiver and arguments. No finding drops one of those inner calls that could have run without saying so on its line, and none drops a test that assigns.
 4. Code that can still run is never reported as dead.
-5. A flag that isn't in the register is reported, and is never taken to be on or off.
+5. A flag that isn't in the register is reported, whatever kind of space is beside it, and is never taken to be on or off.
 6. A source file that can't be read or parsed is reported, and fails the run.
 7. The checker changes no file.
 8. A flag gets the same findings in each kind of string that README.md lists as in plain quotes.
@@ -43,6 +43,7 @@
 - A search for a very large condition's value gives up after a fixed amount of work, which can only hide a finding, or warn of a call that could never have run.
 - A settled flag's name is also searched for as a whole word, even in comments, and listed as "named at".
 - In a folder, files with other extensions, hidden folders, `node_modules` and links are skipped. A folder with no source file is an error.
+- The spaces are Unicode's White_Space, U+200B and U+FEFF. Only LF and CR end a line, so U+0085, U+2028 and U+2029 are plain spaces too.
 - A file is refused if its brackets, strings or comments aren't closed, if it's UTF-16, or if it nests about 1,000 deep. The other files are still checked, and no flag is then called unused.
 - A register is refused if it lacks its header, repeats a flag, or has a missing or unreadable state. Names are case-sensitive, and percentages are never rounded.
 - A test of an unclear flag has no effect, like any test of a flag, but says nothing about another test, even one that's spelled the same.

@@ -6,9 +6,7 @@ type Tag { start: Int, name: List<u8> }
 fn Lexer.read_tag_name(edit self) -> List<u8> {
   @skip_blanks()
   start = @at
-  while @bytes.get(@at) is some(byte) and (is_word_byte(byte) or byte is '.' | '-' | ':') {
-    @at += 1
-  }
+  while is_word_at(@bytes, @at) or @bytes.get(@at) is some('.' | '-' | ':') { @at += 1 }
 
   @bytes[start..@at]
 }

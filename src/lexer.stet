@@ -39,7 +39,18 @@ type Lexer {
   unclosed_tags: Set<Int> = Set(),  // Trying these again would take exponential time.
 }
 
-pub fn is_word_byte(byte: u8) -> Bool { word_bytes.has(byte) or byte >= 128 }
+// Returns the size of the space that begins here, if one does. Unicode has two with no width, which
+// it doesn't list as white space.
+pub fn space_at(bytes: [u8], at: Int) -> Int? {
+  (character, size) = try bytes.decode_char(at)
+  if character.is_space() or character is '\u{200b}' | '\u{feff}' { size } else { none }
+}
+
+// Outside ASCII, all but the spaces count as letters.
+fn is_word_at(bytes: [u8], at: Int) -> Bool {
+  byte = bytes.get(at) else return false
+  word_bytes.has(byte) or (byte >= 128 and space_at(bytes, at) is none)
+}
 
 fn Lexer.sees(self, text: [u8]) -> Bool { @bytes[@at..].starts_with(text) }
 
@@ -116,8 +127,10 @@ fn Lexer.skip_blanks(edit self) {
       @skip_line()
     } else if @sees("/*") {
       @skip_block_comment()
-    } else if @sees("\u{a0}") or @sees("\\\n") or @sees("\\\r") {
+    } else if @sees("\\\n") or @sees("\\\r") {
       @at += 2
+    } else if @bytes[@at] >= 128 and space_at(@bytes, @at) is some(size) {
+      @at += size
     } else {
       return
     }
@@ -334,17 +347,16 @@ fn Lexer.skip_directive(edit self) {
 fn Lexer.read_word(edit self) -> Kind {
   start = @at
   is_number = @bytes[start].is_digit()
-  while @bytes.get(@at) is some(byte) and not @sees("\u{a0}") {
+  while @bytes.get(@at) is some(byte) {
     is_in_number = is_number and match byte {
       // In Rust's `self.0.flags`, the number is a field.
-      '.' if @language is :rust and @bytes.get(@at + 1) is some(next) and is_word_byte(next) =>
-        next.is_digit()
+      '.' if @language is :rust and is_word_at(@bytes, @at + 1) => @bytes[@at + 1].is_digit()
       '.' => not @sees("..")
       '\'' => @language is :c
       else => false
     }
 
-    if not (is_word_byte(byte) or is_in_number) { break }
+    if not (is_word_at(@bytes, @at) or is_in_number) { break }
     @at += 1
   }
 
@@ -396,7 +408,7 @@ fn Lexer.read_token(edit self) -> Kind {
   start = @at
   @token_start = start
   kind = @read_literal()
-    else if is_word_byte(@bytes[start]) { @read_word() } else { @read_punctuation() }
+    else if is_word_at(@bytes, start) { @read_word() } else { @read_punctuation() }
 
   @end_token(if @token_start == start { kind } else { :close })
   if @language is :javascript {

@@ -1,5 +1,5 @@
 // Deals with `#if`, whose conditions aren't evaluated: every branch of one is checked.
-import ./lexer { is_word_byte, tokenize }
+import ./lexer { space_at, tokenize, word_bytes }
 import ./tokens { Source, Span }
 
 type Directive = begin | alternative | end
@@ -7,7 +7,20 @@ type Directive = begin | alternative | end
 // Returns what follows the `#` of a directive.
 fn directive_text(source: Source, at: Int) -> [u8]? {
   if source.kind(at) != :directive { return none }
-  (try source.text(at).strip_prefix("#")).trim_start()
+  var text = try source.text(at).strip_prefix("#")
+  while space_at(text, 0) is some(size) { text = text[size..] }
+  text
+}
+
+fn with_plain_spaces(text: [u8]) -> List<u8> {
+  var plain = List<u8>(), at = 0
+  while at < text.size {
+    size = space_at(text, at)
+    plain.push(if size is none { text[at] } else { ' ' })
+    at += size else 1
+  }
+
+  plain
 }
 
 // A macro is defined for the code after it, whether or not the block that it's in ever runs.
@@ -39,7 +52,7 @@ pub fn mark_sections(edit source: Source) {
 }
 
 fn is_if_zero(directive: [u8]) -> Bool {
-  directive[1..].cut('/').0.utf8_lossy().words().list() == ["if", "0"]
+  with_plain_spaces(directive[1..].cut('/').0).utf8_lossy().words().list() == ["if", "0"]
 }
 
 // The brackets that the branches of an open `#if` leave unpaired. The first branch of an `#if 0` is
@@ -97,8 +110,8 @@ pub data Macro { name: Text, value: Text?, body_words: List<Text> }
 
 pub fn macro_at(source: Source, at: Int) -> Macro? {
   text = try directive_text(source, at)
-  words = text
-    .split_where(byte => not is_word_byte(byte))
+  words = with_plain_spaces(text)
+    .split_where(byte => byte < 128 and not word_bytes.has(byte))
     .filter(word => not word.is_empty())
     .map(word => word.utf8_lossy())
   ["define" | "undef", name, ..] = words else return none
