@@ -1037,3 +1037,55 @@ test "a wide space hides no flag and no keyword" with scenarios {
       `
   })
 }
+
+test "a test in a macro's body is a use or an unknown flag" with scenarios {
+  scenarios.run(main, autostart: false, () => {
+    write_file("r.csv", "flag,dev,prod\nnew,on,on\n")
+    write_file(
+      "a.c",
+      `
+        #define NEW_CART isEnabled("typo")
+        #define FRESH(u) \
+          (ready && isEnabled("new", u))
+        #define HINT "isEnabled(\"quoted\")" /* isEnabled("remark") */
+        void f(void) { if (NEW_CART || FRESH(user)) a(); }
+        `,
+    )
+
+    result = run_command("r.csv a.c")
+    expect result.exit_code == 1 and result.stderr == ""
+    expect result.stdout.trim_suffix("\n") == `
+      a.c:1: unknown flag: "typo" isn't in the register
+      r.csv:2: retire: "new" is on everywhere
+          tested at a.c:3
+      `
+  })
+}
+
+test "a test in an #if is one too, and an include guard isn't" with scenarios {
+  scenarios.run(main, autostart: false, () => {
+    write_file("r.csv", "flag,dev,prod\nold,off,off\n")
+    write_file(
+      "a.h",
+      `
+        #ifndef FLAG_H
+        #define FLAG_H
+        #define PICK(n) FLAG_exp_##n
+        #if FLAG_old
+        int a;
+        #elif FLAG_typo && !defined(FLAG_debug)
+        int b;
+        #endif
+        #endif
+        `,
+    )
+
+    result = run_command("r.csv a.h --prefix FLAG_")
+    expect result.exit_code == 1 and result.stderr == ""
+    expect result.stdout.trim_suffix("\n") == `
+      a.h:6: unknown flag: "typo" isn't in the register
+      r.csv:2: retire: "old" is off everywhere
+          tested at a.h:4
+      `
+  })
+}
