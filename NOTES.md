@@ -8,7 +8,7 @@
 2. A suggested condition agrees with the original for every value of the remaining terms, wherever the enclosing conditions hold.
 3. A suggested condition makes the same calls as the original, in the same order, apart from tests of flags and the calls in a settled test's receiver and arguments. No finding drops one of those inner calls that could have run without saying so on its line, and none drops a test that assigns.
 4. Code that can still run is never reported as dead.
-5. A flag that isn't in the register is reported, whatever kind of space is beside it, and is never taken to be on or off.
+5. A flag that isn't in the register is reported, in a directive too and whatever kind of space is beside it, and is never taken to be on or off.
 6. A source file that can't be read or parsed is reported, and fails the run.
 7. The checker changes no file.
 8. A flag gets the same findings in each kind of string that README.md lists as in plain quotes.
@@ -38,6 +38,7 @@
 - A name in C#'s or Java's `"""…"""`, or in Rust's byte or C strings, doesn't make a call a test.
 - A dead body without braces is covered whole, with any `else` of an `if` inside it. The range stops early only where the body may have ended: at a directive, after what may be a C macro, as in `EACH(x) if (…)`, at an unclear line break in JavaScript, as after `await` or `>`, or after braces that may be a block's, as in `[&]{…}();`. In JavaScript, a `while` after a `do` without braces in the same block gets no range.
 - A C or C++ block with a label, a `#define` or an `#undef` in it is never dead. Both sides of an `#if` are checked, and a branch that an `#if` cuts across is left alone.
+- In a directive, a macro's own parameter names no flag and no constant, as in `#define ON(name) flags.name`. Nor does a header in `__has_include`. With `--follow`, constants are followed there, but variables aren't.
 - Inside dead code, only unknown flags are reported.
 - A comparison with `true` or `false` counts as a test of the flag only if the flag is in the register, since another may be undefined.
 - A search for a very large condition's value gives up after a fixed amount of work, which can only hide a finding, or warn of a call that could never have run.

@@ -3,12 +3,13 @@ import ./analysis { Finding, analyze }
 import ./bindings { Names }
 import ./constants { Catalog }
 import ./declarations { Declarations }
+import ./directives { code_in_directives }
 import ./flag_tests { FlagTest, Syntax, find_flag_tests }
 import ./follow { Followed, find_tests }
 import ./language { Language }
 import ./lexer
 import ./register { Register }
-import ./retirement { Retirements, retire_just_the_settled }
+import ./retirement { Retirements, retire_just_the_settled, uses_in }
 import ./tokens { Source }
 import ./wording { describe }
 
@@ -45,19 +46,19 @@ spec fn report_unknown_flags(
   }
 }
 
+// `position` is the byte at which its finding begins.
+type Entry { position: Int, text: Text }
+
+// Words the findings, along with one for each test whose flag is unknown or unclear.
 fn list_entries(
   register: Register,
   file_name: Str,
   source: Source,
   tests: [FlagTest],
-  syntax: Syntax,
-  followed: Followed,
-) -> List<Text> {
-  claim if succeeds {
-    report_unknown_flags(result, register, file_name, source, tests)
-  }
+  take findings: List<Finding>,
+) -> List<Entry> {
+  claim report_unknown_flags(result.map(entry => entry.text), register, file_name, source, tests)
 
-  var findings = analyze(source, register, tests, syntax, followed)
   for index, test in tests {
     invariant every done in tests[..index] {
       if done.flag is :one(name) and not register.flags.has(name) {
@@ -73,8 +74,17 @@ fn list_entries(
     }
   }
 
-  findings.sort_by_int(finding => finding.span.start)
-  findings.map(finding => "{file_name}:{describe(source, finding)}")
+  findings.map(finding => Entry {
+    position: source.tokens[finding.span.start].start,
+    text: "{file_name}:{describe(source, finding)}",
+  })
+}
+
+fn in_order(take entries: List<Entry>) -> List<Text> {
+  claim every entry in old entries { result.has(entry.text) }
+
+  entries.sort_by_int(entry => entry.position)
+  entries.map(entry => entry.text)
 }
 
 // Adds what the file declares to the catalog, and fails if the file can't be checked.
@@ -99,21 +109,29 @@ pub fn Checker.share(edit self, take catalog: Catalog) { @catalog = catalog }
 pub fn Checker.check(edit self, file_name: Str, bytes: [u8], language: Language) -> List<Text> {
   claim @finding_count == old @finding_count + if succeeds { result.size } else { 0 }
   claim if succeeds {
-    lexer.tokenize(bytes, language) returns tokenized
-      and report_unknown_flags(
-        result,
-        @register,
-        file_name,
-        tokenized,
-        find_tests(file_name, tokenized, @syntax, @catalog, @register).0,
-      )
+    lexer.tokenize(bytes, language) returns file and {
+      inside = code_in_directives(file)
+      found = find_tests(file_name, file, inside, @syntax, @catalog, @register)
+      report_unknown_flags(result, @register, file_name, file, found.in_code)
+        and report_unknown_flags(result, @register, file_name, inside, found.in_directives)
+    }
   }
 
   @retirements.note_names(file_name, bytes, @syntax.prefixes)
   source = lexer.tokenize(bytes, language)
-  (tests, followed) = find_tests(file_name, source, @syntax, @catalog, @register)
-  @retirements.note_tests(file_name, source, tests)
-  entries = list_entries(@register, file_name, source, tests, @syntax, followed)
+  directives = code_in_directives(source)
+  tests = find_tests(file_name, source, directives, @syntax, @catalog, @register)
+  @retirements.note_tests(
+    file_name,
+    uses_in(source, tests.in_code) + uses_in(directives, tests.in_directives),
+  )
+
+  findings = analyze(source, @register, tests.in_code, @syntax, tests.followed)
+  entries = in_order(
+    list_entries(@register, file_name, source, tests.in_code, findings)
+      + list_entries(@register, file_name, directives, tests.in_directives, [])
+  )
+
   @finding_count += entries.size
   entries
 }

@@ -102,6 +102,7 @@ test "a test beside any of those is found" {
 
 test "a directive's code doesn't run on into the next line" {
   expect unknown_flags("#define A FLAG_a\n#if (config.\n#if b\n#define B FLAG_c\n= 1") == "1:a 4:c"
+  expect unknown_flags("#define A FLAG_a\n#\n#") == "1:a"
 }
 
 test "C# has conditions too" {

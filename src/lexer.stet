@@ -32,6 +32,7 @@ type Lexer {
   line_starts: List<Int>,
   tokens: List<Token> = [],
   token_start: Int = 0,
+  is_in_directive: Bool = false,
 
   // These are only kept for JavaScript.
   follows_value: Bool = false,
@@ -365,7 +366,7 @@ fn Lexer.read_word(edit self) -> Kind {
 
 fn Lexer.read_punctuation(edit self) -> Kind {
   byte = @bytes[@at]
-  if byte == '#' and @language is :c | :csharp {
+  if byte == '#' and @language is :c | :csharp and not @is_in_directive {
     @skip_directive()
     return :directive
   }
@@ -428,6 +429,14 @@ fn Lexer.read_token(edit self) -> Kind {
   kind
 }
 
+fn Lexer.read_tokens(edit self) {
+  loop {
+    @skip_blanks()
+    if @is_done() { break }
+    _ = @read_token()
+  }
+}
+
 fn pair_brackets(edit source: Source) {
   var open = List<Int>()
   for at in 0..source.tokens.size {
@@ -472,11 +481,7 @@ pub fn tokenize(bytes: [u8], language: Language) -> Source {
   var lexer = Lexer { language, bytes, line_starts }
   if lexer.sees("\u{feff}") { lexer.at += 3 }
   if lexer.sees("#!/") { lexer.skip_line() }
-  loop {
-    lexer.skip_blanks()
-    if lexer.is_done() { break }
-    _ = lexer.read_token()
-  }
+  lexer.read_tokens()
 
   var source = Source {
     language,
@@ -489,4 +494,43 @@ pub fn tokenize(bytes: [u8], language: Language) -> Source {
   preprocessor.hide_repeated_brackets(edit source)
   pair_brackets(edit source)
   source
+}
+
+// Pairs what brackets it can from this token on, since a macro may open a block or close one.
+fn pair_some_brackets(edit tokens: [Token], start: Int) {
+  var open = List<Int>()
+  for at in start..tokens.size {
+    if tokens[at].kind is :open { open.push(at) }
+    if tokens[at].kind is :close and open.pop() is some(partner) {
+      tokens[at].partner = partner
+      tokens[partner].partner = at
+    }
+  }
+}
+
+// Lists each of the file's directives, followed by the tokens after its `#`.
+pub fn tokenize_directives(file: Source) -> Source {
+  var lexer = Lexer {
+    language: file.language,
+    bytes: file.bytes,
+    line_starts: file.line_starts,
+    is_in_directive: true,
+  }
+
+  for token in file.tokens {
+    if token.kind is not :directive or token.start == token.end { continue }
+    first = lexer.tokens.size
+    lexer.tokens.push(Token { ..token, partner: first })
+    lexer.bytes = file.bytes[..token.end]
+    lexer.at = token.start + 1
+    lexer.read_tokens() catch _ {}  // A string that isn't closed takes the rest of the directive.
+    pair_some_brackets(edit lexer.tokens, first)
+  }
+
+  Source {
+    language: file.language,
+    bytes: file.bytes,
+    tokens: take lexer.tokens,
+    line_starts: take lexer.line_starts,
+  }
 }

@@ -45,11 +45,22 @@ pub fn Retirements.note_names(edit self, file_name: Str, bytes: [u8], prefixes: 
   }
 }
 
-pub fn Retirements.note_tests(edit self, file_name: Str, source: Source, tests: [FlagTest]) {
+// A test of a flag. `position` is the byte at which it names the flag.
+pub type Use { flag: Text, line: Int, position: Int }
+
+pub fn uses_in(source: Source, tests: [FlagTest]) -> List<Use> {
+  tests.filter_map(test => {
+    :one(flag) = test.flag else return none
+    line = source.tokens[test.span.start].line
+    Use { flag, line, position: source.tokens[test.name_span.start].start }
+  })
+}
+
+pub fn Retirements.note_tests(edit self, file_name: Str, take tests: List<Use>) {
+  tests.sort_by_int(test => test.position)
   for test in tests {
-    :one(name) = test.flag else continue
-    edit uses = @uses.get(name) else continue
-    uses.tested.add(Place { file_name, line: source.tokens[test.span.start].line })
+    edit uses = @uses.get(test.flag) else continue
+    uses.tested.add(Place { file_name, line: test.line })
   }
 }
 
