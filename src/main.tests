@@ -1089,3 +1089,45 @@ test "a test in an #if is one too, and an include guard isn't" with scenarios {
       `
   })
 }
+
+test "a negated await of a settled test is judged" with scenarios {
+  scenarios.run(main, autostart: false, () => {
+    write_file("r.csv", "flag,dev,prod\nnew,on,on\nold,off,off\n")
+    write_file(
+      "a.cs",
+      `
+        class A { async Task F() {
+          if (!await flags.IsEnabled("new")) {
+            Dead();
+          }
+        } }
+        `,
+    )
+
+    write_file(
+      "b.js",
+      `
+        async function f(x) {
+          if (x && !await isEnabled("old")) a();
+          if (!await isEnabled("old")) return;
+          dead();
+        }
+        `,
+    )
+
+    result = run_command("r.csv a.cs b.js")
+    expect result.exit_code == 1 and result.stderr == ""
+    expect result.stdout.trim_suffix("\n") == `
+      a.cs:2: always false: !await flags.IsEnabled("new")
+      a.cs:3: dead code: the condition on line 2 is always false
+      b.js:2: simplify: x && !await isEnabled("old")  ==>  x
+      b.js:3: always true: !await isEnabled("old")
+      b.js:4: dead code: the branch on line 3 always jumps away before it
+      r.csv:2: retire: "new" is on everywhere
+          tested at a.cs:2
+      r.csv:3: retire: "old" is off everywhere
+          tested at b.js:2
+          tested at b.js:3
+      `
+  })
+}
