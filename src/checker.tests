@@ -1115,3 +1115,43 @@ test "a steady flag keeps its answer while code only reads it, or changes anothe
     for test in steady_tests { expect is_decided_after(language, test, statement) }
   }
 }
+
+test "!await before a test is judged as it is with parentheses, and printed as it was written" {
+  language = each(Language.csharp, Language.javascript)
+  flag = each(
+    "ON",
+    "flags.OFF",
+    "FLAG_on",
+    "BETA",
+    "STAGED",
+    `isEnabled("new")`,
+    `isEnabled("on", f())`,
+    `isEnabled("off", n++)`,
+    "flags?.ON",
+    "ON.value",
+  )
+
+  syntax = Syntax { prefixes: ["FLAG_"] }
+  (bare, enclosed) = ("!await {flag}", "!(await {flag})")
+  for condition in [
+    "X", "a && X", "X || a", "ON && X && a", "a && X && !a", "X && X", "X == a", "X && OFF",
+  ] {
+    code = "if ({condition}) \{\nreturn;\n} else \{\nif (X) \{\nb();\n}\n}\nc();"
+    expect report(language, [code.replace("X", bare)], syntax)
+      == report(language, [code.replace("X", enclosed)], syntax)
+        .map(entry => entry.replace(enclosed, bare))
+  }
+}
+
+test "an awaited test that stays keeps its own ! and parentheses" {
+  operand = each("!await BETA", "!!await BETA", "!(await BETA)", "!await ON == a", "!await ON.a")
+  expect report(:javascript, ["if (ON && {operand}) \{}"])
+    == ["1: simplify: ON && {operand}  ==>  {operand}"]
+}
+
+test "each ! before an await counts" {
+  count = each(0..4)
+  condition = "{"!".repeat(count)}await ON"
+  expect report(:javascript, ["if ({condition}) \{}"])
+    == ["1: always {count % 2 == 0}: {condition}"]
+}
