@@ -28,6 +28,7 @@
 - A suggestion never reorders operands, and judges each only by those before it, so it isn't always the shortest.
 - No replacement is printed for a condition with a literal that can't be shown exactly, such as one with a raw tab, a line break or bytes that aren't UTF-8. It's reported as "simplify by hand".
 - A test of a settled flag is dropped along with its receiver, its arguments and any `await`. If those assign, count, wait or jump, it stays, as in `isEnabled("off", n++) && false`. Other calls that would have run are kept, as in `save() && false`.
+- `!await test` is judged just as `!(await test)` is, and is printed as it was written.
 - An `out`, `ref` or `&` argument also counts as assigning after a C# label, as in `result: out v`, and in any call inside a test's receiver or arguments.
 - For the warning about a dropped call, a constructor, a macro, a tagged template, another flag's test and a call in a callback all count as calls. So does what can't be told from one, such as `Some(a)` or C's `(T)(a)`. `sizeof(a)`, `nameof(a)` and the like don't.
 - What a block implies about an operand lasts only until the next statement or call has run, since missing dead code is better than calling live code dead. For a steady flag, it lasts until the code names the flag, or its test's receiver or arguments, but doesn't reach into callbacks or open-ended loops. Operands are compared by their text, apart from how a flag's name is quoted, so `x == 1` says nothing about `x != 1`.

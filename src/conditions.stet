@@ -187,6 +187,17 @@ fn ConditionReader.variable_value(self, span: Span) -> Bool? {
   if rest.is_empty() { value } else { value == try compared_value(@source, rest) }
 }
 
+// Reads `await test`, if a value can replace all of that. Any other wait stays as it was written.
+fn ConditionReader.awaited_test(self, span: Span) -> FlagTest? {
+  if not @source.reads(span.start, "await") { return none }
+  test = try @test_at(span.start + 1)
+  is_replaceable = test.span.end == span.end
+    and test.settled_value(@register) is not none
+    and not has_plain_effect(@source, test.span)
+
+  if is_replaceable { test } else { none }
+}
+
 fn ConditionReader.read_operand(edit self, span: Span, edit memory: Memory) -> Formula {
   if truth_value(@source, span) is some(value) { return :constant(value) }
   if @variable_value(span) is some(value) {
@@ -194,11 +205,7 @@ fn ConditionReader.read_operand(edit self, span: Span, edit memory: Memory) -> F
     return :constant(value)
   }
 
-  if @source.reads(span.start, "await")
-      and @test_at(span.start + 1) is some(awaited)
-      and awaited.span.end == span.end
-      and awaited.settled_value(@register) is not none
-      and not has_plain_effect(@source, awaited.span) {
+  if @awaited_test(span) is some(awaited) {
     memory.forget_after(@source, @tests, span)  // Other code may run during the wait.
     return @flag_term(awaited, edit memory)
   }
@@ -253,8 +260,9 @@ fn ConditionReader.read_expression(edit self, span: Span, edit memory: Memory) -
 
   var start = span.start
   while start < span.end and @source.reads(start, "!") { start += 1 }
-  if start > span.start and @is_tight(Span { start, end: span.end }) {
-    inner = @read_expression(Span { start, end: span.end }, edit memory)
+  negated = Span { start, end: span.end }
+  if start > span.start and (@is_tight(negated) or @awaited_test(negated) is not none) {
+    inner = @read_expression(negated, edit memory)
     return if (start - span.start) % 2 == 1 { negate(inner) } else { inner }
   }
 
