@@ -31,8 +31,11 @@ fn joins_names(source: Source, at: Int) -> Bool {
 // Leaves as words just those that stand for themselves in the line's code.
 fn keep_code(edit source: Source, line: Span) {
   start = code_start(source, line)
-  var parameters = Set<Text>()
-  for at in line.start + 2..start { parameters.add(source.name(at)) }
+  var parameters = Set<List<u8>>()
+  if start < line.end {
+    for at in line.start + 2..start { parameters.add(copy source.text(at)) }
+  }
+
   hide(edit source, Span { ..line, end: start })
   for at in start..line.end {
     if source.kind(at) != :word { continue }
@@ -40,7 +43,7 @@ fn keep_code(edit source: Source, line: Span) {
       hide(edit source, Span { start: at, end: at + 1 })
     } else if source.reads_any(at, asking_words) and at + 1 < line.end {
       hide(edit source, Span { start: at, end: source.after(at + 1) })
-    } else if parameters.has(source.name(at)) {
+    } else if parameters.has(source.text(at)) {
       source.tokens[at].kind = :literal  // Its text can still be the `flags` of `flags.name`.
     }
   }
