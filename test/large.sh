@@ -52,6 +52,17 @@ expect casts.ts 1 50000
 { repeat 300 'f = <T>(x: T) => { a(%d)\n'; echo 'if (isEnabled("off")) b()'; repeat 300 '} // %d\n'; } > generics.ts
 expect generics.ts 1 1
 
+repeat 50000 '#define A%d(u) if (isEnabled("typo", &u)) {\n#if FLAG_on\n#endif\n' > macros.h
+expect macros.h 1 0 '--prefix FLAG_'
+[ "$(grep -c 'unknown flag' out) $(grep -c 'tested at' out)" = '50000 50000' ]
+
+repeat 50000 'void f%d() { if (!FLAG_staged) { load(&FLAG_staged); if (FLAG_staged) a(); } }\n' > changes.c
+{ printf 'if (FLAG_staged) { f('; repeat 50000 'x == %d ? FLAG_staged : a, '; echo 'b); if (!FLAG_staged) a(); }'; } >> changes.c
+expect changes.c 1 1 '--prefix FLAG_'
+
+repeat 50000 'if\343\200\200(!await\343\200\200isEnabled("on"))\343\200\200a(%d)\n' > spaces.js
+expect spaces.js 1 50000
+
 repeat 100000 'if (x == %d) ' > too-deep.js
 echo 'a()' >> too-deep.js
 expect too-deep.js 2 0
