@@ -74,6 +74,14 @@ test "what isn't closed is refused, with its line" {
 test "any bytes are split or refused" (language: Language, picks: List<u8>) {
   alphabet = "\"'`\\/*\{}()[]$@#Rr1 \n\r<>:.é".bytes
   bytes = picks.map(pick => alphabet[Int(pick) % alphabet.size])
-  source = tokenize(bytes, language) catch InvalidSource(_) { return }
+  source = tokenize(bytes, language) catch e {
+    expect e is InvalidSource(_) or bytes.count(byte => byte == '{') >= 1000
+    return
+  }
+
   expect source.tokens.all(token => token.start < token.end <= bytes.size)
+}
+
+test "elements that nest over 1,000 deep are refused" {
+  expect tokenize("<r$\{".repeat(1001), :javascript) fails TooDeep { .. }
 }
