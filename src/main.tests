@@ -15,6 +15,9 @@ fn unknown(place: Str, name: Str) -> Text {
   "{place}: unknown flag: \"{name}\" isn't in the register\n"
 }
 
+// `report` is all that's printed, without its last line break.
+fn findings(report: Str) -> CommandResult { CommandResult { exit_code: 1, stdout: "{report}\n" } }
+
 fn refusal(message: Str) -> CommandResult {
   CommandResult { exit_code: 2, stderr: "staleflags: {message}\n" }
 }
@@ -248,7 +251,7 @@ test "if a source can't be checked, only a file's own constants are followed" wi
 }
 
 test "constants, enum members and properties are followed" with scenarios {
-  scenarios.run(main, autostart: false, () => {
+  with_tool(() => {
     write_file("r.csv", "flag,dev,prod\nnew-cart,on,on\nlegacy-tax,off,off\nexpress-pay,on,25%\n")
     write_file(
       "cart.js",
@@ -275,9 +278,7 @@ test "constants, enum members and properties are followed" with scenarios {
         `,
     )
 
-    result = run_command("r.csv cart.js keys.ts --follow")
-    expect result.exit_code == 1 and result.stderr == ""
-    expect result.stdout.trim_suffix("\n") == `
+    expect run_command("r.csv cart.js keys.ts --follow") == findings(`
       cart.js:2: always false: flags.isEnabled(Flag.LegacyTax)
       cart.js:3: dead code: the condition on line 2 is always false
       cart.js:5: simplify: flags.isEnabled(NEW_CART, user.getId()) && ok  ==>  ok (drops a call inside a flag test)
@@ -291,22 +292,20 @@ test "constants, enum members and properties are followed" with scenarios {
       r.csv:3: retire: "legacy-tax" is off everywhere
           tested at cart.js:2
           named at keys.ts:3
-      `
+      `)
 
-    plain = run_command("r.csv cart.js keys.ts")
-    expect plain.exit_code == 1
-    expect plain.stdout.trim_suffix("\n") == `
+    expect run_command("r.csv cart.js keys.ts") == findings(`
       r.csv:2: retire: "new-cart" is on everywhere
           named at keys.ts:1
           named at keys.ts:6
       r.csv:3: retire: "legacy-tax" is off everywhere
           named at keys.ts:3
-      `
+      `)
   })
 }
 
 test "each language's constants serve its own files" with scenarios {
-  scenarios.run(main, autostart: false, () => {
+  with_tool(() => {
     write_file("r.csv", "flag,dev,prod\nlegacy-tax,off,off\n")
     write_file(
       "Tax.java",
@@ -367,36 +366,35 @@ test "each language's constants serve its own files" with scenarios {
     )
     write_file("b.h", `#define TAX_FLAG "legacy-tax"`)
 
-    result = run_command(
+    expect run_command(
       "r.csv Tax.java Flags.java a.cs main.go names.go main.rs flags.rs b.cpp b.h --follow"
     )
-    expect result.exit_code == 1 and result.stderr == ""
-    expect result.stdout.trim_suffix("\n") == `
-      Tax.java:2: simplify: client.isEnabled(Flags.TAX) || ok  ==>  ok
-      a.cs:3: simplify: IsEnabled(Keys.Tax) || ok  ==>  ok
-      main.go:3: simplify: client.IsEnabled(toggles.Tax) || ok  ==>  ok
-      main.rs:2: simplify: is_enabled(crate::flags::TAX) || ok  ==>  ok
-      b.cpp:3: simplify: is_enabled(TAX_FLAG) || ok  ==>  ok
-      b.cpp:4: simplify: is_enabled(keys::kTax) || ok  ==>  ok
-      r.csv:2: retire: "legacy-tax" is off everywhere
-          tested at Tax.java:2
-          tested at a.cs:3
-          tested at main.go:3
-          tested at main.rs:2
-          tested at b.cpp:3
-          tested at b.cpp:4
-          named at Flags.java:1
-          named at a.cs:1
-          named at names.go:3
-          named at flags.rs:1
-          named at b.cpp:1
-          named at b.h:1
-      `
+      == findings(`
+        Tax.java:2: simplify: client.isEnabled(Flags.TAX) || ok  ==>  ok
+        a.cs:3: simplify: IsEnabled(Keys.Tax) || ok  ==>  ok
+        main.go:3: simplify: client.IsEnabled(toggles.Tax) || ok  ==>  ok
+        main.rs:2: simplify: is_enabled(crate::flags::TAX) || ok  ==>  ok
+        b.cpp:3: simplify: is_enabled(TAX_FLAG) || ok  ==>  ok
+        b.cpp:4: simplify: is_enabled(keys::kTax) || ok  ==>  ok
+        r.csv:2: retire: "legacy-tax" is off everywhere
+            tested at Tax.java:2
+            tested at a.cs:3
+            tested at main.go:3
+            tested at main.rs:2
+            tested at b.cpp:3
+            tested at b.cpp:4
+            named at Flags.java:1
+            named at a.cs:1
+            named at names.go:3
+            named at flags.rs:1
+            named at b.cpp:1
+            named at b.h:1
+        `)
   })
 }
 
 test "constants that disagree make a flag unclear" with scenarios {
-  scenarios.run(main, autostart: false, () => {
+  with_tool(() => {
     write_file("r.csv", "flag,dev,prod\nnew-cart,on,on\nlegacy-tax,off,off\nexpress-pay,on,25%\n")
     write_file(
       "a.js",
@@ -414,9 +412,7 @@ test "constants that disagree make a flag unclear" with scenarios {
         `,
     )
 
-    result = run_command("r.csv a.js b.js c.js --follow")
-    expect result.exit_code == 1 and result.stderr == ""
-    expect result.stdout.trim_suffix("\n") == `
+    expect run_command("r.csv a.js b.js c.js --follow") == findings(`
       a.js:2: simplify: isEnabled(FLAG) && ok  ==>  ok
       c.js:2: unclear flag: FLAG may be "legacy-tax" or "new-cart"
       r.csv:2: retire: "new-cart" is on everywhere
@@ -424,12 +420,12 @@ test "constants that disagree make a flag unclear" with scenarios {
           named at a.js:1
       r.csv:3: retire: "legacy-tax" is off everywhere
           named at b.js:1
-      `
+      `)
   })
 }
 
 test "a name with another meaning is left alone" with scenarios {
-  scenarios.run(main, autostart: false, () => {
+  with_tool(() => {
     write_file("r.csv", "flag,dev,prod\nlegacy-tax,off,off\n")
     write_file(
       "a.js",
@@ -465,20 +461,18 @@ test "a name with another meaning is left alone" with scenarios {
         `,
     )
 
-    result = run_command("r.csv a.js b.js c.js d.js --follow")
-    expect result.exit_code == 1 and result.stderr == ""
-    expect result.stdout.trim_suffix("\n") == `
+    expect run_command("r.csv a.js b.js c.js d.js --follow") == findings(`
       c.js:4: simplify: isEnabled(TAX) || ok  ==>  ok
       r.csv:2: retire: "legacy-tax" is off everywhere
           tested at c.js:4
           named at a.js:1
           named at a.js:2
-      `
+      `)
   })
 }
 
 test "a damaged file keeps constants to their own files" with scenarios {
-  scenarios.run(main, autostart: false, () => {
+  with_tool(() => {
     write_file("r.csv", "flag,dev,prod\nlegacy-tax,off,off\n")
     write_file(
       "a.js",
@@ -506,7 +500,7 @@ test "a damaged file keeps constants to their own files" with scenarios {
 }
 
 test "a variable that holds a settled test is followed" with scenarios {
-  scenarios.run(main, autostart: false, () => {
+  with_tool(() => {
     write_file("r.csv", "flag,dev,prod\nnew-cart,on,on\nlegacy-tax,off,off\nexpress-pay,on,25%\n")
     write_file(
       "a.ts",
@@ -543,9 +537,7 @@ test "a variable that holds a settled test is followed" with scenarios {
         `,
     )
 
-    result = run_command("r.csv a.ts b.go --follow")
-    expect result.exit_code == 1 and result.stderr == ""
-    expect result.stdout.trim_suffix("\n") == `
+    expect run_command("r.csv a.ts b.go --follow") == findings(`
       a.ts:6: always false: !fresh
       a.ts:7: dead code: the condition on line 6 is always false
       a.ts:10: simplify: untaxed && fast  ==>  fast
@@ -558,12 +550,12 @@ test "a variable that holds a settled test is followed" with scenarios {
           tested at a.ts:4
           tested at b.go:3
           named at a.ts:1
-      `
+      `)
   })
 }
 
 test "a variable that may change or be hidden is left alone" with scenarios {
-  scenarios.run(main, autostart: false, () => {
+  with_tool(() => {
     write_file("r.csv", "flag,dev,prod\nnew-cart,on,on\n")
     write_file(
       "a.js",
@@ -607,9 +599,7 @@ test "a variable that may change or be hidden is left alone" with scenarios {
         `,
     )
 
-    result = run_command("r.csv a.js b.cpp C.java --follow")
-    expect result.exit_code == 1 and result.stderr == ""
-    expect result.stdout.trim_suffix("\n") == `
+    expect run_command("r.csv a.js b.cpp C.java --follow") == findings(`
       b.cpp:6: simplify: ok && kept  ==>  ok
       r.csv:2: retire: "new-cart" is on everywhere
           tested at a.js:2
@@ -618,12 +608,12 @@ test "a variable that may change or be hidden is left alone" with scenarios {
           tested at b.cpp:2
           tested at b.cpp:5
           tested at C.java:2
-      `
+      `)
   })
 }
 
 test "a kill switch gets no entry, and the run passes" with scenarios {
-  scenarios.run(main, autostart: false, () => {
+  with_tool(() => {
     write_file("r.csv", "flag,dev,prod\nkill-payments,off,off\nexpress-pay,on,25%\n")
     write_file(
       "a.js",
@@ -642,7 +632,7 @@ test "a kill switch gets no entry, and the run passes" with scenarios {
 }
 
 test "the rest of a condition with a permanent flag is still simplified" with scenarios {
-  scenarios.run(main, autostart: false, () => {
+  with_tool(() => {
     write_file(
       "r.csv",
       `
@@ -662,9 +652,7 @@ test "the rest of a condition with a permanent flag is still simplified" with sc
         `,
     )
 
-    result = run_command("r.csv a.js --keep kill-payments")
-    expect result.exit_code == 1 and result.stderr == ""
-    expect result.stdout.trim_suffix("\n") == `
+    expect run_command("r.csv a.js --keep kill-payments") == findings(`
       a.js:1: simplify: isEnabled("new-cart") && !isEnabled("kill-payments")  ==>  !isEnabled("kill-payments")
       a.js:2: always false: isEnabled("kill-payments") && isEnabled("legacy-tax")
       a.js:3: dead code: the condition on line 2 is always false
@@ -672,12 +660,12 @@ test "the rest of a condition with a permanent flag is still simplified" with sc
           tested at a.js:1
       r.csv:4: retire: "legacy-tax" is off everywhere
           tested at a.js:2
-      `
+      `)
   })
 }
 
 test "a pattern matches a whole name or its start, by case" with scenarios {
-  scenarios.run(main, autostart: false, () => {
+  with_tool(() => {
     write_file(
       "r.csv",
       `
@@ -701,22 +689,21 @@ test "a pattern matches a whole name or its start, by case" with scenarios {
         `,
     )
 
-    result = run_command("r.csv a.go --keep 'ops-*' --keep kill --keep 'audit*' --keep 'spare-*'")
-    expect result.exit_code == 1 and result.stderr == ""
-    expect result.stdout.trim_suffix("\n") == `
-      a.go:4: simplify: IsEnabled("kill") || IsEnabled("kill-search")  ==>  IsEnabled("kill")
-      r.csv:3: retire: "Ops-mail" is on everywhere
-          not used in the files that were checked
-      r.csv:4: retire: "devops-log" is off everywhere
-          not used in the files that were checked
-      r.csv:6: retire: "kill-search" is off everywhere
-          tested at a.go:4
-      `
+    expect run_command("r.csv a.go --keep 'ops-*' --keep kill --keep 'audit*' --keep 'spare-*'")
+      == findings(`
+        a.go:4: simplify: IsEnabled("kill") || IsEnabled("kill-search")  ==>  IsEnabled("kill")
+        r.csv:3: retire: "Ops-mail" is on everywhere
+            not used in the files that were checked
+        r.csv:4: retire: "devops-log" is off everywhere
+            not used in the files that were checked
+        r.csv:6: retire: "kill-search" is off everywhere
+            tested at a.go:4
+        `)
   })
 }
 
 test "a permanent flag may be switched between two tests of it" with scenarios {
-  scenarios.run(main, autostart: false, () => {
+  with_tool(() => {
     write_file("r.csv", "flag,dev,prod\nread-only,on,off\nkill-payments,off,off\n")
     write_file(
       "A.java",
@@ -731,16 +718,14 @@ test "a permanent flag may be switched between two tests of it" with scenarios {
         `,
     )
 
-    result = run_command("r.csv A.java --keep '*'")
-    expect result.exit_code == 1 and result.stderr == ""
-    expect result.stdout.trim_suffix("\n") == `
+    expect run_command("r.csv A.java --keep '*'") == findings(`
       A.java:6: simplify: isEnabled("kill-payments") || isEnabled("kill-payments")  ==>  isEnabled("kill-payments")
-      `
+      `)
   })
 }
 
 test "a pattern is matched with a flag's name, and not a constant's" with scenarios {
-  scenarios.run(main, autostart: false, () => {
+  with_tool(() => {
     write_file("r.csv", "flag,dev,prod\nops-cache,on,on\nnew-cart,on,on\n")
     write_file(
       "a.ts",
@@ -762,19 +747,17 @@ test "a pattern is matched with a flag's name, and not a constant's" with scenar
         `,
     )
 
-    result = run_command("r.csv a.ts keys.ts --follow --keep 'ops-*' --keep CART")
-    expect result.exit_code == 1 and result.stderr == ""
-    expect result.stdout.trim_suffix("\n") == `
+    expect run_command("r.csv a.ts keys.ts --follow --keep 'ops-*' --keep CART") == findings(`
       a.ts:5: simplify: cached && fresh  ==>  cached
       r.csv:3: retire: "new-cart" is on everywhere
           tested at a.ts:4
           named at keys.ts:2
-      `
+      `)
   })
 }
 
 test "a permanent flag is left alone under --prefix and --call" with scenarios {
-  scenarios.run(main, autostart: false, () => {
+  with_tool(() => {
     write_file("r.csv", "flag,dev,prod\nSAFE_MODE,off,off\nOLD_IO,off,off\n")
     write_file(
       "a.c",
@@ -786,13 +769,11 @@ test "a permanent flag is left alone under --prefix and --call" with scenarios {
         `,
     )
 
-    result = run_command("r.csv a.c --prefix FLAG_ --call flag_on --keep SAFE_MODE")
-    expect result.exit_code == 1 and result.stderr == ""
-    expect result.stdout.trim_suffix("\n") == `
+    expect run_command("r.csv a.c --prefix FLAG_ --call flag_on --keep SAFE_MODE") == findings(`
       a.c:2: simplify: FLAG_SAFE_MODE || FLAG_OLD_IO  ==>  FLAG_SAFE_MODE
       r.csv:3: retire: "OLD_IO" is off everywhere
           tested at a.c:2
-      `
+      `)
   })
 }
 
@@ -828,7 +809,7 @@ test "a pattern hides no unknown or unclear flag" with scenarios {
 }
 
 test "a test with an out or a ref argument stays in a suggestion" with scenarios {
-  scenarios.run(main, autostart: false, () => {
+  with_tool(() => {
     write_file("r.csv", "flag,dev,prod\nnew,on,on\n")
     write_file(
       "a.cs",
@@ -843,21 +824,19 @@ test "a test with an out or a ref argument stays in a suggestion" with scenarios
         `,
     )
 
-    result = run_command("r.csv a.cs")
-    expect result.exit_code == 1 and result.stderr == ""
-    expect result.stdout.trim_suffix("\n") == `
+    expect run_command("r.csv a.cs") == findings(`
       a.cs:2: simplify: flags.IsEnabled("new", out variant) && variant == 2  ==>  (flags.IsEnabled("new", out variant) || true) && variant == 2
       a.cs:3: always true: flags.IsEnabled("new", ref n) (keep its calls and effects: flags.IsEnabled("new", ref n) || true)
       a.cs:6: dead code: the condition on line 3 is always true
       r.csv:2: retire: "new" is on everywhere
           tested at a.cs:2
           tested at a.cs:3
-      `
+      `)
   })
 }
 
 test "a test that's given an address may assign, whatever its flag" with scenarios {
-  scenarios.run(main, autostart: false, () => {
+  with_tool(() => {
     write_file("r.csv", "flag,dev,prod\nnew,on,on\nbeta,on,25%\n")
     write_file(
       "a.c",
@@ -890,9 +869,7 @@ test "a test that's given an address may assign, whatever its flag" with scenari
         `,
     )
 
-    result = run_command("r.csv a.c b.go c.rs")
-    expect result.exit_code == 1 and result.stderr == ""
-    expect result.stdout.trim_suffix("\n") == `
+    expect run_command("r.csv a.c b.go c.rs") == findings(`
       a.c:2: simplify: isEnabled("new", &v) && v == 2  ==>  (isEnabled("new", &v) || true) && v == 2
       a.c:3: simplify: isEnabled("new", m & 4) && v == 2  ==>  v == 2
       b.go:3: simplify: IsEnabled("new", &v) && v == 2  ==>  (IsEnabled("new", &v) || true) && v == 2
@@ -904,13 +881,13 @@ test "a test that's given an address may assign, whatever its flag" with scenari
           tested at b.go:3
           tested at c.rs:2
           tested at c.rs:3
-      `
+      `)
   })
 }
 
 test "a block that changes a steady flag has no dead code, unlike one that only calls"
     with scenarios {
-  scenarios.run(main, autostart: false, () => {
+  with_tool(() => {
     write_file("r.csv", "flag,dev,prod\nst,on,off\n")
     write_file(
       "a.c",
@@ -953,17 +930,15 @@ test "a block that changes a steady flag has no dead code, unlike one that only 
         `,
     )
 
-    result = run_command("r.csv a.c --prefix FLAG_")
-    expect result.exit_code == 1 and result.stderr == ""
-    expect result.stdout.trim_suffix("\n") == `
+    expect run_command("r.csv a.c --prefix FLAG_") == findings(`
       a.c:4: always false: FLAG_st
       a.c:5: dead code: the condition on line 4 is always false
-      `
+      `)
   })
 }
 
 test "a steady flag can be changed in a list, by delete or by out" with scenarios {
-  scenarios.run(main, autostart: false, () => {
+  with_tool(() => {
     write_file("r.csv", "flag,dev,prod\nst,on,off\n")
     write_file(
       "a.go",
@@ -1005,7 +980,7 @@ test "a steady flag can be changed in a list, by delete or by out" with scenario
 }
 
 test "a wide space hides no flag and no keyword" with scenarios {
-  scenarios.run(main, autostart: false, () => {
+  with_tool(() => {
     write_file("r.csv", "flag,dev,prod\nnew,on,on\n")
     write_file(
       "a.js",
@@ -1023,9 +998,7 @@ test "a wide space hides no flag and no keyword" with scenarios {
       ].join("\n"),
     )
 
-    result = run_command("r.csv a.js")
-    expect result.exit_code == 1 and result.stderr == ""
-    expect result.stdout.trim_suffix("\n") == `
+    expect run_command("r.csv a.js") == findings(`
       a.js:2: always true: isEnabled("new")
       a.js:8: unknown flag: "typo" isn't in the register
       a.js:9: unknown flag: "tpyo" isn't in the register
@@ -1034,12 +1007,12 @@ test "a wide space hides no flag and no keyword" with scenarios {
       r.csv:2: retire: "new" is on everywhere
           tested at a.js:2
           tested at a.js:10
-      `
+      `)
   })
 }
 
 test "a test in a macro's body is a use or an unknown flag" with scenarios {
-  scenarios.run(main, autostart: false, () => {
+  with_tool(() => {
     write_file("r.csv", "flag,dev,prod\nnew,on,on\n")
     write_file(
       "a.c",
@@ -1052,18 +1025,16 @@ test "a test in a macro's body is a use or an unknown flag" with scenarios {
         `,
     )
 
-    result = run_command("r.csv a.c")
-    expect result.exit_code == 1 and result.stderr == ""
-    expect result.stdout.trim_suffix("\n") == `
+    expect run_command("r.csv a.c") == findings(`
       a.c:1: unknown flag: "typo" isn't in the register
       r.csv:2: retire: "new" is on everywhere
           tested at a.c:3
-      `
+      `)
   })
 }
 
 test "a test in an #if is one too, and an include guard isn't" with scenarios {
-  scenarios.run(main, autostart: false, () => {
+  with_tool(() => {
     write_file("r.csv", "flag,dev,prod\nold,off,off\n")
     write_file(
       "a.h",
@@ -1080,18 +1051,16 @@ test "a test in an #if is one too, and an include guard isn't" with scenarios {
         `,
     )
 
-    result = run_command("r.csv a.h --prefix FLAG_")
-    expect result.exit_code == 1 and result.stderr == ""
-    expect result.stdout.trim_suffix("\n") == `
+    expect run_command("r.csv a.h --prefix FLAG_") == findings(`
       a.h:6: unknown flag: "typo" isn't in the register
       r.csv:2: retire: "old" is off everywhere
           tested at a.h:4
-      `
+      `)
   })
 }
 
 test "a negated await of a settled test is judged" with scenarios {
-  scenarios.run(main, autostart: false, () => {
+  with_tool(() => {
     write_file("r.csv", "flag,dev,prod\nnew,on,on\nold,off,off\n")
     write_file(
       "a.cs",
@@ -1115,9 +1084,7 @@ test "a negated await of a settled test is judged" with scenarios {
         `,
     )
 
-    result = run_command("r.csv a.cs b.js")
-    expect result.exit_code == 1 and result.stderr == ""
-    expect result.stdout.trim_suffix("\n") == `
+    expect run_command("r.csv a.cs b.js") == findings(`
       a.cs:2: always false: !await flags.IsEnabled("new")
       a.cs:3: dead code: the condition on line 2 is always false
       b.js:2: simplify: x && !await isEnabled("old")  ==>  x
@@ -1128,6 +1095,6 @@ test "a negated await of a settled test is judged" with scenarios {
       r.csv:3: retire: "old" is off everywhere
           tested at b.js:2
           tested at b.js:3
-      `
+      `)
   })
 }
