@@ -49,6 +49,24 @@ test "options say how flags are tested, and in what language" with scenarios {
   })
 }
 
+test "a folder's own files are checked, and a named file by its --language" with scenarios {
+  with_tool(() => {
+    write_file("r.csv", "flag,dev,prod\nst,on,off\n")
+    write_file("src/a.go", "package a\nvar x = IsEnabled(\"one\")\n")
+    write_file("src/lib/b.rs", `fn f() { is_enabled("two"); }`)
+    write_file("src/.cache/c.js", `isEnabled("hidden");`)
+    write_file("src/node_modules/d.js", `isEnabled("vendored");`)
+    write_file("src/e.txt", `isEnabled("text")`)
+    write_file("page.inc", `class P { boolean b = isEnabled("three"); }`)
+
+    expect run_command("r.csv src src/a.go page.inc --language java") == findings(`
+      src/a.go:2: unknown flag: "one" isn't in the register
+      src/lib/b.rs:1: unknown flag: "two" isn't in the register
+      page.inc:1: unknown flag: "three" isn't in the register
+      `)
+  })
+}
+
 test "what can't be checked is reported" with scenarios {
   with_tool(() => {
     write_file("bad.csv", "flag,production\nx,maybe")
@@ -98,6 +116,31 @@ test "control characters in the source don't reach the terminal" with scenarios 
   with_tool(() => {
     write_file("a.js", "isEnabled('\u{1b}[2J')")
     expect run_command("flags.csv a.js").stdout == unknown("a.js:1", "\u{fffd}[2J")
+  })
+}
+
+test "only a flag that's fully on or fully off everywhere is settled" with scenarios {
+  with_tool(() => {
+    write_file(
+      "r.csv",
+      "flag,dev,prod\na,ON,100.0%\nb,0%,off\nc,on,99.999%\nd,partial,on\ne,off,0.001%\n",
+    )
+    write_file(
+      "a.js",
+      `
+        if (isEnabled("a") && isEnabled("c")) p();
+        if (isEnabled("b") || isEnabled("e") || isEnabled("d")) q();
+        `,
+    )
+
+    expect run_command("r.csv a.js") == findings(`
+      a.js:1: simplify: isEnabled("a") && isEnabled("c")  ==>  isEnabled("c")
+      a.js:2: simplify: isEnabled("b") || isEnabled("e") || isEnabled("d")  ==>  isEnabled("e") || isEnabled("d")
+      r.csv:2: retire: "a" is on everywhere
+          tested at a.js:1
+      r.csv:3: retire: "b" is off everywhere
+          tested at a.js:2
+      `)
   })
 }
 
@@ -179,6 +222,38 @@ test "any other literal is suggested exactly" with scenarios {
   with_tool(() => {
     write_file("a.js", `if (a && a && s == "é  \t // b") go()`)
     expect run_command("flags.csv a.js").stdout.ends_with(`  ==>  a && s == "é  \t // b"` + "\n")
+  })
+}
+
+test "a label ends a range, a template isn't cut, and a tab isn't suggested" with scenarios {
+  with_tool(() => {
+    write_file("r.csv", "flag,dev,prod\nnew,on,on\n")
+    write_file(
+      "a.cpp",
+      `
+        void f() {
+          if (failed) goto done;
+          if (isEnabled("new")) return;
+          a();
+          b();
+        done:
+          if (pick<A<int> || B>(x) && isEnabled("new")) c();
+          if (s == "aTABb" && isEnabled("new")) d();
+        }
+        `.replace("TAB", "\t"),
+    )
+
+    expect run_command("r.csv a.cpp") == findings(
+      `
+        a.cpp:3: always true: isEnabled("new")
+        a.cpp:4-5: dead code: the branch on line 3 always jumps away before it
+        a.cpp:8: simplify by hand: s == "aTABb" && isEnabled("new")
+        r.csv:2: retire: "new" is on everywhere
+            tested at a.cpp:3
+            tested at a.cpp:7
+            tested at a.cpp:8
+        `.replace("TAB", "\u{fffd}")
+    )
   })
 }
 
@@ -612,6 +687,36 @@ test "a variable that may change or be hidden is left alone" with scenarios {
   })
 }
 
+test "a constant is seen after ?., and where it switches a steady flag" with scenarios {
+  with_tool(() => {
+    write_file("r.csv", "flag,dev,prod\nold,off,off\nst,on,off\n")
+    write_file(
+      "a.js",
+      `
+        const OLD = "old", ST = "st";
+        function f() {
+          if (isEnabled?.(OLD) && x) a();
+          if (isEnabled(ST)) {
+            work();
+            if (!isEnabled('st'))
+              dead();
+            setFlag(ST, false);
+            if (!isEnabled("st")) live();
+          }
+        }
+        `,
+    )
+
+    expect run_command("r.csv a.js --follow") == findings(`
+      a.js:6: always false: !isEnabled('st')
+      a.js:7: dead code: the condition on line 6 is always false
+      r.csv:2: retire: "old" is off everywhere
+          tested at a.js:3
+          named at a.js:1
+      `)
+  })
+}
+
 test "a kill switch gets no entry, and the run passes" with scenarios {
   with_tool(() => {
     write_file("r.csv", "flag,dev,prod\nkill-payments,off,off\nexpress-pay,on,25%\n")
@@ -979,6 +1084,71 @@ test "a steady flag can be changed in a list, by delete or by out" with scenario
   })
 }
 
+test "a C++ call only reads a steady flag, but may change a variable" with scenarios {
+  with_tool(() => {
+    write_file("r.csv", "flag,dev,prod\nnew,on,on\nst,on,off\n")
+    write_file(
+      "a.cpp",
+      `
+        void f() {
+          if (!FLAG_st) { in >> FLAG_st; if (FLAG_st) live(); }
+          if (!FLAG_st) { bool& r = FLAG_st; r = true; if (FLAG_st) live(); }
+          if (!FLAG_st) {
+            log(FLAG_st, mask & FLAG_st);
+            if (FLAG_st)
+              dead();
+          }
+        }
+        void g() { bool on = FLAG_new; log(on); if (on) a(); else live(); }
+        void h() { bool on = FLAG_new; log(!on); if (on && x) a(); }
+        `,
+    )
+
+    expect run_command("r.csv a.cpp --prefix FLAG_ --follow") == findings(`
+      a.cpp:6: always false: FLAG_st
+      a.cpp:7: dead code: the condition on line 6 is always false
+      a.cpp:11: simplify: on && x  ==>  x
+      r.csv:2: retire: "new" is on everywhere
+          tested at a.cpp:10
+          tested at a.cpp:11
+      `)
+  })
+}
+
+test "C#'s in and Rust's & only read a steady flag, but stop a variable" with scenarios {
+  with_tool(() => {
+    write_file("r.csv", "flag,dev,prod\nnew,on,on\nst,on,off\n")
+    write_file(
+      "a.cs",
+      `
+        class A {
+          void F() { if (flags.st) { Show(in flags.st); if (flags.st && x) P(); } }
+          void G() { var on = IsEnabled("new"); Show(in on); if (on && x) P(); }
+          void H() { if (IsEnabled("new", in user) && x) P(); }
+        }
+        `,
+    )
+    write_file(
+      "b.rs",
+      `
+        fn f() { if flags.st { show(&flags.st); if flags.st && x { p(); } } }
+        fn g() { if flags.st { load(&mut flags.st); if flags.st && x { p(); } } }
+        fn h() { let on = is_enabled("new"); show(&on); if on && x { p(); } }
+        `,
+    )
+
+    expect run_command("r.csv a.cs b.rs --prefix flags. --follow") == findings(`
+      a.cs:2: simplify: flags.st && x  ==>  x
+      a.cs:4: simplify: IsEnabled("new", in user) && x  ==>  x
+      b.rs:1: simplify: flags.st && x  ==>  x
+      r.csv:2: retire: "new" is on everywhere
+          tested at a.cs:3
+          tested at a.cs:4
+          tested at b.rs:3
+      `)
+  })
+}
+
 test "a wide space hides no flag and no keyword" with scenarios {
   with_tool(() => {
     write_file("r.csv", "flag,dev,prod\nnew,on,on\n")
@@ -1055,6 +1225,76 @@ test "a test in an #if is one too, and an include guard isn't" with scenarios {
       a.h:6: unknown flag: "typo" isn't in the register
       r.csv:2: retire: "old" is off everywhere
           tested at a.h:4
+      `)
+  })
+}
+
+test "an #if may repeat a brace, and a block with a #define isn't dead" with scenarios {
+  with_tool(() => {
+    write_file("r.csv", "flag,dev,prod\nold,off,off\n")
+    write_file(
+      "a.c",
+      `
+        #ifdef WIDE
+        void f(long n) {
+        #else
+        void f(int n) {
+        #endif
+          if (isEnabled("old")) {
+        #   define LIMIT 4
+            a();
+          }
+          if (isEnabled("old")) {
+            b();
+          }
+        }
+        #if 0 // left over
+        }
+        #endif
+        `,
+    )
+
+    expect run_command("r.csv a.c") == findings(`
+      a.c:6: always false: isEnabled("old")
+      a.c:10: always false: isEnabled("old")
+      a.c:11: dead code: the condition on line 10 is always false
+      r.csv:2: retire: "old" is off everywhere
+          tested at a.c:6
+          tested at a.c:10
+      `)
+  })
+}
+
+test "a macro is a constant until an #undef, even in another macro" with scenarios {
+  with_tool(() => {
+    write_file("r.csv", "flag,dev,prod\nnew,on,on\n")
+    write_file(
+      "a.c",
+      `
+        #define USE_CART isEnabled(CART)
+        #define ASK(CART) isEnabled(CART)
+        #define USE_GIFT isEnabled(GIFT)
+        void f() { if (isEnabled(CART) && x) a(); if (isEnabled(TAX)) b(); }
+        `,
+    )
+    write_file(
+      "keys.h",
+      `
+        #define CART /* the new one */ "new"
+        #define GIFT \
+          "gift"
+        #define TAX "tax"
+        #undef TAX
+        `,
+    )
+
+    expect run_command("r.csv a.c keys.h --follow") == findings(`
+      a.c:3: unknown flag: "gift" isn't in the register
+      a.c:4: simplify: isEnabled(CART) && x  ==>  x
+      r.csv:2: retire: "new" is on everywhere
+          tested at a.c:1
+          tested at a.c:4
+          named at keys.h:1
       `)
   })
 }
