@@ -1,36 +1,4 @@
-import ./register as registers
-
-// ON, OFF and BETA stand for tests of a flag that's on, one that's off and one that's in rollout.
-// STAGED is a steady flag, which is on in one environment and off in the other.
-const shorthands = [
-  ("ON", `isEnabled("on")`),
-  ("OFF", `isEnabled("off")`),
-  ("BETA", `isEnabled("beta")`),
-  ("STAGED", `isEnabled("staged")`),
-]
-
-fn new_checker(syntax: Syntax = Syntax {}) -> Checker {
-  flags = "flag,staging,production\non,on,on\noff,off,off\nbeta,on,10%\nstaged,on,off"
-  Checker(registers.parse(flags), syntax)
-}
-
-fn report(language: Language, lines: [Str], syntax: Syntax = Syntax {}) -> List<Text> {
-  var code = lines.join("\n"), checker = new_checker(syntax)
-  for (short, long) in shorthands { code = code.replace(short, long) }
-  checker.check("", code, language).map(entry => shortened(entry[1..]))
-}
-
-fn shortened(take entry: Text) -> Text {
-  for (short, long) in shorthands { entry = entry.replace(long, short) }
-  entry
-}
-
-fn dead_ranges(language: Language, lines: [Str]) -> Text {
-  report(language, lines)
-    .filter(entry => entry.contains(": dead code: "))
-    .map(entry => Text(entry.cut_text(": ").0))
-    .join(" ")
-}
+import ./reports { dead_ranges, new_checker, report, shortened }
 
 test "a settled flag kills one side of a branch" {
   expect report(:java, ["if (ON) \{", "a();", "} else \{", "b();", "c();", "}"])

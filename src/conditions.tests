@@ -2,23 +2,16 @@ import ./flag_tests { Syntax, find_flag_tests }
 import ./language { Language }
 import ./lexer { tokenize }
 import ./register as registers
+import ./reports { expanded, shortened }
 
-// ON, OFF and BETA stand for tests of a flag that's on, one that's off and one that's in rollout.
+// Both the condition and the result use the shorthands, such as ON.
 fn simplified(condition: Str, language: Language = :javascript) -> Text {
-  code = condition
-    .replace("ON", `isEnabled("on")`)
-    .replace("OFF", `isEnabled("off")`)
-    .replace("BETA", `isEnabled("beta")`)
-
-  flags = registers.parse("flag,test,live\non,on,on\noff,off,off\nbeta,on,10%\nstaged,on,off")
+  (code, flags) = (expanded(condition), registers.parse(reports.flags))
   source = tokenize(code, language)
   var reader = ConditionReader(source, flags, find_flag_tests(source, Syntax {}))
   var memory = Memory(), facts = List<Formula>()
   formula = reader.read(source.whole(), edit memory)
-  reader.write(logic.simplify(formula, edit facts))
-    .replace(`isEnabled("on")`, "ON")
-    .replace(`isEnabled("off")`, "OFF")
-    .replace(`isEnabled("beta")`, "BETA")
+  shortened(reader.write(logic.simplify(formula, edit facts)))
 }
 
 // A condition that isn't taken apart is one term, which is written in parentheses.
@@ -56,8 +49,7 @@ test "a flag under any other operator is left alone" {
 test "an operand that's repeated has the same value, unless something ran in between" {
   expect simplified("a.b[0] && c && !a.b[0]") == "false"
   expect simplified("BETA && a && BETA") == "BETA && a"
-  expect simplified(`isEnabled("staged") && f() && isEnabled("staged")`)
-    == `isEnabled("staged") && f()`
+  expect simplified("STAGED && f() && STAGED") == "STAGED && f()"
 
   expect is_left_alone("BETA && f() && BETA")
   expect is_left_alone(each("a && f() && !a", "f() && !f()", "a++ && !a++", "await a || !await a"))

@@ -1,20 +1,15 @@
 // Tests the flags in `#define`, `#if` and `#elif` by the reports of whole files.
 import random
-import ./checker { Checker }
 import ./flag_tests { Syntax }
 import ./language { Language }
-import ./model_conditions { flags, random_condition, random_vocabulary }
-import ./register
+import ./model_conditions { random_condition, random_vocabulary }
+import ./reports { whole_report }
 
-fn report(code: Str, language: Language = :c, follows_names: Bool = false) -> List<Text> {
-  syntax = Syntax { prefixes: ["FLAG_", "config."], follows_names }
-  var checker = Checker(register.parse(flags), syntax)
-  checker.check("", code, language) + checker.finish("", is_complete: true)
-}
+const prefixed = Syntax { prefixes: ["FLAG_", "config."] }
 
 // Each unknown flag's line and name.
 fn unknown_flags(code: Str, language: Language = :c, follows_names: Bool = false) -> Text {
-  report(code, language, follows_names)
+  whole_report(language, code, Syntax { ..prefixed, follows_names })
     .filter_map(entry => entry.strip_suffix(`" isn't in the register`).map(text => Text(text[1..])))
     .join(" ")
     .replace(`: unknown flag: "`, ":")
@@ -54,7 +49,7 @@ test "code in a directive gets the report that it would in an assignment" (seed:
     plain += "x = {code};\n"
   }
 
-  expect report(framed) == report(plain)
+  expect whole_report(:c, framed, prefixed) == whole_report(:c, plain, prefixed)
 }
 
 test "a name that's defined, asked after or joined is no test" {
@@ -111,7 +106,8 @@ test "C# has conditions too" {
 }
 
 test "a directive's findings stand in the file's order, even in dead code" {
-  expect report("if (FLAG_off) \{\n#if FLAG_typo && FLAG_off\na();\n#endif\n}\nx = FLAG_off;") == [
+  code = "if (FLAG_off) \{\n#if FLAG_typo && FLAG_off\na();\n#endif\n}\nx = FLAG_off;"
+  expect whole_report(:c, code, prefixed) == [
     ":1: always false: FLAG_off",
     ":2-4: dead code: the condition on line 1 is always false",
     `:2: unknown flag: "typo" isn't in the register`,
@@ -124,7 +120,7 @@ test "a constant is followed in a directive, unless a parameter hides it" {
   code = "#define X \"a\"\n#define A isEnabled(X)\n#define B(X) isEnabled(X)"
   expect unknown_flags(code, follows_names: true) == "2:a"
   expect unknown_flags(code) == ""
-  expect report("{code}\n#define X \"b\"", follows_names: true)[0]
+  expect whole_report(:c, "{code}\n#define X \"b\"", Syntax { ..prefixed, follows_names: true })[0]
     == `:2: unclear flag: X may be "a" or "b"`
 }
 

@@ -1,33 +1,16 @@
 // Tests `--follow` by the reports of whole files.
 import random
-import ./checker { Checker }
-import ./language { Language, language_of }
+import ./language { Language }
 import ./model_programs { random_program }
 import ./name_samples { binding_samples, reading_samples, reference_samples }
-import ./register
-
-const flags =
-  "flag,staging,production\non,on,on\noff,off,off\nbeta,on,10%\ngamma,on,off\ndelta,off,on"
-
-// Each file is a name and its code.
-fn report(files: [(Str, Str)], prefixes: List<Text> = []) -> List<Text> {
-  var checker = Checker(register.parse(flags), Syntax { prefixes, follows_names: true })
-  var catalog = Catalog()
-  for (name, code) in files { checker.survey(name, code, language_for(name), edit catalog) }
-  checker.share(catalog)
-  files.flat_map(((name, code)) => checker.check(name, code, language_for(name)))
-}
-
-fn language_for(file_name: Str) -> Language {
-  language_of(file_name) else panic("the extension is known")
-}
+import ./reports { followed_report }
 
 fn file_for(language: Language) -> Text { "a.{language.extensions.cut(' ').0}" }
 
 // Leaves out where each finding is.
 fn findings(language: Language, code: Str) -> List<Text> {
   name = file_for(language)
-  report([(name, code)]).map(entry => Text(entry.cut_text(": ").1 else ""))
+  followed_report([(name, code)]).map(entry => Text(entry.cut_text(": ").1 else ""))
 }
 
 // Puts the statements in a function that can see a constant X, which names the flag "on".
@@ -76,7 +59,7 @@ test "an unclear flag gets just that finding, even in dead code" {
 }
 
 test "a constant that has the prefix isn't a second test" {
-  expect report(
+  expect followed_report(
     [("a.c", "#define FLAG_A \"on\"\nif (isEnabled(FLAG_A) && FLAG_beta) \{}")],
     ["FLAG_"],
   ) == ["a.c:2: simplify: isEnabled(FLAG_A) && FLAG_beta  ==>  FLAG_beta"]
@@ -86,8 +69,8 @@ test "a constant that has the prefix isn't a second test" {
 fn reaches(language: Language, code: Str, other: Str) -> Bool {
   name = file_for(language)
   other_name = "k/{name}"
-  entries = report([(name, code), (other_name, other)])
-  expect entries == report([(other_name, other), (name, code)])
+  entries = followed_report([(name, code), (other_name, other)])
+  expect entries == followed_report([(other_name, other), (name, code)])
   expect entries.all(entry => entry.ends_with(`unknown flag: "a" isn't in the register`))
   not entries.is_empty()
 }
@@ -134,7 +117,7 @@ test "a name that's taken from require is a declaration, and not an import" {
   required = `const { X } = require("k");`
   expect reaches(:javascript, `import { X } from "k"; isEnabled(X)`, constant)
   expect not reaches(:javascript, "{required} isEnabled(X)", constant)
-  expect report([("a.js", "isEnabled(X)"), ("b.js", required), ("k.js", constant)]) == []
+  expect followed_report([("a.js", "isEnabled(X)"), ("b.js", required), ("k.js", constant)]) == []
 }
 
 test "an interface's plain fields and a nested object's properties aren't constants" {
@@ -193,9 +176,10 @@ test "ordinary code around a constant doesn't hide it" {
 test "a file's own match only outranks the others if it's bare" {
   own = `class K { static final T X = "b"; T t = isEnabled(X), u = isEnabled(K.X); }`
   unknown = `a.java:1: unknown flag: "b" isn't in the register`
-  expect report([("a.java", own), ("b.java", `class K { static final T X = "a"; }`)])
+  expect followed_report([("a.java", own), ("b.java", `class K { static final T X = "a"; }`)])
     == [unknown, `a.java:1: unclear flag: K.X may be "a" or "b"`]
-  expect report([("a.java", own), ("b.java", `class K { static T X = "a"; }`)]) == [unknown]
+  expect followed_report([("a.java", own), ("b.java", `class K { static T X = "a"; }`)])
+    == [unknown]
 }
 
 test "a steady flag can be switched by its string or by any of its constants" {
@@ -205,7 +189,7 @@ test "a steady flag can be switched by its string or by any of its constants" {
     each((`"gamma"`, true), ("X", true), ("K.Y", true), ("this.Y", true), ("K.Z", false))
   code = "if (isEnabled({outer})) \{ disable({switched}); if (!isEnabled({inner})) a() }"
   keys = `const X = "gamma"; enum K { Y = "gamma", Z = "delta" }`
-  expect report([("a.js", code), ("b.ts", keys)]).size == if is_gamma { 0 } else { 2 }
+  expect followed_report([("a.js", code), ("b.ts", keys)]).size == if is_gamma { 0 } else { 2 }
 }
 
 // Declares the constant NAME in a file k, and says how to qualify it.
@@ -244,11 +228,11 @@ test "a random program gets the same findings with constants, in any order of fi
   name = file_for(language)
   files.push((name, code))
   rng.shuffle(edit files)
-  var found = report(files.map(file => (file.0[..], file.1[..])))
+  var found = followed_report(files.map(file => (file.0[..], file.1[..])))
     .map(entry => without_columns(entry))
     .join("\n")
   for (spelling, quoted) in spellings { found = found.replace(spelling, quoted) }
-  expect found == report([(name, plain)]).map(entry => without_columns(entry)).join("\n")
+  expect found == followed_report([(name, plain)]).map(entry => without_columns(entry)).join("\n")
 }
 
 // A constant isn't as wide as its string.
@@ -309,7 +293,7 @@ test "a variable's whole value has to be a settled test" {
     expect findings(:javascript, after_variable(:javascript, "if (X) \{}", value)) == []
   }
 
-  expect report([("a.js", "const a = 1, X = flags.off\nif (X) \{}")], ["flags."])
+  expect followed_report([("a.js", "const a = 1, X = flags.off\nif (X) \{}")], ["flags."])
     == ["a.js:2: always false: X"]
 }
 
@@ -373,7 +357,7 @@ test "a random program gets the same findings with a variable as with its test" 
 
   reports = [comparable.join("\n"), plain].map(body => {
     code = after_variable(language, body, `!isEnabled("on", next())`)
-    report([(name, code)]).map(entry => without_columns(entry).replace(test, "X"))
+    followed_report([(name, code)]).map(entry => without_columns(entry).replace(test, "X"))
   })
 
   expect reports[0] == reports[1]

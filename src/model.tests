@@ -6,10 +6,11 @@ import ./flag_tests { Syntax }
 import ./language { Language }
 import ./lexer { InvalidSource }
 import ./model_conditions {
-  State, flags, input_count, random_condition, random_vocabulary, read_condition, Condition,
+  State, input_count, random_condition, random_vocabulary, read_condition, Condition,
 }
 import ./model_programs { Arm, Case, Program, Step, random_program, setting_in }
 import ./register { NamePattern, Register }
+import ./reports { flags, new_checker, whole_report }
 
 type Report {
   dead: Set<Int> = Set(),
@@ -229,11 +230,6 @@ test "switching a permanent flag makes no finding wrong" (seed: u32, language: L
   }
 }
 
-fn whole_report(known: Register, code: Str, language: Language) -> List<Text> {
-  var checker = Checker(known, Syntax { follows_names: true })
-  checker.check("", code, language) + checker.finish("", is_complete: true)
-}
-
 test "a permanent flag gets the same report as one in rollout" (seed: u32, language: Language) {
   var rng = random.new(seed), patterns = List<NamePattern>(), rows = List<Text>()
   for index, row in flags.lines() {
@@ -249,13 +245,14 @@ test "a permanent flag gets the same report as one in rollout" (seed: u32, langu
   var known = register.parse(flags)
   known.keep(patterns)
   code = random_program(seed, language, has_only_flags: rng.below(2) == 0).lines.join("\n")
-  expect whole_report(known, code, language)
-    == whole_report(register.parse(rows.join("\n")), code, language)
+  syntax = Syntax { follows_names: true }
+  expect whole_report(language, code, syntax, known)
+    == whole_report(language, code, syntax, register.parse(rows.join("\n")))
 }
 
 // A program's conditions are small, so that they overlap. These are deeper, to mix the operators.
 test "a suggestion for a deep condition acts as the original does" (seed: u32) {
-  var rng = random.new(seed), checker = Checker(register.parse(flags), Syntax {})
+  var rng = random.new(seed), checker = new_checker()
   for _ in 0..10 {
     vocabulary = random_vocabulary(edit rng, has_ternaries: true)
     condition = random_condition(edit rng, vocabulary, 5)
@@ -313,7 +310,7 @@ test "code that makes no sense doesn't crash the checker" (seed: u32, language: 
     code += "\n"
   }
 
-  var checker = Checker(register.parse(flags), Syntax {})
+  var checker = new_checker()
   entries = checker.check("", code, language) catch InvalidSource(_) {
     // An `#else` can unbalance the brackets, since only one branch is compiled.
     expect language is :c | :csharp and code.contains("#else")

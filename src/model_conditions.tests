@@ -25,9 +25,6 @@ pub table Atom | text: Str                       | level: Int {
   no           | "false"                         | 4
 }
 
-pub const flags =
-  "flag,staging,production\non,on,100%\noff,off,0%\nbeta,on,50%\ngamma,on,off\ndelta,off,on"
-
 pub type Condition =
   | atom(Atom)
   | negation(Condition)

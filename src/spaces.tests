@@ -1,11 +1,11 @@
 // Tests that any kind of space in code gets the same report as a plain one.
 import random
-import ./checker { Checker }
 import ./flag_tests { Syntax }
 import ./language { Language }
-import ./model_conditions { flags }
 import ./model_programs { random_program }
-import ./register
+import ./reports { whole_report }
+
+const syntax = Syntax { prefixes: ["FLAG_"], follows_names: true }
 
 // Unicode's White_Space apart from LF and CR, and its two spaces that have no width.
 const spaces = [
@@ -35,15 +35,10 @@ const spaces = [
   "\u{feff}",
 ]
 
-fn report(language: Language, code: Str) -> List<Text> {
-  var checker = Checker(register.parse(flags), Syntax { prefixes: ["FLAG_"], follows_names: true })
-  checker.check("", code, language) + checker.finish("", is_complete: true)
-}
-
 // The plain spaces take as many bytes, so that the columns have to agree too.
 fn expect_plain_report(language: Language, code: Str, space: Str) {
-  expect report(language, code.replace(" ", space))
-    == report(language, code.replace(" ", " ".repeat(space.size)))
+  expect whole_report(language, code.replace(" ", space), syntax)
+    == whole_report(language, code.replace(" ", " ".repeat(space.size)), syntax)
 }
 
 test "a random program gets the same report with any space" (seed: u32, language: Language) {
@@ -70,8 +65,8 @@ test "so does code that's split in a way of its own" {
 
 test "a space in a string is kept, and a letter that isn't ASCII is no space" {
   space = each(spaces)
-  expect report(:javascript, "isEnabled('on{space}') /*{space}isEnabled('a') */")[0]
+  expect whole_report(:javascript, "isEnabled('on{space}') /*{space}isEnabled('a') */", syntax)[0]
     == ":1: unknown flag: \"on{space}\" isn't in the register"
-  expect report(:javascript, "{each("é", "あ", "à", "\u{3005}")}isEnabled('a')")
-    == report(:javascript, "")
+  expect whole_report(:javascript, "{each("é", "あ", "à", "\u{3005}")}isEnabled('a')", syntax)
+    == whole_report(:javascript, "", syntax)
 }
