@@ -1,3 +1,4 @@
+// Tests each kind of finding. The finer points have a file for each subject, such as exits.tests.
 import ./reports { dead_ranges, report }
 
 test "a settled flag kills one side of a branch" {
@@ -45,34 +46,6 @@ test "branches are found inside functions, callbacks and conditions" {
     == "2"
   expect dead_ranges(:javascript, ["if (xs.some(x => \{ if (OFF)", "a()", "})) b()"]) == "2"
   expect dead_ranges(:rust, ["let x = if ON \{ 1 } else \{", "2", "};"]) == "2"
-}
-
-test "both branches of an #if may open or close the same block" {
-  opening = [
-    "#if X",
-    "if (OFF) \{",
-    "#else",
-    "if (a) \{",
-    "#endif",
-    "b();",
-    "}",
-    "if (OFF)",
-    "c();",
-  ]
-  expect dead_ranges(:c, opening) == "9"
-  closing = ["if (a) \{", "#if X", "}", "#else", "b(); if (ON) return; }", "c();", "#endif"]
-  expect dead_ranges(:c, closing) == ""
-  expect dead_ranges(:c, ["if (OFF) \{", "#if X", "#else", "} else \{", "#endif", "b();", "}"])
-    == ""
-}
-
-test "a stray bracket in an #if 0 is ignored" {
-  expect dead_ranges(:c, ["#if 0 /* for the editor */", "}", "#endif", "if (OFF)", "a();"]) == "5"
-}
-
-test "a block that defines a macro isn't dead" {
-  expect dead_ranges(:c, ["if (OFF) \{", each("#define X 1", "# undef X"), "}"]) == ""
-  expect dead_ranges(:c, ["if (OFF) \{", "#if X", "a();", "#endif", "}"]) == "2-4"
 }
 
 test "each test of an unknown flag is reported, wherever it stands" {

@@ -1,9 +1,9 @@
-// Tests the flags in `#define`, `#if` and `#elif` by the reports of whole files.
+// Tests directives, and the flags in them, by the reports of whole files.
 import random
 import ./flag_tests { Syntax }
 import ./language { Language }
 import ./model_conditions { random_condition, random_vocabulary }
-import ./reports { whole_report }
+import ./reports { dead_ranges, whole_report }
 
 const prefixed = Syntax { prefixes: ["FLAG_", "config."] }
 
@@ -153,4 +153,32 @@ test "no directive makes the checker crash, or refuse its file" (picks: List<u8>
     expect unknown_flags("{start}{line}\nx = FLAG_z;", if is_c { :c } else { :csharp })
       .ends_with("2:z")
   }
+}
+
+test "both branches of an #if may open or close the same block" {
+  opening = [
+    "#if X",
+    "if (OFF) \{",
+    "#else",
+    "if (a) \{",
+    "#endif",
+    "b();",
+    "}",
+    "if (OFF)",
+    "c();",
+  ]
+  expect dead_ranges(:c, opening) == "9"
+  closing = ["if (a) \{", "#if X", "}", "#else", "b(); if (ON) return; }", "c();", "#endif"]
+  expect dead_ranges(:c, closing) == ""
+  expect dead_ranges(:c, ["if (OFF) \{", "#if X", "#else", "} else \{", "#endif", "b();", "}"])
+    == ""
+}
+
+test "a stray bracket in an #if 0 is ignored" {
+  expect dead_ranges(:c, ["#if 0 /* for the editor */", "}", "#endif", "if (OFF)", "a();"]) == "5"
+}
+
+test "a block that defines a macro isn't dead" {
+  expect dead_ranges(:c, ["if (OFF) \{", each("#define X 1", "# undef X"), "}"]) == ""
+  expect dead_ranges(:c, ["if (OFF) \{", "#if X", "a();", "#endif", "}"]) == "2-4"
 }
