@@ -2,8 +2,9 @@
 import random
 import ./flag_tests { Syntax }
 import ./language { Language }
+import ./lexer { InvalidSource }
 import ./model_conditions { random_condition, random_vocabulary }
-import ./reports { dead_ranges, whole_report }
+import ./reports { dead_ranges, report, whole_report }
 
 const prefixed = Syntax { prefixes: ["FLAG_", "config."] }
 
@@ -178,7 +179,37 @@ test "a stray bracket in an #if 0 is ignored" {
   expect dead_ranges(:c, ["#if 0 /* for the editor */", "}", "#endif", "if (OFF)", "a();"]) == "5"
 }
 
+test "only a plain #if 0 hides a stray bracket" {
+  for line in ["#if 0", "#  if\t0  ", "#if 0// a", "#if 0 / a"] {
+    expect report(:c, [line, "}", "#endif"]).is_empty()
+  }
+
+  for line in ["#if 00", "#if 0 || A", "#if (0)", "#ifdef 0", "#if /**/ 0", "#if 0 \\\n", "#if"] {
+    expect report(:c, [line, "}", "#endif"]) fails InvalidSource { .. }
+  }
+}
+
 test "a block that defines a macro isn't dead" {
   expect dead_ranges(:c, ["if (OFF) \{", each("#define X 1", "# undef X"), "}"]) == ""
   expect dead_ranges(:c, ["if (OFF) \{", "#if X", "a();", "#endif", "}"]) == "2-4"
+}
+
+test "a macro is only a constant if its body is one whole string" {
+  expect unknown_flags("#define X \"a\" // b\nisEnabled(X)", follows_names: true) == "2:a"
+  for line in [`X "a" "b`, `X "a" )`, `X "a" # b`, `( "X"`, `# "X"`] {
+    expect unknown_flags("#define {line}\nisEnabled(X)", follows_names: true) == ""
+  }
+}
+
+test "a variable isn't followed if a macro names it, even in a string or a comment" {
+  (body, is_followed) = each(("1", true), ("xx", true), (`"a x"`, false), ("1 // x", false))
+  code = ["#define A {body}", `void f() { bool x = ON; if (x) {} }`]
+  expect report(:c, code, Syntax { follows_names: true }).is_empty() != is_followed
+}
+
+// README.md lists this as a limit.
+test "a comment before a directive's keyword or a macro's name isn't understood" {
+  expect dead_ranges(:c, ["if (OFF) \{", "#/**/define X 1", "}"]) == "2"
+  code = "#define /* X */ Y \"a\"\nisEnabled(X)\nisEnabled(Y)"
+  expect unknown_flags(code, follows_names: true) == "2:a"
 }
