@@ -1,4 +1,5 @@
 // Tells a call from other code with brackets. What can't be told from one counts as one.
+import ./lending { begins_output_argument }
 import ./tokens { Source, Span }
 
 // The keywords that a bracket can follow without making a call.
@@ -83,17 +84,6 @@ pub fn has_call(source: Source, span: Span) -> Bool {
   }
 
   false
-}
-
-// The source can't show whether an address is written to, so every one is taken to be.
-fn begins_output_argument(source: Source, at: Int) -> Bool {
-  is_first = source.reads_any(at - 1, ["(", ","])
-  match source.language {
-    :c | :go => is_first and source.reads(at, "&")
-    :csharp => (is_first or source.reads(at - 1, ":")) and source.is_keyword(at, ["out", "ref"])
-    :rust => is_first and source.reads(at, "&") and source.reads(at + 1, "mut")
-    :java | :javascript => false
-  }
 }
 
 // Says whether a call in the span is given a variable to fill in, as in `f(out a)` or `f(&a)`.

@@ -1,17 +1,11 @@
 // Finds the prefixed names that look like tests of a flag, but may change it, as `FLAG_a++` does.
+// lending.stet says why this counts less than references.stet does.
 import ./bindings { is_assigned, widened }
 import ./flag_tests { FlagTest }
+import ./lending { lends_for_writing, with_ternaries }
 import ./outline { Outline }
-import ./patterns { ends_value, find_pattern_names }
-import ./references { with_ternaries }
+import ./patterns { find_pattern_names }
 import ./tokens { Source, Span }
-
-// Tells `&a` from `b & a`. After parentheses that aren't a call's, it may follow a cast.
-fn takes_address(source: Source, at: Int) -> Bool {
-  if not source.reads(at, "&") { return false }
-  value_end = if source.reads(at - 1, ")") { source.tokens[at - 1].partner - 1 } else { at - 1 }
-  not ends_value(source, value_end)
-}
 
 fn may_be_changed(source: Source, outline: Outline, name: Span) -> Bool {
   // If only a part of its receiver was understood, what comes before that isn't known.
@@ -19,16 +13,11 @@ fn may_be_changed(source: Source, outline: Outline, name: Span) -> Bool {
 
   place = with_ternaries(source, outline, widened(source, outline, name))
   before = place.start - 1
-  is_assigned(source, place) or match source.language {
-    // The last two are `in >> a` and `bool& b = a`.
-    :c => takes_address(source, before)
-      or source.reads(before, ">>")
-      or (source.reads_any(before, ["=", "\{"]) and source.reads_any(before - 2, ["&", "&&"]))
-    :csharp => takes_address(source, before) or source.is_keyword(before, ["out", "ref"])
-    :go => takes_address(source, before)
-    :java => false
+  is_assigned(source, place) or lends_for_writing(source, place) or match source.language {
+    // as in `bool& b = a`
+    :c => source.reads_any(before, ["=", "\{"]) and source.reads_any(before - 2, ["&", "&&"])
     :javascript => source.is_keyword(before, ["delete"])
-    :rust => source.reads(before, "mut")
+    :csharp | :go | :java | :rust => false
   }
 }
 

@@ -1,10 +1,10 @@
 // Says whether a mention of a variable may let other code change it, or give its name a new
-// meaning.
+// meaning. lending.stet says why this counts more than changes.stet does.
 import ./bindings { Names, follows_type, widened }
-import ./outline { Outline }
+import ./lending { may_lend, with_ternaries }
 import ./patterns { begins_import, ends_value }
 import ./statements { closes_header }
-import ./tokens { Kind, Source, Span }
+import ./tokens { Source, Span }
 
 // In C, C++ and C#, these hold a copy of an answer, and are true just if it is.
 pub const plain_types: [Str] = [
@@ -28,37 +28,10 @@ fn is_copied(source: Source, value: Span) -> Bool {
         and (source.reads(target - 1, "}") or not follows_type(source, target))))
 }
 
-// A reference to `a ? b : c` is one to b or c, so what counts is where all of that goes.
-pub fn with_ternaries(source: Source, outline: Outline, operand: Span) -> Span {
-  var span = operand
-  while source.reads_any(span.start - 1, ["?", ":"])
-      and (source.reads(span.end, ":") or ends_expression(source, span.end, :close)) {
-    var whole = span
-    while not ends_expression(source, whole.start - 1, :open) {
-      whole.start = source.tokens[whole.start - 1].partner
-    }
-
-    while not ends_expression(source, whole.end, :close) { whole.end = source.after(whole.end) }
-    if not source.has_outer(whole, ["?"]) { break }
-    span = widened(source, outline, whole)
-  }
-
-  span
-}
-
-// `bracket` is the kind that can end it on that side.
-fn ends_expression(source: Source, at: Int, bracket: Kind) -> Bool {
-  source.kind(at) is none
-    or source.kind(at) == bracket
-    or source.is_assignment(at)
-    or source.reads_any(at, [",", ";", "return"])
-}
-
 // C++ and macros can take a reference with no sign of it, so this lists what certainly doesn't.
 fn is_only_read_in_c(names: Names, span: Span) -> Bool {
   source = names.source
   (before, open) = (span.start - 1, names.outline.clause_at(span.start).open)
-  if source.reads_any(before, ["&", ">>"]) { return false }
   source.reads_any(before, reading_operators)
     or source.reads_any(span.end, reading_operators)
     or source.reads(span.end, "?")
@@ -92,19 +65,16 @@ pub fn may_be_referenced(names: Names, at: Int) -> Bool {
     end: at + 1,
   })
 
-  match source.language {
-    :c => not is_only_read_in_c(names, with_ternaries(source, names.outline, span))
+  place = if source.language is :c { with_ternaries(source, names.outline, span) } else { span }
+  may_lend(source, place) or match source.language {
+    :c => not is_only_read_in_c(names, place)
 
     // An extension method can take its receiver by `ref`.
-    :csharp => source.reads_any(span.start - 1, ["&", "in", "out", "ref"])
-      or (source.reads(span.end, ".")
-        and source.reads(span.end + 2, "(")
-        and not source.reads(span.end + 1, "ToString"))
-    :go => source.reads(span.start - 1, "&")
-    :java | :javascript => false
-    :rust => source.reads_any(span.start - 1, ["&", "mut"])
-      or source.reads(span.start - 3, "ref")
-      or is_given_to_macro(names, at)
+    :csharp => source.reads(place.end, ".")
+      and source.reads(place.end + 2, "(")
+      and not source.reads(place.end + 1, "ToString")
+    :go | :java | :javascript => false
+    :rust => source.reads(place.start - 3, "ref") or is_given_to_macro(names, at)
   }
 }
 
