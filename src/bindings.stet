@@ -4,6 +4,14 @@ import ./patterns { ends_value, find_pattern_names }
 import ./statements { closes_header }
 import ./tokens { Source, Span }
 
+// What it takes to find the names that a file assigns to, or that its patterns declare.
+pub data Targets { outline: Outline, in_patterns: Set<Int> }
+
+pub fn Targets.new(source: Source) -> Targets {
+  outline = Outline(source)
+  Targets { in_patterns: find_pattern_names(source, outline), outline }
+}
+
 // A source file, with what following a name has to know about it.
 pub data Names { source: read Source, outline: Outline, bindings: Set<Int> }
 
@@ -193,8 +201,7 @@ fn continues_list(source: Source, at: Int, clause: Clause) -> Bool {
 }
 
 pub fn Names.new(source: Source) -> Names {
-  outline = Outline(source)
-  in_patterns = find_pattern_names(source, outline)
+  Targets { outline, in_patterns } = Targets(source)
   var bindings = Set<Int>(), declaring_clauses = Set<Int>()
   for at in 0..source.tokens.size {
     clause = outline.clause_at(at)

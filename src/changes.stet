@@ -1,10 +1,9 @@
 // Finds the prefixed names that look like tests of a flag, but may change it, as `FLAG_a++` does.
 // lending.stet says why this counts less than references.stet does.
-import ./bindings { is_assigned, widened }
+import ./bindings { Targets, is_assigned, widened }
 import ./flag_tests { FlagTest }
 import ./lending { lends_for_writing, with_ternaries }
 import ./outline { Outline }
-import ./patterns { find_pattern_names }
 import ./tokens { Source, Span }
 
 fn may_be_changed(source: Source, outline: Outline, name: Span) -> Bool {
@@ -27,8 +26,7 @@ pub fn find_changed_names(source: Source, tests: [FlagTest]) -> Set<Int> {
   names = tests.filter(test => test.span.end == test.name_span.end)
   if names.is_empty() { return changed }
 
-  outline = Outline(source)
-  in_patterns = find_pattern_names(source, outline)
+  Targets { outline, in_patterns } = Targets(source)
   for name in names {
     at = name.name_span.start
     if in_patterns.has(at) or may_be_changed(source, outline, name.span) { changed.add(at) }
