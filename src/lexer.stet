@@ -1,6 +1,7 @@
 // Splits source code into tokens. Its main job is to tell code from comments and literals.
 part jsx
 
+import ./brackets
 import ./language { Language }
 import ./preprocessor
 import ./tokens { Kind, Source, Token, ends_line }
@@ -437,37 +438,6 @@ fn Lexer.read_tokens(edit self) {
   }
 }
 
-fn pair_brackets(edit source: Source) {
-  var open = List<Int>()
-  for at in 0..source.tokens.size {
-    token = source.tokens[at]
-    if token.kind is :open { open.push(at) }
-    if token.kind is not :close { continue }
-
-    closer = Char(source.bytes[token.start])
-    partner = open.pop()
-      else fail InvalidSource { line: token.line, reason: "this {closer} closes nothing" }
-
-    opener = Char(source.bytes[source.tokens[partner].end - 1])
-    if (opener, closer) is not ('(', ')') | ('[', ']') | ('{', '}') {
-      fail InvalidSource {
-        line: token.line,
-        reason: "this {closer} doesn't match the {opener} on line {source.tokens[partner].line}",
-      }
-    }
-
-    source.tokens[at].partner = partner
-    source.tokens[partner].partner = at
-  }
-
-  if open.last() is some(at) {
-    fail InvalidSource {
-      line: source.tokens[at].line,
-      reason: "this {source.text(at).utf8_lossy()} isn't closed",
-    }
-  }
-}
-
 pub fn tokenize(bytes: [u8], language: Language) -> Source {
   if bytes.starts_with([0xff, 0xfe]) or bytes.starts_with([0xfe, 0xff]) {
     fail InvalidSource { line: 1, reason: "the file is UTF-16, so convert it to UTF-8" }
@@ -492,20 +462,9 @@ pub fn tokenize(bytes: [u8], language: Language) -> Source {
 
   preprocessor.mark_sections(edit source)
   preprocessor.hide_repeated_brackets(edit source)
-  pair_brackets(edit source)
+  brackets.pair(edit source.tokens, 0)
+  brackets.check(source, source.whole())
   source
-}
-
-// Pairs what brackets it can from this token on, since a macro may open a block or close one.
-fn pair_some_brackets(edit tokens: [Token], start: Int) {
-  var open = List<Int>()
-  for at in start..tokens.size {
-    if tokens[at].kind is :open { open.push(at) }
-    if tokens[at].kind is :close and open.pop() is some(partner) {
-      tokens[at].partner = partner
-      tokens[partner].partner = at
-    }
-  }
 }
 
 // Lists each of the file's directives, followed by the tokens after its `#`.
@@ -524,7 +483,7 @@ pub fn tokenize_directives(file: Source) -> Source {
     lexer.bytes = file.bytes[..token.end]
     lexer.at = token.start + 1
     lexer.read_tokens() catch _ {}  // A string that isn't closed takes the rest of the directive.
-    pair_some_brackets(edit lexer.tokens, first)
+    brackets.pair(edit lexer.tokens, first)
   }
 
   Source {
