@@ -1,5 +1,6 @@
 // Walks a file's statements, and simplifies each condition by what's known where it stands.
 import ./conditions { ConditionReader }
+import ./directives { changes_macros }
 import ./flag_tests { FlagTest, Syntax }
 import ./follow { Followed }
 import ./jumps { can_be_jumped_into, is_reachable_after_exit }
@@ -9,7 +10,6 @@ import ./logic {
 }
 import ./notation { acts_as }
 import ./operands { Memory }
-import ./preprocessor { changes_macros }
 import ./register { Register }
 import ./runs { Run }
 import ./statements { Arm, Block, Statement, parse_block }

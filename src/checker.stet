@@ -3,7 +3,6 @@ import ./analysis { Finding, analyze }
 import ./bindings { Names }
 import ./constants { Catalog }
 import ./declarations { Declarations }
-import ./directives { code_in_directives }
 import ./flag_tests { FlagTest, Syntax, find_flag_tests }
 import ./follow { Followed, find_tests }
 import ./language { Language }
@@ -109,8 +108,7 @@ pub fn Checker.share(edit self, take catalog: Catalog) { @catalog = catalog }
 pub fn Checker.check(edit self, file_name: Str, bytes: [u8], language: Language) -> List<Text> {
   claim @finding_count == old @finding_count + if succeeds { result.size } else { 0 }
   claim if succeeds {
-    lexer.tokenize(bytes, language) returns file and {
-      inside = code_in_directives(file)
+    lexer.tokenize_parts(bytes, language) returns (file, inside) and {
       found = find_tests(file_name, file, inside, @syntax, @catalog, @register)
       report_unknown_flags(result, @register, file_name, file, found.in_code)
         and report_unknown_flags(result, @register, file_name, inside, found.in_directives)
@@ -118,8 +116,7 @@ pub fn Checker.check(edit self, file_name: Str, bytes: [u8], language: Language)
   }
 
   @retirements.note_names(file_name, bytes, @syntax.prefixes)
-  source = lexer.tokenize(bytes, language)
-  directives = code_in_directives(source)
+  (source, directives) = lexer.tokenize_parts(bytes, language)
   tests = find_tests(file_name, source, directives, @syntax, @catalog, @register)
   @retirements.note_tests(
     file_name,

@@ -1,9 +1,9 @@
 // Lists what one file declares outside its functions, and the names that it keeps for other things.
 import ./bindings { Names, changes_object, is_bare_word }
+import ./directives { macro_at }
 import ./initializers { Initializer, initializers }
 import ./outline { Clause, last_word }
 import ./patterns { begins_import }
-import ./preprocessor { macro_at }
 import ./tokens { Source, Span }
 
 pub data Declaration {

@@ -2,9 +2,10 @@
 part jsx
 
 import ./brackets
+import ./directives { Line }
 import ./language { Language }
-import ./preprocessor
-import ./tokens { Kind, Source, Token, ends_line }
+import ./sections
+import ./tokens { Kind, Source, Span, Token, ends_line }
 
 pub data InvalidSource { line: Int, reason: Text }
 
@@ -43,15 +44,38 @@ type Lexer {
 
 // Returns the size of the space that begins here, if one does. Unicode has two with no width, which
 // it doesn't list as white space.
-pub fn space_at(bytes: [u8], at: Int) -> Int? {
+fn space_at(bytes: [u8], at: Int) -> Int? {
   (character, size) = try bytes.decode_char(at)
   if character.is_space() or character is '\u{200b}' | '\u{feff}' { size } else { none }
+}
+
+// Drops the spaces that the text begins with.
+pub fn after_spaces(text: [u8]) -> [u8] {
+  var rest = text
+  while space_at(rest, 0) is some(size) { rest = rest[size..] }
+  rest
 }
 
 // Outside ASCII, all but the spaces count as letters.
 fn is_word_at(bytes: [u8], at: Int) -> Bool {
   byte = bytes.get(at) else return false
   word_bytes.has(byte) or (byte >= 128 and space_at(bytes, at) is none)
+}
+
+// Lists the words and numbers in any text, whether it's code, a string or a comment.
+pub fn words_in(text: [u8]) -> List<Text> {
+  var words = List<Text>(), at = 0
+  while at < text.size {
+    start = at
+    while is_word_at(text, at) { at += 1 }
+    if at > start {
+      words.push(text[start..at].utf8_lossy())
+    } else {
+      at += space_at(text, at) else 1
+    }
+  }
+
+  words
 }
 
 fn Lexer.sees(self, text: [u8]) -> Bool { @bytes[@at..].starts_with(text) }
@@ -438,7 +462,34 @@ fn Lexer.read_tokens(edit self) {
   }
 }
 
-pub fn tokenize(bytes: [u8], language: Language) -> Source {
+// Lists each of the file's directives, followed by the tokens after its `#`.
+fn tokenize_directives(file: Source) -> (List<Token>, List<Line>) {
+  var lines = List<Line>()
+  var lexer = Lexer {
+    language: file.language,
+    bytes: file.bytes,
+    line_starts: file.line_starts,
+    is_in_directive: true,
+  }
+
+  for at, token in file.tokens {
+    if token.kind is not :directive { continue }
+    lexer.tokens.push(Token { ..token, partner: lexer.tokens.size })
+    lexer.bytes = file.bytes[..token.end]
+    lexer.at = token.start + 1
+
+    var is_whole = true
+    start = lexer.tokens.size
+    lexer.read_tokens() catch _ { is_whole = false }
+    brackets.pair(edit lexer.tokens, start)
+    lines.push(Line { at, span: Span { start, end: lexer.tokens.size }, is_whole })
+  }
+
+  (take lexer.tokens, lines)
+}
+
+// Returns the file's code, and then the code in its directives. Both have the same bytes and lines.
+pub fn tokenize_parts(bytes: [u8], language: Language) -> (Source, Source) {
   if bytes.starts_with([0xff, 0xfe]) or bytes.starts_with([0xfe, 0xff]) {
     fail InvalidSource { line: 1, reason: "the file is UTF-16, so convert it to UTF-8" }
   }
@@ -460,36 +511,18 @@ pub fn tokenize(bytes: [u8], language: Language) -> Source {
     line_starts: take lexer.line_starts,
   }
 
-  preprocessor.mark_sections(edit source)
-  preprocessor.hide_repeated_brackets(edit source)
+  (tokens, lines) = tokenize_directives(source)
+  var inside = Source { language, bytes, tokens, line_starts: source.line_starts }
+  for line in lines { directives.read_line(edit source, edit inside, line) }
+
+  sections.mark_sections(edit source)
+  sections.hide_repeated_brackets(edit source)
   brackets.pair(edit source.tokens, 0)
   brackets.check(source, source.whole())
-  source
+  (source, inside)
 }
 
-// Lists each of the file's directives, followed by the tokens after its `#`.
-pub fn tokenize_directives(file: Source) -> Source {
-  var lexer = Lexer {
-    language: file.language,
-    bytes: file.bytes,
-    line_starts: file.line_starts,
-    is_in_directive: true,
-  }
-
-  for token in file.tokens {
-    if token.kind is not :directive or token.start == token.end { continue }
-    first = lexer.tokens.size
-    lexer.tokens.push(Token { ..token, partner: first })
-    lexer.bytes = file.bytes[..token.end]
-    lexer.at = token.start + 1
-    lexer.read_tokens() catch _ {}  // A string that isn't closed takes the rest of the directive.
-    brackets.pair(edit lexer.tokens, first)
-  }
-
-  Source {
-    language: file.language,
-    bytes: file.bytes,
-    tokens: take lexer.tokens,
-    line_starts: take lexer.line_starts,
-  }
+pub fn tokenize(bytes: [u8], language: Language) -> Source {
+  (code, _) = tokenize_parts(bytes, language)
+  code
 }

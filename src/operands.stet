@@ -3,7 +3,7 @@
 // The logic assumes that terms with the same id are equal. So an operand shares an id with an
 // earlier one only while nothing that ran between them could have changed it.
 import ./calls { has_call, has_output_argument }
-import ./preprocessor { macro_at }
+import ./directives { macro_at }
 import ./flag_tests { FlagTest }
 import ./tokens { Source, Span }
 

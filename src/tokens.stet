@@ -7,8 +7,12 @@ import ./language { Language }
 // a whole preprocessor line.
 pub type Kind = word | number | string | marked_string | literal | symbol | open | close | directive
 
+// What a directive does, if that matters here. `#if 0` opens a branch that's never compiled.
+pub type Role = opening | opening_if_zero | alternative | closing | macro_change
+
 pub data Token {
   kind: Kind,
+  role: Role? = none,
   start: Int,  // in bytes
   end: Int,
   line: Int,
@@ -22,7 +26,13 @@ pub data Span { start: Int, end: Int }
 
 pub fn Span.is_empty(self) -> Bool { @start >= @end }
 
-pub data Source { language: Language, bytes: [u8], tokens: List<Token>, line_starts: List<Int> }
+pub data Source {
+  language: Language,
+  bytes: [u8],
+  tokens: List<Token>,
+  line_starts: List<Int>,
+  macro_strings: Map<Int, Text> = Map(),  // for each directive whose body is just one string
+}
 
 pub fn Source.whole(self) -> Span { Span { start: 0, end: @tokens.size } }
 

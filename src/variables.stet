@@ -1,12 +1,12 @@
 // Finds the variables that hold a settled flag's answer, and where each can be relied on.
 import ./bindings { Names, follows_type, is_bare_word }
 import ./declarations { makes_dynamic_scope }
+import ./directives { macro_at }
 import ./flag_tests { FlagTest }
 import ./initializers { Initializer, initializers }
 import ./jumps { is_named_label }
 import ./outline { Clause }
 import ./patterns { go_list_start }
-import ./preprocessor { macro_at }
 import ./references { is_imported, may_be_referenced, plain_types }
 import ./register { Register }
 import ./statements { statement_end }
