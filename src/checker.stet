@@ -3,8 +3,9 @@ import ./analysis { Finding, analyze }
 import ./bindings { Names }
 import ./constants { Catalog }
 import ./declarations { Declarations }
-import ./flag_tests { FlagTest, Syntax, find_flag_tests }
-import ./follow { Followed, find_tests }
+import ./flag_tests { Syntax, find_flag_tests }
+import ./follow { Followed }
+import ./inventory { Inventory, Part }
 import ./language { Language }
 import ./lexer
 import ./register { Register }
@@ -34,12 +35,11 @@ spec fn report_unknown_flags(
   entries: [Text],
   register: Register,
   file_name: Str,
-  source: Source,
-  tests: [FlagTest],
+  part: Part,
 ) -> Bool {
-  every test in tests {
+  every test in part.tests {
     if test.flag is :one(name) and not register.flags.has(name) {
-      source.tokens.get(test.span.start) is some(token)
+      part.source.tokens.get(test.span.start) is some(token)
         and entries.has("{file_name}:{token.line}: unknown flag: \"{name}\" isn't in the register")
     }
   }
@@ -48,18 +48,20 @@ spec fn report_unknown_flags(
 // `position` is the byte at which its finding begins.
 type Entry { position: Int, text: Text }
 
-// Words the findings, along with one for each test whose flag is unknown or unclear.
-fn list_entries(
-  register: Register,
-  file_name: Str,
-  source: Source,
-  tests: [FlagTest],
-  take findings: List<Finding>,
-) -> List<Entry> {
-  claim report_unknown_flags(result.map(entry => entry.text), register, file_name, source, tests)
+fn entries_of(file_name: Str, source: Source, findings: [Finding]) -> List<Entry> {
+  findings.map(finding => Entry {
+    position: source.tokens[finding.span.start].start,
+    text: "{file_name}:{describe(source, finding)}",
+  })
+}
 
-  for index, test in tests {
-    invariant every done in tests[..index] {
+// Returns an entry for each test whose flag is unknown or unclear.
+fn check_flags(register: Register, file_name: Str, part: Part) -> List<Entry> {
+  claim report_unknown_flags(result.map(entry => entry.text), register, file_name, part)
+
+  var findings = List<Finding>()
+  for index, test in part.tests {
+    invariant every done in part.tests[..index] {
       if done.flag is :one(name) and not register.flags.has(name) {
         findings.has(Finding { span: done.span, kind: :unknown_flag(name) })
       }
@@ -73,10 +75,7 @@ fn list_entries(
     }
   }
 
-  findings.map(finding => Entry {
-    position: source.tokens[finding.span.start].start,
-    text: "{file_name}:{describe(source, finding)}",
-  })
+  entries_of(file_name, part.source, findings)
 }
 
 fn in_order(take entries: List<Entry>) -> List<Text> {
@@ -108,25 +107,25 @@ pub fn Checker.share(edit self, take catalog: Catalog) { @catalog = catalog }
 pub fn Checker.check(edit self, file_name: Str, bytes: [u8], language: Language) -> List<Text> {
   claim @finding_count == old @finding_count + if succeeds { result.size } else { 0 }
   claim if succeeds {
-    lexer.tokenize_parts(bytes, language) returns (file, inside) and {
-      found = find_tests(file_name, file, inside, @syntax, @catalog, @register)
-      report_unknown_flags(result, @register, file_name, file, found.in_code)
-        and report_unknown_flags(result, @register, file_name, inside, found.in_directives)
+    lexer.tokenize_parts(bytes, language) returns sources and {
+      inventory = Inventory.of(file_name, sources, @syntax, @catalog, @register)
+      every part in inventory.parts { report_unknown_flags(result, @register, file_name, part) }
     }
   }
 
   @retirements.note_names(file_name, bytes, @syntax.prefixes)
-  (source, directives) = lexer.tokenize_parts(bytes, language)
-  tests = find_tests(file_name, source, directives, @syntax, @catalog, @register)
+  sources = lexer.tokenize_parts(bytes, language)
+  inventory = Inventory.of(file_name, sources, @syntax, @catalog, @register)
   @retirements.note_tests(
     file_name,
-    uses_in(source, tests.in_code) + uses_in(directives, tests.in_directives),
+    inventory.parts.flat_map(part => uses_in(part.source, part.tests)),
   )
 
-  findings = analyze(source, @register, tests.in_code, @syntax, tests.followed)
+  code = inventory.parts[0]
+  findings = analyze(code.source, @register, code.tests, @syntax, inventory.followed)
   entries = in_order(
-    list_entries(@register, file_name, source, tests.in_code, findings)
-      + list_entries(@register, file_name, directives, tests.in_directives, [])
+    entries_of(file_name, code.source, findings)
+      + inventory.parts.flat_map(part => check_flags(@register, file_name, part))
   )
 
   @finding_count += entries.size
