@@ -8,8 +8,8 @@ import ./logic {
   Formula, all_hold, can_replace, decide, holds, may_run_inner_call, negate, runs_inner_call,
   simplify,
 }
+import ./memory { Memory }
 import ./notation { acts_as }
-import ./operands { Memory }
 import ./register { Register }
 import ./runs { Run }
 import ./statements { Arm, Block, Statement, parse_block }

@@ -1,13 +1,12 @@
 // Turns a condition's tokens into a formula, and a formula back into source code.
-import ./changes { find_changed_names }
+import ./effects { has_inner_call, has_plain_effect, is_pure, is_pure_test }
 import ./flag_tests { FlagTest, Syntax }
 import ./follow { Followed }
 import ./logic { Formula, Term, holds, negate }
+import ./memory { Memory, Remembered }
 import ./notation { Binding, Operand }
-import ./operands {
-  Memory, Remembered, TestIndex, has_inner_call, has_plain_effect, is_pure, is_pure_test,
-}
 import ./register { Register }
+import ./test_index { TestIndex }
 import ./tokens { Source, Span }
 
 // Reads the conditions of one file. A term's id is its index in `operands`.
@@ -27,24 +26,17 @@ pub fn ConditionReader.new(
   syntax: Syntax = Syntax {},
   followed: Followed = Followed {},
 ) -> ConditionReader {
-  // Only a steady flag is remembered while other code runs.
-  has_steady_flag = tests.any(test => test.flag is :one(name) and register.is_steady(name))
   ConditionReader {
     source,
     register,
-    tests: TestIndex {
-      by_start: Map.of(tests, test => (test.span.start, test)),
-      aliases: followed.aliases,
-      word_starts: syntax.word_starts(),
-      changed_names: if has_steady_flag { find_changed_names(source, tests) } else { Set() },
-    },
+    tests: TestIndex(source, register, tests, syntax, followed.aliases),
     settled_reads: followed.reads,
   }
 }
 
 // Finds the test that begins at this token. An optional one is read as any other code is.
 fn ConditionReader.test_at(self, start: Int) -> FlagTest? {
-  test = try @tests.by_start.get(start)
+  test = try @tests.starting_at(start)
   if test.is_optional(@source) { none } else { test }
 }
 

@@ -50,7 +50,7 @@ fn pattern_of(text: [u8]) -> Pattern {
 
 // What comes before a flag's name in the same word: `FLAG_` for that prefix, and nothing for
 // `flags.`.
-pub fn Syntax.word_starts(self) -> List<List<u8>> {
+pub fn Syntax.joined_prefixes(self) -> List<List<u8>> {
   @prefixes.map(prefix => copy pattern_of(prefix).word)
 }
 
