@@ -23,7 +23,7 @@ fn may_be_changed(source: Source, outline: Outline, name: Span) -> Bool {
 // Returns the last token of each such name.
 pub fn find_changed_names(source: Source, tests: [FlagTest]) -> Set<Int> {
   var changed = Set<Int>()
-  names = tests.filter(test => test.span.end == test.name_span.end)
+  names = tests.filter(test => test.form is :prefixed_name)
   if names.is_empty() { return changed }
 
   Targets { outline, in_patterns } = Targets(source)

@@ -56,9 +56,9 @@ pub fn is_pure(source: Source, span: Span) -> Bool {
 }
 
 // Cuts a test into its receiver with the function's name, and its arguments after the flag's name.
-fn parts_of(source: Source, test: FlagTest) -> (Span, Span) {
+fn callee_and_arguments(source: Source, test: FlagTest) -> (Span, Span) {
   last = test.span.end - 1
-  if last == test.name_span.start { return (test.span, Span { start: last, end: last }) }
+  if test.form is :prefixed_name { return (test.span, Span { start: last, end: last }) }
   (
     Span { start: test.span.start, end: source.tokens[last].partner },
     Span { start: test.name_span.end, end: last },
@@ -67,13 +67,13 @@ fn parts_of(source: Source, test: FlagTest) -> (Span, Span) {
 
 // Says whether a test does nothing but ask, unlike `isEnabled("beta", nextUser())`.
 pub fn is_pure_test(source: Source, test: FlagTest) -> Bool {
-  (callee, arguments) = parts_of(source, test)
+  (callee, arguments) = callee_and_arguments(source, test)
   source.split(callee, "#").all(names => is_pure(source, names))
     and source.split(arguments, ",").all(argument => is_pure(source, argument))
     and not has_output_argument(source, test.span)
 }
 
 pub fn has_inner_call(source: Source, test: FlagTest) -> Bool {
-  (callee, arguments) = parts_of(source, test)
+  (callee, arguments) = callee_and_arguments(source, test)
   has_call(source, callee) or has_call(source, arguments)
 }

@@ -21,9 +21,14 @@ pub const default_calls: List<Text> = [
 // A test's flag is unclear if the constants that its argument matches disagree.
 pub type Naming = one(Text) | unclear(List<Text>)
 
+pub type TestForm =
+  | prefixed_name       // FLAG_beta
+  | call_with_string    // isEnabled("beta")
+  | call_with_constant  // isEnabled(Flags.BETA)
+
 // The span includes any receiver and arguments, as in `app.flags.isEnabled("beta", user)`.
 // `name_span` is the token that holds the name, or the constant that stands for it.
-pub data FlagTest { flag: Naming, name_span: Span, span: Span }
+pub data FlagTest { flag: Naming, form: TestForm, name_span: Span, span: Span }
 
 pub fn FlagTest.settled_value(self, register: Register) -> Bool? {
   if @flag is :one(name) { register.settled_value(name) } else { none }
@@ -126,44 +131,42 @@ fn is_call_at(source: Source, at: Int, calls: [Pattern]) -> Bool {
   calls.any(call => call.word == source.text(at) and call.qualifies(source, at))
 }
 
-fn read_call(source: Source, at: Int, calls: [Pattern]) -> FlagTest? {
-  claim if result is some(test) { is_test_at(test, source, at) }
+// What a call's first argument begins with, if that names a flag.
+type Argument { flag: Naming, form: TestForm, end: Int }
 
-  open = if source.reads(at + 1, "?.") { at + 2 } else { at + 1 }
-  has_literal_argument = source.reads(open, "(")
-    and source.is_string(open + 1)
-    and source.reads_any(open + 2, [")", ","])
-
-  if not (has_literal_argument and is_call_at(source, at, calls)) { return none }
-  FlagTest {
-    flag: :one(source.name(open + 1)),
-    name_span: Span { start: open + 1, end: open + 2 },
-    span: Span { start: receiver_start(source, at), end: source.after(open) },
-  }
-}
-
-fn read_call_with_constant(
-  source: Source,
-  at: Int,
-  calls: [Pattern],
-  constants: Constants,
-) -> FlagTest? {
-  open = if source.reads(at + 1, "?.") { at + 2 } else { at + 1 }
-  if not (source.reads(open, "(") and is_call_at(source, at, calls)) { return none }
-  first = if source.reads(open + 1, "::") and source.reads(open + 3, "::") {
-    open + 2
+fn read_constant(source: Source, start: Int, constants: Constants) -> Argument? {
+  first = if source.reads(start, "::") and source.reads(start + 2, "::") {
+    start + 1
   } else {
-    open + 1
+    start
   }
 
+  if source.kind(first) != :word { return none }
   words = Span { start: first, end: last_word(source, first) + 1 }
-  if source.kind(first) != :word or not source.reads_any(words.end, [")", ","]) { return none }
 
   // Here a dot reads an object's field, and never a constant.
   if source.language is :c | :rust and source.has_outer(words, ["."]) { return none }
+  Argument { flag: try constants.follow(source, words), form: :call_with_constant, end: words.end }
+}
+
+fn read_call(source: Source, at: Int, calls: [Pattern], constants: read Constants?) -> FlagTest? {
+  claim if result is some(test) and source.is_string(arguments_at(source, at) + 1) {
+    is_test_at(test, source, at)
+  }
+
+  open = if source.reads(at + 1, "?.") { at + 2 } else { at + 1 }
+  if not (source.reads(open, "(") and is_call_at(source, at, calls)) { return none }
+  Argument { flag, form, end } = if source.is_string(open + 1) {
+    Argument { flag: :one(source.name(open + 1)), form: :call_with_string, end: open + 2 }
+  } else {
+    try read_constant(source, open + 1, try constants)
+  }
+
+  if not source.reads_any(end, [")", ","]) { return none }
   FlagTest {
-    flag: try constants.follow(source, words),
-    name_span: Span { start: open + 1, end: words.end },
+    flag,
+    form,
+    name_span: Span { start: open + 1, end },
     span: Span { start: receiver_start(source, at), end: source.after(open) },
   }
 }
@@ -177,6 +180,7 @@ fn read_prefixed_name(source: Source, at: Int, prefix: Pattern) -> FlagTest? {
 
   FlagTest {
     flag: :one(name.utf8_lossy()),
+    form: :prefixed_name,
     name_span: Span { start: at, end: at + 1 },
     span: Span { start: receiver_start(source, at), end: at + 1 },
   }
@@ -231,11 +235,7 @@ pub fn find_flag_tests(
     }
 
     if token.kind is not :word { continue }
-    var found = read_call(source, at, calls)
-    if found is none and constants is some(known) {
-      found = read_call_with_constant(source, at, calls, known)
-    }
-
+    var found = read_call(source, at, calls, constants)
     for prefix in prefixes {
       invariant if begins_plain_call(source, syntax, at) {
         found is some(test) and is_test_at(test, source, at)

@@ -1,3 +1,6 @@
+import ./bindings { Names }
+import ./constants { Catalog }
+import ./declarations { Declarations }
 import ./lexer { tokenize }
 
 fn found(code: Str, syntax: Syntax = Syntax {}) -> Text {
@@ -20,6 +23,14 @@ test "a call is found with its receiver and arguments" {
 test "a call without a literal name isn't a test" {
   expect found(each(`isEnabled(a)`, `isEnabled("a" + b)`, `isEnabled()`, `wasEnabled("a")`)) == ""
   expect found(`"isEnabled('a')" /* isEnabled("a") */`) == ""
+}
+
+test "a test knows its form" {
+  source = tokenize(`const X = "a"; isEnabled("a"); isEnabled(X); FLAG_a`, :javascript)
+  catalog = Catalog()
+  constants = Constants(:javascript, Declarations.of(Names(source), "a.js"), catalog)
+  expect find_flag_tests(source, Syntax { prefixes: ["FLAG_"] }, constants).map(test => test.form)
+    == [:call_with_string, :call_with_constant, :prefixed_name]
 }
 
 test "a qualified call needs its qualifier" {

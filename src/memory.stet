@@ -38,10 +38,6 @@ fn read_the_same(source: Source, first: Span, second: Span, name_at: Int?) -> Bo
   true
 }
 
-fn has_constant(source: Source, test: FlagTest) -> Bool {
-  test.name_span.end < test.span.end and not source.is_string(test.name_span.start)
-}
-
 fn before_name(test: FlagTest) -> Span { Span { ..test.span, end: test.name_span.start } }
 
 fn after_name(test: FlagTest) -> Span { Span { ..test.span, start: test.name_span.end } }
@@ -51,7 +47,7 @@ fn after_name(test: FlagTest) -> Span { Span { ..test.span, start: test.name_spa
 fn asks_the_same(source: Source, tests: TestIndex, test: FlagTest, span: Span) -> Bool {
   other = tests.starting_at(span.start) else return false
   other.span == span
-    and (has_constant(source, test) or has_constant(source, other))
+    and (test.form is :call_with_constant or other.form is :call_with_constant)
     and test.flag == other.flag
     and test.flag is :one(name)
     and not may_have_escape(name)
