@@ -1,15 +1,15 @@
 // Finds the words that may declare a name or assign to it. Where that's unclear, they're counted.
+import ./destructuring { ends_value, find_destructured_names }
 import ./outline { Clause, Outline }
-import ./patterns { ends_value, find_pattern_names }
 import ./statements { closes_header }
 import ./tokens { Source, Span }
 
-// What it takes to find the names that a file assigns to, or that its patterns declare.
-pub data Targets { outline: Outline, in_patterns: Set<Int> }
+// What it takes to find the names that a file assigns to, or that it declares by destructuring.
+pub data Targets { outline: Outline, destructured: Set<Int> }
 
 pub fn Targets.new(source: Source) -> Targets {
   outline = Outline(source)
-  Targets { in_patterns: find_pattern_names(source, outline), outline }
+  Targets { destructured: find_destructured_names(source, outline), outline }
 }
 
 // A source file, with what following a name has to know about it.
@@ -201,7 +201,7 @@ fn continues_list(source: Source, at: Int, clause: Clause) -> Bool {
 }
 
 pub fn Names.new(source: Source) -> Names {
-  Targets { outline, in_patterns } = Targets(source)
+  Targets { outline, destructured } = Targets(source)
   var bindings = Set<Int>(), declaring_clauses = Set<Int>()
   for at in 0..source.tokens.size {
     clause = outline.clause_at(at)
@@ -212,7 +212,7 @@ pub fn Names.new(source: Source) -> Names {
     }
 
     if not is_bare_word(source, at) { continue }
-    is_bound = in_patterns.has(at)
+    is_bound = destructured.has(at)
       or (declaring_clauses.has(clause.span.start) and continues_list(source, at, clause))
       or ((is_declared(source, at, clause)
           or is_assigned(source, widened(source, outline, Span { start: at, end: at + 1 })))

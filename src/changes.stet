@@ -26,10 +26,10 @@ pub fn find_changed_names(source: Source, tests: [FlagTest]) -> Set<Int> {
   names = tests.filter(test => test.form is :prefixed_name)
   if names.is_empty() { return changed }
 
-  Targets { outline, in_patterns } = Targets(source)
+  Targets { outline, destructured } = Targets(source)
   for name in names {
     at = name.name_span.start
-    if in_patterns.has(at) or may_be_changed(source, outline, name.span) { changed.add(at) }
+    if destructured.has(at) or may_be_changed(source, outline, name.span) { changed.add(at) }
   }
 
   changed

@@ -1,9 +1,9 @@
 // Lists what one file declares outside its functions, and the names that it keeps for other things.
 import ./bindings { Names, changes_object, is_bare_word }
+import ./destructuring { begins_import }
 import ./directives { macro_at }
 import ./initializers { Initializer, initializers }
 import ./outline { Clause, last_word }
-import ./patterns { begins_import }
 import ./tokens { Source, Span }
 
 pub data Declaration {
@@ -119,9 +119,9 @@ fn declared_names(names: Names, clause: Clause) -> List<Int> {
   while at < clause.span.end {
     if begins_import(source, at) and not source.reads(at, "export") { break }
     if source.reads_any(at, ["=", "=>", ","]) { is_in_value = not source.reads(at, ",") }
-    is_pattern = source.language is :javascript
+    may_destructure = source.language is :javascript
       and source.reads_any(at - 1, [",", "const", "export", "let", "var"])
-    if not is_in_value and (is_pattern or source.kind(at) == :word) {
+    if not is_in_value and (may_destructure or source.kind(at) == :word) {
       for name_at in at..source.after(at) {
         if names.bindings.has(name_at) { found.push(name_at) }
       }

@@ -44,23 +44,23 @@ pub fn FlagTest.is_optional(self, source: Source) -> Bool {
 }
 
 // A call or a prefix, cut before its last word.
-type Pattern { qualifier: [u8], word: [u8] }
+type QualifiedWord { qualifier: [u8], word: [u8] }
 
-fn pattern_of(text: [u8]) -> Pattern {
+fn cut_qualifier(text: [u8]) -> QualifiedWord {
   claim if is_one_word(text) { result.qualifier.is_empty() and result.word == text }
 
   cut = (text.find_last_where(byte => not word_bytes.has(byte) and byte < 128) else -1) + 1
-  Pattern { qualifier: text[..cut], word: text[cut..] }
+  QualifiedWord { qualifier: text[..cut], word: text[cut..] }
 }
 
 // What comes before a flag's name in the same word: `FLAG_` for that prefix, and nothing for
 // `flags.`.
 pub fn Syntax.joined_prefixes(self) -> List<List<u8>> {
-  @prefixes.map(prefix => copy pattern_of(prefix).word)
+  @prefixes.map(prefix => copy cut_qualifier(prefix).word)
 }
 
 pub fn ends_in_name(call: [u8]) -> Bool {
-  pattern_of(call).word.first() is some(byte) and not byte.is_digit()
+  cut_qualifier(call).word.first() is some(byte) and not byte.is_digit()
 }
 
 // After a value, as in `flags!.`, this `!` does nothing when the code runs.
@@ -68,7 +68,7 @@ fn may_assert_non_null(source: Source, at: Int) -> Bool {
   source.language is :csharp | :javascript and source.reads(at, "!")
 }
 
-fn Pattern.qualifies(self, source: Source, word_at: Int) -> Bool {
+fn QualifiedWord.qualifies(self, source: Source, word_at: Int) -> Bool {
   claim if @qualifier.is_empty() { result }
 
   var rest = @qualifier, at = word_at
@@ -127,7 +127,7 @@ fn receiver_start(source: Source, word_at: Int) -> Int {
   start
 }
 
-fn is_call_at(source: Source, at: Int, calls: [Pattern]) -> Bool {
+fn is_call_at(source: Source, at: Int, calls: [QualifiedWord]) -> Bool {
   calls.any(call => call.word == source.text(at) and call.qualifies(source, at))
 }
 
@@ -149,7 +149,12 @@ fn read_constant(source: Source, start: Int, constants: Constants) -> Argument? 
   Argument { flag: try constants.follow(source, words), form: :call_with_constant, end: words.end }
 }
 
-fn read_call(source: Source, at: Int, calls: [Pattern], constants: read Constants?) -> FlagTest? {
+fn read_call(
+  source: Source,
+  at: Int,
+  calls: [QualifiedWord],
+  constants: read Constants?,
+) -> FlagTest? {
   claim if result is some(test) and source.is_string(arguments_at(source, at) + 1) {
     is_test_at(test, source, at)
   }
@@ -171,7 +176,7 @@ fn read_call(source: Source, at: Int, calls: [Pattern], constants: read Constant
   }
 }
 
-fn read_prefixed_name(source: Source, at: Int, prefix: Pattern) -> FlagTest? {
+fn read_prefixed_name(source: Source, at: Int, prefix: QualifiedWord) -> FlagTest? {
   name = try source.text(at).strip_prefix(prefix.word)
   if name.is_empty() or not prefix.qualifies(source, at) { return none }
   if source.reads(at + 1, "(") or source.is_member_access(at + 1) or source.is_assignment(at + 1) {
@@ -224,8 +229,8 @@ pub fn find_flag_tests(
     }
   }
 
-  calls = syntax.calls.map(call => pattern_of(call))
-  prefixes = syntax.prefixes.map(prefix => pattern_of(prefix))
+  calls = syntax.calls.map(call => cut_qualifier(call))
+  prefixes = syntax.prefixes.map(prefix => cut_qualifier(prefix))
   var tests = List<FlagTest>(), last_name_end = 0
   for at, token in source.tokens {
     invariant every done in 0..at {

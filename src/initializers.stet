@@ -1,7 +1,7 @@
 // Reads a clause as a declaration that gives its names values, as `const a: T = 1, b = 2` does.
 import ./bindings { go_keyword }
+import ./destructuring { go_list_start }
 import ./outline { Clause, angle_step }
-import ./patterns { go_list_start }
 import ./tokens { Source, Span }
 
 // `head` is what comes before the clause's first name, such as `static final String`. It's up to

@@ -10,8 +10,8 @@
 //
 // The comment on each function gives the reason.
 import ./bindings { widened }
+import ./destructuring { ends_value }
 import ./outline { Outline }
-import ./patterns { ends_value }
 import ./tokens { Kind, Source, Span }
 
 type Sign =

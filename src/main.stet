@@ -10,7 +10,7 @@ import ./constants { Catalog }
 import ./flag_tests { Syntax, default_calls, ends_in_name }
 import ./language { Language, language_of }
 import ./lexer { InvalidSource }
-import ./register { InvalidRegister, NamePattern, Register, is_named_by }
+import ./register { InvalidRegister, KeepPattern, Register, is_named_by }
 
 // Finds dead branches, unknown flags and flags that are ready for retirement. Exits with 0 if there
 // are none, 1 if there are some, and 2 if something couldn't be checked.
@@ -21,18 +21,18 @@ data Options {
   prefixes: List<Prefix>,   // what comes before a flag's name in code, such as flags. or FLAG_
   language: Language?,      // the language of a named file whose extension isn't known
   follow: Bool,             // follow flags through constants and variables
-  keep: List<NamePattern>,  // a permanent flag to leave alone, or a name's start and *, as ops-*
+  keep: List<KeepPattern>,  // a permanent flag to leave alone, or a name's start and *, as ops-*
 }
 
 type Sources = List<cli.File> where it.size > 0
 
 // A mistyped option would match no code, and so pass the run without checking anything.
-type Spelling = Text
+type CallOrPrefix = Text
   where not it.is_blank(), "can't be blank",
     not it.chars.any(c => c.is_space() or c == ','), "can't hold white space or a comma"
 
-type Call = Spelling where ends_in_name(it), "has to end in a name"
-type Prefix = Spelling where not it.ends_with("*"), "can't end in *"
+type Call = CallOrPrefix where ends_in_name(it), "has to end in a name"
+type Prefix = CallOrPrefix where not it.ends_with("*"), "can't end in *"
 
 Options is cli.Cli {
   register as "REGISTER",

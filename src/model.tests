@@ -9,7 +9,7 @@ import ./model_conditions {
   State, input_count, random_condition, random_vocabulary, read_condition, Condition,
 }
 import ./model_programs { Arm, Case, Program, Step, random_program, setting_in }
-import ./register { NamePattern, Register }
+import ./register { KeepPattern, Register }
 import ./reports { flags, new_checker, whole_report }
 
 type Report {
@@ -231,7 +231,7 @@ test "switching a permanent flag makes no finding wrong" (seed: u32, language: L
 }
 
 test "a permanent flag gets the same report as one in rollout" (seed: u32, language: Language) {
-  var rng = random.new(seed), patterns = List<NamePattern>(), rows = List<Text>()
+  var rng = random.new(seed), patterns = List<KeepPattern>(), rows = List<Text>()
   for index, row in flags.lines() {
     name = row.cut(',').0
     is_kept = index > 0 and rng.below(2) == 0

@@ -1,8 +1,8 @@
 // Says whether a mention of a variable may let other code change it, or give its name a new
 // meaning. lending.stet says why this counts more than changes.stet does.
 import ./bindings { Names, follows_type, widened }
+import ./destructuring { begins_import, ends_value }
 import ./lending { may_lend, with_ternaries }
-import ./patterns { begins_import, ends_value }
 import ./statements { closes_header }
 import ./tokens { Source, Span }
 

@@ -11,16 +11,16 @@ pub data Register { flags: Map<Text, Flag> }
 pub data InvalidRegister { line: Int, reason: Text }
 
 // A flag's whole name, or the start of one followed by `*`.
-pub type NamePattern = Text
+pub type KeepPattern = Text
   where not it.is_blank(), "can't be blank",
     not it.trim_suffix("*").has('*'), "can only have a * at its end"
 
-fn matches(pattern: NamePattern, name: Str) -> Bool {
+fn matches(pattern: KeepPattern, name: Str) -> Bool {
   if pattern.strip_suffix("*") is some(start) { name.starts_with(start) } else { name == pattern }
 }
 
 // Says whether a pattern is the name itself, or any start of it and then a `*`.
-pub spec fn is_named_by(name: [u8], patterns: [NamePattern]) -> Bool {
+pub spec fn is_named_by(name: [u8], patterns: [KeepPattern]) -> Bool {
   any pattern in patterns {
     pattern.bytes == name or any size in 0..=name.size {
       pattern.size == size + 1 and pattern.bytes[..size] == name[..size] and pattern[size] == '*'
@@ -29,7 +29,7 @@ pub spec fn is_named_by(name: [u8], patterns: [NamePattern]) -> Bool {
 }
 
 // Makes the flags that match a pattern permanent. It adds no flag, so a misspelt one stays unknown.
-pub fn Register.keep(edit self, patterns: [NamePattern]) {
+pub fn Register.keep(edit self, patterns: [KeepPattern]) {
   claim every name: Text { @flags.has(name) == (old @flags).has(name) }
   claim every name, flag in @flags {
     flag == Flag { ..(old @flags)[name], is_permanent: is_named_by(name, patterns) }

@@ -31,7 +31,7 @@ test "a spreadsheet's export is read" {
   expect parse("\u{feff}Flag,production\r\n\"a,b\",on\r\n").settled_value("a,b") == true
 }
 
-fn is_kept(name: Str, patterns: [NamePattern]) -> Bool {
+fn is_kept(name: Str, patterns: [KeepPattern]) -> Bool {
   var register = parse("flag,production\n\"{name}\",off")
   register.keep(patterns)
   register.flags[name].is_permanent

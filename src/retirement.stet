@@ -9,16 +9,17 @@ import ./tokens { Source, ends_line }
 
 type Place { file_name: Text, line: Int }
 
-type Uses { tested: Set<Place> = Set(), named: Set<Place> = Set() }
+// Where the code tests one flag, and where it has the flag's name.
+type Places { tested: Set<Place> = Set(), named: Set<Place> = Set() }
 
-pub type Retirements { names: List<Text>, searcher: Searcher, uses: Map<Text, Uses> }
+pub type Retirements { names: List<Text>, searcher: Searcher, places: Map<Text, Places> }
 
 pub fn Retirements.new(register: Register) -> Retirements {
   names = register.settled_names()
   searcher = multi_search.compile(names.map(name => name.bytes), :overlapping, false)
     else panic("names aren't empty, and their tables fit in memory")
 
-  Retirements { searcher, uses: Map.of(names, name => (name, Uses {})), names }
+  Retirements { searcher, places: Map.of(names, name => (name, Places {})), names }
 }
 
 fn continues_name(byte: u8?) -> Bool { byte is some('a'..='z' | 'A'..='Z' | '0'..='9' | '_' | '-') }
@@ -41,7 +42,7 @@ pub fn Retirements.note_names(edit self, file_name: Str, bytes: [u8], prefixes: 
     }
 
     counted = hit.start
-    @uses[@names[hit.index]].named.add(Place { file_name, line })
+    @places[@names[hit.index]].named.add(Place { file_name, line })
   }
 }
 
@@ -59,13 +60,13 @@ pub fn uses_in(source: Source, tests: [FlagTest]) -> List<Use> {
 pub fn Retirements.note_tests(edit self, file_name: Str, take tests: List<Use>) {
   tests.sort_by_int(test => test.position)
   for test in tests {
-    edit uses = @uses.get(test.flag) else continue
-    uses.tested.add(Place { file_name, line: test.line })
+    edit places = @places.get(test.flag) else continue
+    places.tested.add(Place { file_name, line: test.line })
   }
 }
 
 // Returns the lines of an entry after its first. `is_complete` says whether every file was checked.
-fn Uses.describe(self, is_complete: Bool) -> Text {
+fn Places.describe(self, is_complete: Bool) -> Text {
   var text = ""
   for place in @tested { text += "\ntested at {place.file_name}:{place.line}" }
   for place in @named {
@@ -118,6 +119,6 @@ pub fn Retirements.report(
   register.settled_names().map(name => {
     flag = register.flags[name]
     state = if flag.settled_value() == true { "on" } else { "off" }
-    "{register_name}:{flag.line}: retire: \"{name}\" is {state} everywhere{@uses[name].describe(is_complete)}"
+    "{register_name}:{flag.line}: retire: \"{name}\" is {state} everywhere{@places[name].describe(is_complete)}"
   })
 }

@@ -1,12 +1,12 @@
 // Finds the variables that hold a settled flag's answer, and where each can be relied on.
 import ./bindings { Names, follows_type, is_bare_word }
 import ./declarations { makes_dynamic_scope }
+import ./destructuring { go_list_start }
 import ./directives { macro_at }
 import ./flag_tests { FlagTest }
 import ./initializers { Initializer, initializers }
 import ./jumps { is_named_label }
 import ./outline { Clause }
-import ./patterns { go_list_start }
 import ./references { is_imported, may_be_referenced, plain_types }
 import ./register { Register }
 import ./statements { statement_end }
@@ -221,7 +221,7 @@ fn Hazards.threaten(self, names: Names, variable: Variable) -> Bool {
     :java => mentions.is_field and not within(@class_members, block).is_empty()
     :javascript => not within(@dynamic_scopes, block).is_empty()
 
-    // A method or a pattern may borrow it.
+    // A method or a destructuring may borrow it.
     :rust => source.reads(variable.name_at - 1, "mut")
       and not (within(mentions.receivers, block).is_empty() and within(@refs, block).is_empty())
   }

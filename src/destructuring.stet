@@ -1,5 +1,5 @@
-// Finds the names in parameter lists and patterns, such as `(a, b) =>` and `let Some(a) =`, and the
-// new names of imports.
+// Finds the names that destructuring binds, as in `let Some(a) =` and `a, b = f()`. A parameter
+// list counts as a destructuring, and the new names of imports are found too.
 import ./outline { Outline, angle_step }
 import ./statements { closes_header }
 import ./tokens { Source, Span }
@@ -65,7 +65,7 @@ fn opens_go_parameters(source: Source, open: Int) -> Bool {
   false
 }
 
-fn opens_pattern(source: Source, open: Int, clause: Span) -> Bool {
+fn opens_destructuring(source: Source, open: Int, clause: Span) -> Bool {
   next = source.after(open)
   if source.reads(open, "[") and source.language is :c {
     return source.reads_any(open - 1, ["auto", "const", "&", "&&"])
@@ -101,7 +101,7 @@ fn arm_start(source: Source, arrow: Int) -> Int {
 }
 
 // `rest` is what follows the token in its clause.
-fn rust_pattern(source: Source, at: Int, rest: Span) -> Span? {
+fn rust_destructuring(source: Source, at: Int, rest: Span) -> Span? {
   if source.is_keyword(at, ["let"]) { return up_to(source, rest, ["=", ":"]) }
   if source.is_keyword(at, ["for"]) {
     return Span { ..rest, end: try source.find_outer(rest, next => source.reads(next, "in")) }
@@ -126,10 +126,10 @@ fn rust_pattern(source: Source, at: Int, rest: Span) -> Span? {
   }))
 }
 
-// Returns the pattern that this token begins or ends.
-fn pattern_beside(source: Source, at: Int, clause: Span) -> Span? {
+// Returns the destructuring that this token begins or ends.
+fn destructuring_beside(source: Source, at: Int, clause: Span) -> Span? {
   if source.kind(at) == :open {
-    return if opens_pattern(source, at, clause) { source.inside(at) } else { none }
+    return if opens_destructuring(source, at, clause) { source.inside(at) } else { none }
   }
 
   rest = Span { start: at + 1, end: clause.end }
@@ -146,7 +146,7 @@ fn pattern_beside(source: Source, at: Int, clause: Span) -> Span? {
           start: clause.start,
           end: at,
         }
-    :rust => rust_pattern(source, at, rest)
+    :rust => rust_destructuring(source, at, rest)
     else => none
   }
 }
@@ -163,10 +163,10 @@ pub fn go_list_start(source: Source, operator: Int, clause: Span) -> Int {
 }
 
 // Leaves out keys, types and default values, as in `{ key: name = value }: Type`.
-fn add_names(source: Source, pattern: Span, edit names: Set<Int>) {
-  for item in source.split(pattern, ",") {
+fn add_names(source: Source, destructuring: Span, edit names: Set<Int>) {
+  for item in source.split(destructuring, ",") {
     var target = up_to(source, item, [":", "="])
-    if source.reads(pattern.start - 1, "\{") and source.reads(target.end, ":") {
+    if source.reads(destructuring.start - 1, "\{") and source.reads(target.end, ":") {
       target = up_to(source, Span { start: target.end + 1, end: item.end }, ["="])
     }
 
@@ -211,12 +211,12 @@ pub fn begins_import(source: Source, at: Int) -> Bool {
   }
 }
 
-pub fn find_pattern_names(source: Source, outline: Outline) -> Set<Int> {
+pub fn find_destructured_names(source: Source, outline: Outline) -> Set<Int> {
   var names = Set<Int>()
   for at in 0..source.tokens.size {
     clause = outline.clause_at(at).span
-    if pattern_beside(source, at, clause) is some(pattern) {
-      add_names(source, pattern, edit names)
+    if destructuring_beside(source, at, clause) is some(destructuring) {
+      add_names(source, destructuring, edit names)
     }
 
     if source.language is :rust
