@@ -5,6 +5,7 @@ import ./follow { Followed }
 import ./logic { Formula, Term, holds, negate }
 import ./memory { Memory, Remembered }
 import ./notation { Binding, Operand }
+import ./outline { angle_step }
 import ./register { Register }
 import ./test_index { TestIndex }
 import ./tokens { Source, Span }
@@ -46,8 +47,7 @@ fn opens_logical_template(source: Source, at: Int, end: Int) -> Bool {
   if source.tokens[at - 1].end < source.tokens[at].start { return false }
   var depth = 0
   close = source.find_outer(Span { start: at, end }, next => {
-    if source.reads(next, "<") { depth += 1 }
-    if source.reads_any(next, [">", ">>"]) { depth -= source.text(next).size }
+    depth += angle_step(source, next)
     depth <= 0
   }) else return false
 
