@@ -85,6 +85,27 @@ fn in_order(take entries: List<Entry>) -> List<Text> {
   entries.map(entry => entry.text)
 }
 
+// Words the findings of the file's own code, along with those for the flags in each of its parts.
+fn list_entries(
+  register: Register,
+  file_name: Str,
+  parts: [Part],
+  findings: [Finding],
+) -> List<Text> {
+  claim every part in parts { report_unknown_flags(result, register, file_name, part) }
+
+  var entries = entries_of(file_name, parts[0].source, findings)
+  for index, part in parts {
+    invariant every done in parts[..index] {
+      report_unknown_flags(entries.map(entry => entry.text), register, file_name, done)
+    }
+
+    entries += check_flags(register, file_name, part)
+  }
+
+  in_order(entries)
+}
+
 // Adds what the file declares to the catalog, and fails if the file can't be checked.
 pub fn Checker.survey(
   self,
@@ -123,11 +144,7 @@ pub fn Checker.check(edit self, file_name: Str, bytes: [u8], language: Language)
 
   code = inventory.parts[0]
   findings = analyze(code.source, @register, code.tests, @syntax, inventory.followed)
-  entries = in_order(
-    entries_of(file_name, code.source, findings)
-      + inventory.parts.flat_map(part => check_flags(@register, file_name, part))
-  )
-
+  entries = list_entries(@register, file_name, inventory.parts, findings)
   @finding_count += entries.size
   entries
 }
