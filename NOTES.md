@@ -27,12 +27,10 @@
 - A name in C#'s or Java's `"""…"""`, or in Rust's byte or C strings, doesn't make a call a test.
 - In a directive, a macro's own parameter names no flag and no constant, as in `#define ON(name) flags.name`. Nor does a header in `__has_include`. With `--follow`, constants are followed there, but variables aren't.
 - A comparison with `true` or `false` counts as a test of the flag only if the flag is in the register, since another may be undefined.
-- A settled flag's name is also searched for as a whole word, even in comments, and listed as "named at".
 
 ### Conditions
 - Conditions are reported even if they test no flag, as `if (false)` or a repeat of an enclosing condition is.
 - A suggestion never reorders operands, and judges each only by those before it, so it isn't always the shortest.
-- No replacement is printed for a condition with a literal that can't be shown exactly, such as one with a raw tab, a line break or bytes that aren't UTF-8. It's reported as "simplify by hand".
 - A test of a settled flag is dropped along with its receiver, its arguments and any `await`. If those assign, count, wait or jump, it stays, as in `isEnabled("off", n++) && false`. An `out`, `ref` or `&` argument assigns in any call inside them, and after a C# label, as in `result: out v`. Other calls that would have run are kept, as in `save() && false`.
 - `!await test` is judged just as `!(await test)` is, and is printed as it was written.
 - For the warning about a dropped call, a constructor, a macro, a tagged template, another flag's test and a call in a callback all count as calls. So does what can't be told from one, such as `Some(a)` or C's `(T)(a)`. `sizeof(a)`, `nameof(a)` and the like don't.
