@@ -489,7 +489,7 @@ fn tokenize_directives(file: Source) -> (List<Token>, List<Line>) {
 }
 
 // Returns the file's code, and then the code in its directives. Both have the same bytes and lines.
-pub fn tokenize_parts(bytes: [u8], language: Language) -> [Source; 2] {
+pub fn tokenize_parts(bytes: [u8], language: Language) -> List<Source> {
   if bytes.starts_with([0xff, 0xfe]) or bytes.starts_with([0xfe, 0xff]) {
     fail InvalidSource { line: 1, reason: "the file is UTF-16, so convert it to UTF-8" }
   }
@@ -515,14 +515,17 @@ pub fn tokenize_parts(bytes: [u8], language: Language) -> [Source; 2] {
   var inside = Source { language, bytes, tokens, line_starts: source.line_starts }
   for line in lines { directives.read_line(edit source, edit inside, line) }
 
-  sections.mark_sections(edit source)
-  sections.hide_repeated_brackets(edit source)
+  if not lines.is_empty() {
+    sections.mark_sections(edit source)
+    sections.hide_repeated_brackets(edit source)
+  }
+
   brackets.pair(edit source.tokens, 0)
   brackets.check(source, source.whole())
   [source, inside]
 }
 
 pub fn tokenize(bytes: [u8], language: Language) -> Source {
-  [code, _] = tokenize_parts(bytes, language)
-  code
+  var parts = tokenize_parts(bytes, language)
+  parts.remove(0)  // An index would copy all the tokens.
 }
